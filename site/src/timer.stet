@@ -12,6 +12,14 @@ pub fn pins_for_hours(hours: [Bool]) -> Pins {
 
 pub fn quarters_on(pins: [Bool]) -> Int { pins.count(is_set => is_set) }
 
+pub proof fn fewer_pins(part: [Bool], whole: [Bool]) {
+  require part.size == whole.size
+    and every quarter in 0..part.size { whole[quarter] or not part[quarter] }
+  claim quarters_on(part) <= quarters_on(whole)
+
+  if part.size > 0 { fewer_pins(part[..part.size - 1], whole[..whole.size - 1]) }
+}
+
 // The pump starts at the beginning of the quarter `start`, and stops at the beginning of `stop`.
 // If `stop` isn't the later of the two, the run goes on past midnight.
 pub data Run { start: Quarter, stop: Int } where 0 < stop <= quarters_a_day

@@ -1,0 +1,53 @@
+import ./timer { Run, runs }
+
+fn day_with(prices: [Int], quiet: [Int]) -> Day {
+  Day { prices: prices.map(price => price), quiet: List.filled_by(24, hour => quiet.has(hour)) }
+}
+
+const three_periods = [1, 1, 1, 1, 1, 1, 1, 1, 2, 2, 3, 3, 3, 3, 2, 2, 2, 2, 3, 3, 3, 3, 2, 2]
+const night = [23, 0, 1, 2, 3, 4, 5, 6, 7]
+
+// Returns each run's first quarter, and the one after its last.
+fn times(day: Day, wanted: Size) -> List<(Int, Int)>? {
+  runs(try cheapest_pins(day, wanted)).map(run => (Int(run.start), run.stop))
+}
+
+test "the cheap night comes first, and then the hours beside it" {
+  day = day_with(three_periods, [])
+  expect times(day, 9) == [(0, 9)]
+  expect times(day, 44) == [(92, 40)]
+}
+
+test "with a quiet night, a short run takes the longest of the equally cheap stretches" {
+  expect times(day_with(three_periods, night), 15) == [(56, 71)]
+}
+
+test "dear hours are used last, to join runs up" {
+  expect times(day_with(three_periods, night), 44) == [(32, 72), (88, 92)]
+}
+
+test "the pump can have every open quarter, and no more" {
+  day = day_with(three_periods, night)
+  expect times(day, 60) == [(32, 92)]
+  expect times(day, 61) is none
+}
+
+test "one price all day gives one run, even across midnight" {
+  expect times(day_with([7; 24], [14, 15, 16]), 40) == [(68, 12)]
+}
+
+test "the price is that of the lowest quarters, once they're sorted" (
+  prices: [u8; 24],
+  quiet: [Bool; 24],
+  wanted: u8,
+) {
+  day = Day { prices: prices.map(price => Int(price)), quiet: quiet.map(is_quiet => is_quiet) }
+  var open = List<Int>()
+  for hour, price in prices {
+    if not quiet[hour] { open.grow_by(4, price) }
+  }
+
+  count = Int(wanted) % 100
+  expected = if count <= open.size { some(open.sorted()[..count].sum()) } else { none }
+  expect cheapest_pins(day, count).map(pins => price_total(day, pins)) == expected
+}
