@@ -1,0 +1,57 @@
+// Finds the cheapest timer that does the job at one speed.
+import ./day { Day, quarters_an_hour }
+import ./duty { Duty }
+import ./schedule
+import ./timer { Pins, quarters_on }
+import ./water { Flow }
+
+pub type DailyLiters = Int where 1 <= it <= 100_000_000
+
+// What the pump has to do each day.
+pub data Job { liters: DailyLiters, least_flow: Flow, day: Day }
+
+pub data Setting { duty: Duty, pins: Pins }
+
+// What comes of trying a speed. `too_long` has the quarters of an hour that it would take.
+pub type Outcome = works(Setting) | no_flow | too_little_flow | too_long(quarters: Int)
+
+// A cost is watts times price for each quarter of an hour, which keeps it a whole number.
+pub const cost_units_a_euro = day.price_units_a_euro * 1000 * quarters_an_hour
+
+pub fn Setting.daily_cost(self, day: Day) -> Int { @duty.watts * schedule.price_total(day, @pins) }
+
+// Returns the least that it moves in a day.
+pub fn Setting.daily_liters(self) -> Int {
+  @duty.sure_flow() * quarters_on(@pins) / quarters_an_hour
+}
+
+// These are the rules that a suggestion has to keep, with a clean filter and with a dirty one.
+pub spec fn does_job(job: Job, duty: Duty, pins: Pins) -> Bool {
+  schedule.keeps_quiet(job.day, pins)
+    and duty.clean_flow >= job.least_flow
+    and duty.dirty_flow >= job.least_flow
+    and duty.clean_flow * quarters_on(pins) >= job.liters * 4
+    and duty.dirty_flow * quarters_on(pins) >= job.liters * 4
+}
+
+pub fn try_duty(job: Job, duty: Duty) -> Outcome {
+  claim if result is :works(setting) { setting.duty == duty and does_job(job, duty, setting.pins) }
+
+  flow = duty.sure_flow()
+  if flow == 0 { return :no_flow }
+  if flow < job.least_flow { return :too_little_flow }
+
+  quarters = (job.liters * quarters_an_hour).ceil_div(flow)
+  pins = schedule.cheapest_pins(job.day, quarters) else return :too_long(quarters)
+  :works(Setting { duty, pins })
+}
+
+// If any timer does the job at this speed, then ours does too, and costs no more.
+pub proof fn no_timer_is_cheaper(job: Job, duty: Duty, other: Pins) {
+  require does_job(job, duty, other)
+  claim try_duty(job, duty) is :works(ours)
+    and ours.daily_cost(job.day) <= duty.watts * schedule.price_total(job.day, other)
+
+  timer.fewer_pins(other, schedule.open_pins(job.day))
+  if try_duty(job, duty) is :works(ours) { schedule.nothing_is_cheaper(job.day, ours.pins, other) }
+}
