@@ -4,8 +4,9 @@ import ./advice { Survey, advise }
 import ./duty { crossing }
 import ./plumbing { FilterState }
 import ./pump { Rpm }
+import ./saving
 import ./schedule
-import ./setting { does_job }
+import ./setting { Setting, does_job }
 import ./timer { Pins, quarters_on, runs }
 
 // The speed is one that the motor has. Whatever state the filter is in, the day's water is moved,
@@ -36,4 +37,13 @@ pub proof fn nothing_beats_the_suggestion(survey: Survey, speed: Rpm, pins: Pins
       <= survey.duty_at(speed).watts * schedule.price_total(survey.day, pins)
 
   setting.no_timer_is_cheaper(survey.job(), survey.duty_at(speed), pins)
+}
+
+// Taking the advice never raises the bill, unless the owner's own setting was breaking a rule.
+pub proof fn a_sound_habit_never_loses(survey: Survey, habit: Setting) {
+  require survey.speeds.has(habit.duty.speed) and habit.duty == survey.duty_at(habit.duty.speed)
+  require saving.faults(habit, survey.job()).is_empty()
+  claim advise(survey).best is some(best) and saving.monthly_saving(habit, best, survey.day) >= 0
+
+  nothing_beats_the_suggestion(survey, habit.duty.speed, habit.pins)
 }

@@ -1,0 +1,39 @@
+// What a setting comes to over a month, and what's saved by changing to another.
+import ./day { Day, quarters_an_hour }
+import ./setting { Job, Setting, cost_units_a_euro, does_job }
+import ./timer { quarters_on }
+
+pub const days_a_month = 30
+
+const cost_units_a_cent = cost_units_a_euro / 100
+
+pub fn monthly_cents(setting: Setting, day: Day) -> Int {
+  (setting.daily_cost(day) * days_a_month + cost_units_a_cent / 2) / cost_units_a_cent
+}
+
+pub fn monthly_watt_hours(setting: Setting) -> Int {
+  setting.duty.watts * quarters_on(setting.pins) * days_a_month / quarters_an_hour
+}
+
+// Each bill is rounded first, so that the three figures on the page add up.
+pub fn monthly_saving(before: Setting, after: Setting, day: Day) -> Int {
+  monthly_cents(before, day) - monthly_cents(after, day)
+}
+
+pub type Fault = too_little_water | too_little_flow | breaks_quiet
+
+// Returns the rules that the owner's own setting breaks, which may be why it costs less than ours.
+pub fn faults(setting: Setting, job: Job) -> List<Fault> {
+  claim result.is_empty() == does_job(job, setting.duty, setting.pins)
+
+  var found = List<Fault>()
+  if setting.daily_liters() < job.liters { found.push(:too_little_water) }
+  if setting.duty.sure_flow() < job.least_flow { found.push(:too_little_flow) }
+  if any quarter in 0..day.quarters_a_day {
+    setting.pins[quarter] and job.day.is_quiet_at(quarter)
+  } {
+    found.push(:breaks_quiet)
+  }
+
+  found
+}

@@ -1,0 +1,32 @@
+import ./duty { Duty }
+
+// The morning costs 0.10 €, the afternoon 0.30 €, and the last hour is quiet.
+const prices = Day {
+  prices: List.filled_by(24, hour => if hour < 12 { 100_000 } else { 300_000 }),
+  quiet: List.filled_by(24, hour => hour == 23),
+}
+
+fn running(watts: Int, hours: [Int]) -> Setting {
+  Setting {
+    duty: Duty { speed: 2000, clean_flow: 9000, dirty_flow: 7000, watts },
+    pins: timer.pins_for_hours(List.filled_by(24, hour => hours.has(hour))),
+  }
+}
+
+test "a month is thirty days, rounded to the nearest cent" {
+  expect monthly_cents(running(1000, [11, 12]), prices) == 1200
+  expect monthly_cents(running(333, [0]), prices) == 100
+  expect monthly_watt_hours(running(1000, [11, 12])) == 60_000
+}
+
+test "a saving can be negative" {
+  expect monthly_saving(running(1000, [11, 12]), running(500, [0, 1]), prices) == 900
+  expect monthly_saving(running(500, [0, 1]), running(1000, [11, 12]), prices) == -900
+}
+
+test "each rule that a setting breaks is found" {
+  job = Job { liters: 14_000, least_flow: 7000, day: prices }
+  expect faults(running(500, [3, 4]), job) == []
+  expect faults(running(500, [23]), Job { ..job, least_flow: 7001 })
+    == [:too_little_water, :too_little_flow, :breaks_quiet]
+}
