@@ -112,6 +112,12 @@ pub fn Field.number_in(self, form: Form) -> F64? {
   number
 }
 
+// This is for a field that's been checked. One that's optional and blank counts as zero.
+pub fn Field.checked_in(self, form: Form) -> F64 {
+  if @is_optional and @text_in(form).is_blank() { return 0.0 }
+  @number_in(form) else panic("the field wasn't checked")
+}
+
 // The chart's limits depend on its units.
 pub fn Field.high_in(self, form: Form) -> F64 {
   match self {

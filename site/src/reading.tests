@@ -1,0 +1,67 @@
+import ./example { farmhouse }
+import ./form { DeviceEntry, FlowUnit, Motor, PointEntry }
+import ./tariff { Tariff }
+
+fn survey_of(form: Form) -> Survey {
+  :complete(survey, _) = read_form(form) else panic("the form has problems")
+  survey
+}
+
+test "the day's water is the volume times the turnovers" {
+  expect survey_of(Form { ..farmhouse(), volume: "52,5", turnovers: "1.5" }).liters == 78_750
+}
+
+test "the chart is put in order, and in liters an hour and meters" {
+  points = [
+    PointEntry { flow: "250", pressure: "1" },
+    PointEntry {},
+    PointEntry { flow: "50", pressure: "2" },
+  ]
+  form = Form { ..farmhouse(), points, flow_unit: :liters_a_minute, pressure_unit: :bar }
+  expect survey_of(form).pump.chart
+    == [Point { flow: 3000, head: 20.394 }, Point { flow: 15_000, head: 10.197 }]
+}
+
+test "each kind of motor has its own speeds" {
+  form = Form { ..farmhouse(), low_speed: "2720", middle_speed: "2800", top_speed: "2875" }
+  expect survey_of(Form { ..form, habit_speed: "2777" }).speeds
+    == [2720, 2750, 2777, 2800, 2850, 2875]
+  expect survey_of(Form { ..form, motor: :stepped }).speeds == [2720, 2800, 2875]
+  expect survey_of(Form { ..form, motor: :stepped, middle_speed: "" }).speeds == [2720, 2875]
+  expect survey_of(Form { ..form, motor: :single }).speeds == [2875]
+}
+
+test "the three periods fall on Spain's hours" {
+  expect survey_of(farmhouse()).day.prices.map(price => price / 10_000)
+    == [9, 9, 9, 9, 9, 9, 9, 9, 14, 14, 22, 22, 22, 22, 14, 14, 14, 14, 22, 22, 22, 22, 14, 14]
+}
+
+test "the hungriest equipment sets the least flow" {
+  devices = [DeviceEntry { least_flow: "3" }, DeviceEntry {}, DeviceEntry { least_flow: "6.5" }]
+  expect survey_of(Form { ..farmhouse(), devices }).job().least_flow == 6500
+}
+
+type Entry = lowest | highest | blank | halfway
+
+test "whatever a field accepts can be advised on" (
+  entries: [(Field, Entry)],
+  motor: Motor,
+  tariff: Tariff,
+  flow_unit: FlowUnit,
+) {
+  var form = Form { ..farmhouse(), motor, tariff, flow_unit }
+  for (field, entry) in entries {
+    var changed = copy form
+    field.write(edit changed, match entry {
+      :lowest => "{field.low}"
+      :highest => "{field.high_in(form)}"
+      :blank => ""
+      :halfway => "{(field.high_in(form) / 2.0).round()}"
+    })
+
+    if read_form(changed) is :complete(..) { form = changed }
+  }
+
+  survey = survey_of(form)
+  expect advice.advise(survey).trials.size == survey.speeds.size
+}
