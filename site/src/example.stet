@@ -47,7 +47,7 @@ pub fn farmhouse() -> Form {
       ((period, price)) => (period, Text(price)),
     ),
     hourly_prices: sunny_day.words().list().map(price => Text(price)),
-    quiet_hours: List.filled_by(24, hour => hour < 7 or hour is 15 | 16 | 23),
+    quiet_hours: List.filled_by(24, hour => hour < 7 or hour >= 22),
     habit_speed: "",
     habit_hours: List.filled_by(24, hour => 10 <= hour < 18),
   }

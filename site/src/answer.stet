@@ -1,0 +1,103 @@
+// The answer: a speed, the times for the timer, and what that saves.
+import icons { Icon }
+import ./advice { Survey }
+import ./dial { Dial }
+import ./saving { Fault, days_a_month, monthly_cents, monthly_saving, monthly_watt_hours }
+import ./setting { Setting }
+import ./timer
+import ./words
+
+pub view Suggestion(survey: Survey, best: Setting, habit: Setting?) {
+  <section class="answer" aria-label="Suggested setting">
+    <div class="water">
+      <div class="orders">
+        <h2>"Set the pump to " <strong id="speed">{words.rpm(best.duty.speed)}</strong></h2>
+        <p>"and the timer to"</p>
+        <ol id="runs">
+          for run in timer.runs(best.pins) key run.start { <li>{words.times(run)}</li> }
+        </ol>
+      </div>
+      <div class="timer"><Dial pins={best.pins} prices={survey.day}/></div>
+    </div>
+    <Bills survey={survey} best={best} habit={habit}/>
+    <Checks survey={survey} best={best} habit={habit}/>
+  </section>
+}
+
+view Bills(survey: Survey, best: Setting, habit: Setting?) {
+  <dl class="bills">
+    if habit is some(today) {
+      saved = monthly_saving(today, best, survey.day)
+      <div id="saving" class.gain={saved > 0}>
+        <dt>
+          if saved >= 0 { "You save each month" } else { "Extra cost each month" }
+        </dt>
+        <dd>{words.euros(saved.abs())}</dd>
+        if saved > 0 {
+          <dd>"{(saved * 100) / monthly_cents(today, survey.day)}% of the pump's bill"</dd>
+        }
+      </div>
+      <div id="bill-today"><Bill title="As it runs today" setting={today} survey={survey}/></div>
+    } else {
+      <div id="saving" class="unknown">
+        <dt>"Your saving"</dt>
+        <dd>"Mark the hours that the pump runs today, under “Your day”."</dd>
+      </div>
+    }
+    <div id="bill-suggested"><Bill title="With this setting" setting={best} survey={survey}/></div>
+  </dl>
+}
+
+view Bill(title: Str, setting: Setting, survey: Survey) {
+  <dt>{title}</dt>
+  <dd>{words.euros(monthly_cents(setting, survey.day))}</dd>
+  <dd>"{words.kilowatt_hours(monthly_watt_hours(setting))} in {days_a_month} days"</dd>
+}
+
+view Checks(survey: Survey, best: Setting, habit: Setting?) {
+  flow = words.flow(best.duty.sure_flow())
+
+  <ul class="checks">
+    <Check>
+      "Even with a dirty filter it moves {words.volume(best.daily_liters())} a day, and the pool needs {words.volume(survey.liters)}."
+    </Check>
+    if survey.plumbing.devices.max_by(device => device.least_flow) is some(device) {
+      <Check>
+        "The flow is at least {flow}, and “{device.name}” needs {words.flow(device.least_flow)}."
+      </Check>
+    }
+    if survey.day.quiet.has(true) { <Check>"It's off in all of your quiet hours."</Check> }
+    if best.duty.clean_flow > survey.plumbing.filter.rated_flow {
+      <Caution>
+        "When the filter is clean it gets {words.flow(words.rounded_up(best.duty.clean_flow))}, which is more than it's rated for."
+      </Caution>
+    }
+    if best.duty.clean_flow == survey.pump.chart_end(best.duty.speed) {
+      <Caution>
+        "The flow runs off the end of your chart, so only that much is counted. Add a point with more flow."
+      </Caution>
+    }
+    if habit is some(today) {
+      for fault in saving.faults(today, survey.job()) key fault {
+        <Caution>{describe(fault, today)}</Caution>
+      }
+    }
+  </ul>
+}
+
+fn describe(fault: Fault, today: Setting) -> Text {
+  match fault {
+    :too_little_water =>
+      "Today's setting moves only {words.volume(today.daily_liters())} a day with a dirty filter."
+    :too_little_flow => "Today's setting gives your equipment only {words.flow(today.duty.sure_flow())} with a dirty filter."
+    :breaks_quiet => "Today's setting runs in your quiet hours."
+  }
+}
+
+view Check(children: view()) {
+  <li class="met"><Icon name={icons.circle_check}/><span>children()</span></li>
+}
+
+view Caution(children: view()) {
+  <li class="caution"><Icon name={icons.triangle_alert}/><span>children()</span></li>
+}

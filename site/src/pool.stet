@@ -1,0 +1,21 @@
+// The page's state. Only the form is stored, in the browser, and all else is worked out from it.
+import storage
+import ./advice { Advice, Survey, advise }
+import ./example
+import ./problems { Problem }
+import ./reading { read_form }
+import ./setting { Setting }
+
+pub data Report { survey: Survey, advice: Advice, habit: Setting? }
+
+live store = storage.slot("pool", example.farmhouse())
+live read = read_form(@form)
+
+pub live form = @store.value
+pub live mistakes: List<Problem> = if @read is :incomplete(found) { found } else { [] }
+
+// There's no report while the form has a mistake, so that old figures are never shown as new.
+pub live report: Report? = match @read {
+  :complete(survey, habit) => Report { survey, advice: advise(survey), habit }
+  :incomplete(_) => none
+}

@@ -1,0 +1,46 @@
+// How figures are written on the page.
+import ./day { quarters_an_hour }
+import ./timer { Run }
+
+pub fn rpm(speed: Int) -> Text { "{speed.with_commas()} rpm" }
+
+// This rounds down, so that the pump is never credited with more than it moves.
+pub fn cubic_meters(liters: Int) -> Text { "{(liters / 1000).with_commas()}.{liters % 1000 / 100}" }
+
+pub fn volume(liters: Int) -> Text { "{cubic_meters(liters)} m³" }
+
+pub fn flow(liters_an_hour: Int) -> Text { "{volume(liters_an_hour)}/h" }
+
+// Rounds a need up to what `cubic_meters` can show, so that a shortfall never looks like enough.
+pub fn rounded_up(liters: Int) -> Int { liters.ceil_div(100) * 100 }
+
+pub fn euros(cents: Int) -> Text {
+  sign = if cents < 0 { "−" } else { "" }
+  "{sign}€{(cents.abs() / 100).with_commas()}.{(cents.abs() % 100).zero_pad(2)}"
+}
+
+pub fn kilowatt_hours(watt_hours: Int) -> Text { "{((watt_hours + 500) / 1000).with_commas()} kWh" }
+
+// A timer has no 24:00, so the end of the day is 00:00 too.
+pub fn clock(quarter: Int) -> Text {
+  "{(quarter / quarters_an_hour % 24).zero_pad(2)}:{(quarter % quarters_an_hour * 15).zero_pad(2)}"
+}
+
+pub fn times(run: Run) -> Text {
+  if run.stop - run.start == day.quarters_a_day { return "All day and night" }
+  "{clock(run.start)}–{clock(run.stop)}"
+}
+
+pub fn duration(quarters: Int) -> Text {
+  match (quarters / quarters_an_hour, quarters % quarters_an_hour * 15) {
+    (hours, 0) => "{hours.with_commas()} h"
+    (0, minutes) => "{minutes} min"
+    (hours, minutes) => "{hours.with_commas()} h {minutes} min"
+  }
+}
+
+expect flow(4999) == "4.9 m³/h" and volume(rounded_up(1_200_001)) == "1,200.1 m³"
+expect euros(123_405) == "€1,234.05" and euros(-7) == "−€0.07"
+expect times(Run { start: 89, stop: 96 }) == "22:15–00:00"
+expect times(Run { start: 0, stop: 96 }) == "All day and night"
+expect [3, 8, 39].map(duration) == ["45 min", "2 h", "9 h 45 min"]
