@@ -32,3 +32,39 @@ main section {
   background: var(--card);
   break-inside: avoid;
 }
+
+main { display: grid; grid-template-columns: minmax(0, 1fr); gap: 1.25rem; align-items: start; }
+
+/* On a wide screen the form stays beside the results, so that each change can be watched. */
+@media screen and (min-width: 62rem) {
+  main { grid-template: auto 1fr / 25rem minmax(0, 1fr); }
+  main > * { grid-column: 2; }
+  .sheet { grid-area: 1 / 1 / 3; position: sticky; top: 1rem; max-height: calc(100dvh - 2rem); overflow-y: auto; }
+}
+
+.notice { min-height: 20rem; border-top: 0.4rem solid var(--dirty); }
+.notice h2 { display: flex; gap: 0.6rem; align-items: center; margin: 0.5rem 0; font-size: 1.6rem; }
+.notice h2 svg { flex: none; width: 1.6rem; height: 1.6rem; color: var(--dirty); }
+.notice p, .notice ul { max-width: 42rem; margin: 0.75rem 0; font-size: 1rem; }
+.notice .link { height: auto; font-size: inherit; text-align: start; white-space: normal; }
+
+/* The form. */
+main .sheet { padding-top: 0.5rem; }
+.sheet [role=tab] { flex: 1; }
+.flag { width: 0.5rem; height: 0.5rem; border-radius: 50%; background: var(--destructive); }
+.group { display: grid; gap: 0.75rem; margin-top: 1rem; }
+.group + .group { padding-top: 1rem; border-top: 1px solid var(--border); }
+.group h3 { margin: 0; font-size: 1.2rem; }
+.group p { margin: 0; font-size: 0.85rem; }
+.group h3 + p { margin-top: -0.6rem; }
+.group .segmented { display: flex; width: 100%; }
+.group .segmented button { flex: auto; padding-inline: 0.4rem; }
+.group input, .group select { width: 100%; min-width: 0; }
+.input { min-width: 0; white-space: nowrap; }
+.input.wrong { border-color: var(--destructive); }
+.add { justify-self: start; color: var(--primary-text); }
+.pair { display: grid; grid-template-columns: repeat(2, minmax(0, 1fr)); gap: 0.75rem; align-items: start; }
+.points { display: grid; grid-template-columns: auto repeat(2, minmax(0, 1fr)) auto; gap: 0.4rem 0.5rem; align-items: center; }
+.item { display: grid; gap: 0.6rem; padding: 0.75rem; border-radius: 0.6rem; background: var(--wall); }
+.item header { display: flex; gap: 0.5rem; }
+.item header input { font-weight: 600; }

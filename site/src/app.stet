@@ -2,6 +2,7 @@
 import icons { Icon }
 import ./answer { Suggestion }
 import ./pool
+import ./sheet { Mistakes, Sheet }
 
 view Page() {
   <div class="page">
@@ -16,10 +17,15 @@ view Page() {
     </header>
     <main>
       <div class="verdict">
-        if pool.report is some(report) and report.advice.best is some(best) {
-          <Suggestion survey={report.survey} best={best} habit={report.habit}/>
+        if pool.report is some(report) {
+          if report.advice.best is some(best) {
+            <Suggestion survey={report.survey} best={best} habit={report.habit}/>
+          }
+        } else {
+          <Mistakes/>
         }
       </div>
+      <Sheet/>
     </main>
   </div>
 }

@@ -5,9 +5,9 @@ import ./plumbing { Fitting }
 import ./tariff { Period }
 
 pub table Section | label: Str {
-  pool            | "Pool"
   pump            | "Pump"
   plumbing        | "Plumbing"
+  pool            | "Pool"
   prices          | "Prices"
 }
 

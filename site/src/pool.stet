@@ -2,6 +2,8 @@
 import storage
 import ./advice { Advice, Survey, advise }
 import ./example
+import ./field { Field }
+import ./form { Form }
 import ./problems { Problem }
 import ./reading { read_form }
 import ./setting { Setting }
@@ -9,9 +11,9 @@ import ./setting { Setting }
 pub data Report { survey: Survey, advice: Advice, habit: Setting? }
 
 live store = storage.slot("pool", example.farmhouse())
-live read = read_form(@form)
+live read = read_form(@entries)
 
-pub live form = @store.value
+pub live entries = @store.value
 pub live mistakes: List<Problem> = if @read is :incomplete(found) { found } else { [] }
 
 // There's no report while the form has a mistake, so that old figures are never shown as new.
@@ -19,3 +21,7 @@ pub live report: Report? = match @read {
   :complete(survey, habit) => Report { survey, advice: advise(survey), habit }
   :incomplete(_) => none
 }
+
+pub fn change(make_change: pure fn(edit Form)) { @store.change(make_change) }
+
+pub fn write(field: Field, text: Str) { change(saved => field.write(edit saved, text)) }

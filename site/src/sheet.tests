@@ -1,0 +1,123 @@
+import test_tabs { css, open_tab }
+import ./helpers { cautions, mistakes, open_section, suggestion }
+
+with test_tabs
+
+const farmhouse_setting: List<Text> = ["1,250 rpm", "07:00–12:15", "14:00–18:00"]
+
+test "a larger pool changes the answer as it's typed, and is still there after a reload" {
+  tab = open_tab("/")
+  open_section(tab, "Pool")
+  tab.type("Volume", "52,5")
+  tab.type("Turnovers", "2")
+  expect suggestion(tab) == ["1,600 rpm", "07:00–22:00"]
+  tab.reload()
+  expect suggestion(tab) == ["1,600 rpm", "07:00–22:00"]
+}
+
+test "a mistake takes the answer away, and leads to its field" {
+  tab = open_tab("/")
+  open_section(tab, "Pool")
+  tab.type("Volume", "48000")
+  expect suggestion(tab) == []
+  expect tab.attribute("Volume", "aria-invalid") == "true"
+  tab.reload()
+  expect tab.texts(css("[role=tab]:has(.flag)")) == ["Pool"]
+
+  tab.click("Volume needs a number from 1 to 999.")
+  expect tab.is_focused("Volume") and tab.value("Volume") == "48000"
+  tab.type("Volume", "48")
+  expect suggestion(tab) == farmhouse_setting and mistakes(tab) == []
+}
+
+test "equipment that needs more flow raises the speed, until it's removed" {
+  tab = open_tab("/")
+  open_section(tab, "Pool")
+  tab.click("Add equipment")
+  expect tab.is_focused("Equipment 2 name") and suggestion(tab) == farmhouse_setting
+  tab.type("Equipment 2 name", "Heat pump")
+  expect mistakes(tab) == ["Equipment 2 minimum flow needs a number from 0.1 to 120."]
+  tab.type("Equipment 2 minimum flow", "9")
+  expect suggestion(tab) == ["2,000 rpm", "07:00–10:00", "14:00–16:15"]
+  expect tab.is_visible("The flow is at least 9.2 m³/h, and “Heat pump” needs 9.0 m³/h.")
+
+  tab.click("Remove equipment 1")
+  expect tab.value("Equipment 1 name") == "Heat pump"
+    and tab.value("Equipment 1 minimum flow") == "9"
+}
+
+test "a pump with one speed can only have its hours changed" {
+  tab = open_tab("/")
+  tab.click("One speed")
+  expect suggestion(tab) == ["2,850 rpm", "07:00–10:00", "14:00–14:30"]
+  expect tab.texts(css("#bill-suggested dd")) == ["€12.53", "100 kWh in 30 days"]
+  expect cautions(tab)
+    == ["When the filter is clean it gets 15.6 m³/h, which is more than it's rated for."]
+}
+
+test "a pump with set speeds gets one of them" {
+  tab = open_tab("/")
+  tab.click("Two or three")
+  tab.type("Middle speed", "1450")
+  expect suggestion(tab) == ["1,450 rpm", "07:00–10:45", "14:00–18:00"]
+}
+
+test "a habit that's too slow for the job is cheaper, and the page says why" {
+  tab = open_tab("/")
+  tab.type("Speed today", "1000")
+  expect tab.texts(css("#saving > *")) == ["Extra cost each month", "€1.54"]
+  expect cautions(tab) == [
+    "Today's setting moves only 30.9 m³ a day with a dirty filter.",
+    "Today's setting gives your equipment only 3.8 m³/h with a dirty filter.",
+  ]
+}
+
+test "the same chart in other units gives the same answer" {
+  tab = open_tab("/")
+  tab.type("Flow in", "L/min")
+  tab.type("Pressure in", "kPa")
+  for row, (flow, pressure) in [
+    ("0", "181.4"), ("100", "171.6"), ("200", "147.1"), ("300", "103"), ("383", "49"),
+  ] {
+    tab.type("Point {row + 1} flow", flow)
+    tab.type("Point {row + 1} pressure", pressure)
+  }
+
+  expect suggestion(tab) == farmhouse_setting
+}
+
+test "a chart that stops short is pointed out, and keeps two points" {
+  tab = open_tab("/")
+  for _ in 0..3 { tab.click("Remove point 3") }
+  expect tab.is_disabled("Remove point 1")
+  expect cautions(tab) == [
+    "The flow runs off the end of your chart, so only that much is counted. Add a point with more flow.",
+  ]
+
+  tab.click("Add a point")
+  expect tab.is_focused("Point 3 flow")
+  tab.type("Point 3 flow", "18")
+  expect mistakes(tab) == ["Point 3 pressure needs a number from 0 to 100."]
+  tab.type("Point 3 pressure", "10.5")
+  expect cautions(tab) == []
+}
+
+test "two windows that edit the same pool keep each other's changes" {
+  (first, second) = (open_tab("/"), open_tab("/"))
+  open_section(first, "Pool")
+  first.type("Volume", "105")
+  second.type("Full power", "900")
+  first.click("Remove equipment 1")
+  open_section(first, "Pump")
+  open_section(second, "Pool")
+  expect first.value("Full power") == "900" and second.value("Volume") == "105"
+  expect suggestion(first) == suggestion(second)
+}
+
+test "the page still answers when it can't save" {
+  tab = open_tab("/")
+  tab.set_storage_full(true)
+  tab.click("Two or three")
+  tab.type("Middle speed", "1450")
+  expect suggestion(tab).first() == "1,450 rpm"
+}
