@@ -3,6 +3,7 @@ import icons { Icon }
 import ./answer { Suggestion }
 import ./pool
 import ./sheet { Mistakes, Sheet }
+import ./too_weak { TooWeak }
 
 view Page() {
   <div class="page">
@@ -20,6 +21,8 @@ view Page() {
         if pool.report is some(report) {
           if report.advice.best is some(best) {
             <Suggestion survey={report.survey} best={best} habit={report.habit}/>
+          } else {
+            <TooWeak survey={report.survey}/>
           }
         } else {
           <Mistakes/>

@@ -1,0 +1,45 @@
+import test_tabs { BrowserTab, css, open_tab }
+import ./helpers { open_section, suggestion }
+
+with test_tabs
+
+fn report(tab: BrowserTab) -> List<Text> { tab.texts(css("#too-weak > *")) }
+
+// At full speed the farmhouse's pump gives 15.552 m³/h when it's clean, and 13.848 when it's dirty.
+fn with_pool_field(label: Str, text: Str) -> BrowserTab {
+  tab = open_tab("/")
+  open_section(tab, "Pool")
+  tab.type(label, text)
+  tab
+}
+
+test "a pool that's too large gets no suggestion" {
+  tab = with_pool_field("Volume", "400")
+  expect suggestion(tab) == []
+  expect report(tab) == [
+    "This pump is too weak for the job",
+    "At full speed all day and night, it moves 332.3 m³ through a dirty filter. The pool needs 400.0 m³.",
+    "A clean filter wouldn't be enough. Check the units of your chart, or try wider pipes or a stronger pump.",
+  ]
+}
+
+test "if the quiet hours are in the way, it says how many have to go" {
+  tab = with_pool_field("Volume", "225")
+  expect report(tab) == [
+    "This pump is too weak for the hours that it's allowed",
+    "Even at full speed, it takes 16 h 15 min to move 225.0 m³ through a dirty filter. Your quiet hours leave 15 h, so give up at least 2 of them.",
+    "It would manage with a clean filter, so washing that more often may be enough.",
+  ]
+
+  tab.type("Volume", "207")
+  expect report(tab) == [] and suggestion(tab) == ["2,850 rpm", "07:00–22:00"]
+}
+
+test "equipment that the pump can't feed gets no suggestion" {
+  tab = with_pool_field("Equipment 1 head loss", "")
+  tab.type("Equipment 1 minimum flow", "20")
+  expect report(tab)[..2] == [
+    "This pump is too weak for your equipment",
+    "At full speed, it gives 14.1 m³/h through a dirty filter. Your equipment needs 20.0 m³/h.",
+  ]
+}
