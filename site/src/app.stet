@@ -1,5 +1,6 @@
 // Finds the cheapest speed and hours for a pool's pump.
 import icons { Icon }
+import widgets/toasts
 import ./answer { Suggestion }
 import ./pool
 import ./sheet { Mistakes, Sheet }
@@ -30,5 +31,6 @@ view Page() {
       </div>
       <Sheet/>
     </main>
+    <toasts.ToastList/>
   </div>
 }

@@ -3,6 +3,7 @@ import icons { Icon }
 import widgets/tabs
 import ./field { Field, Section }
 import ./inputs
+import ./plumbing_panel { PlumbingPanel }
 import ./pool
 import ./pool_panel { PoolPanel }
 import ./pump_panel { PumpPanel }
@@ -16,7 +17,7 @@ pub view Sheet() {
     <tabs.Tabs
       id="sections"
       aria-label="Your figures"
-      items={[Section.pump, :pool]}
+      items={[Section.pump, :plumbing, :pool]}
       selected={@open_section}
       on.select={@open_section = value}
     >
@@ -30,6 +31,7 @@ pub view Sheet() {
     <tabs.Panel id="sections">
       match @open_section {
         :pump => <PumpPanel/>
+        :plumbing => <PlumbingPanel/>
         else => <PoolPanel/>
       }
     </tabs.Panel>

@@ -1,0 +1,59 @@
+import test_tabs { BrowserTab, css, open_tab }
+import ./helpers { mistakes, open_section, suggestion }
+
+with test_tabs
+
+fn open_plumbing() -> BrowserTab {
+  tab = open_tab("/")
+  open_section(tab, "Plumbing")
+  tab
+}
+
+fn speed_and_bill(tab: BrowserTab) -> List<Text> {
+  tab.texts(css("#speed, #bill-suggested dt + dd"))
+}
+
+test "a narrow pipe needs more speed, and costs more" {
+  tab = open_plumbing()
+  tab.type("Pipe 2 outer width", "32 mm")
+  expect speed_and_bill(tab) == ["1,950 rpm", "€13.86"]
+}
+
+test "so does a dirtier filter" {
+  tab = open_plumbing()
+  tab.type("Dirty loss", "1.2")
+  expect speed_and_bill(tab) == ["1,600 rpm", "€8.13"]
+}
+
+test "a new pipe counts once it has a length, and so do its fittings" {
+  tab = open_plumbing()
+  tab.click("Add a pipe")
+  expect mistakes(tab) == ["Pipe 3 length needs a number from 0.1 to 500."]
+  tab.type("Pipe 3 length", "30")
+  tab.type("Pipe 3 check valves", "2")
+  expect speed_and_bill(tab) == ["1,400 rpm", "€6.63"]
+}
+
+test "a pipe that's removed can be put back in its place, and the last one has to stay" {
+  tab = open_plumbing()
+  tab.click("Remove pipe 1")
+  expect tab.value("Pipe 1 name") == "Filter back to pool" and tab.is_disabled("Remove pipe 1")
+  tab.click("Undo")
+  expect tab.value("Pipe 1 name") == "Skimmers to pump"
+  expect speed_and_bill(tab) == ["1,250 rpm", "€5.51"]
+
+  tab.click("Remove pipe 2")
+  expect speed_and_bill(tab) == ["1,350 rpm", "€4.32"]
+}
+
+test "a fountain costs more, and one that's too high can't be reached" {
+  tab = open_plumbing()
+  tab.type("Outlet height", "3")
+  expect speed_and_bill(tab) == ["1,950 rpm", "€8.96"]
+  tab.type("Outlet height", "20")
+  expect suggestion(tab) == []
+  expect tab.texts(css("#too-weak > *"))[..2] == [
+    "This pump is too weak to move any water",
+    "It can't raise more than 18.5 m, and the outlet is 20.0 m above the pool.",
+  ]
+}
