@@ -6,6 +6,7 @@ import ./inputs
 import ./plumbing_panel { PlumbingPanel }
 import ./pool
 import ./pool_panel { PoolPanel }
+import ./prices_panel { PricesPanel }
 import ./pump_panel { PumpPanel }
 
 const most_mistakes_shown = 5
@@ -17,7 +18,7 @@ pub view Sheet() {
     <tabs.Tabs
       id="sections"
       aria-label="Your figures"
-      items={[Section.pump, :plumbing, :pool]}
+      items={Section.all}
       selected={@open_section}
       on.select={@open_section = value}
     >
@@ -32,7 +33,8 @@ pub view Sheet() {
       match @open_section {
         :pump => <PumpPanel/>
         :plumbing => <PlumbingPanel/>
-        else => <PoolPanel/>
+        :pool => <PoolPanel/>
+        :prices => <PricesPanel/>
       }
     </tabs.Panel>
   </section>

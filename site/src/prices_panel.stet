@@ -1,0 +1,84 @@
+// The part of the form about what electricity costs.
+import icons { Icon }
+import widgets/dialog
+import ./day { hours_a_day }
+import ./inputs { Entry, Group, NumberBox }
+import ./pool
+import ./price_list { read_prices }
+import ./tariff { Period, Tariff }
+
+pub view PricesPanel() {
+  <Group
+    title="Your tariff"
+    help="Give the price of a kWh in euros, with its taxes, on an ordinary day."
+  >
+    <div class="segmented" role="group" aria-label="Kind of tariff">
+      for tariff in Tariff.all {
+        <button
+          aria-pressed={pool.entries.tariff == tariff}
+          on.click={pool.change(saved => saved.tariff = tariff)}
+        >
+          {tariff.label}
+        </button>
+      }
+    </div>
+    match pool.entries.tariff {
+      :flat => <Entry field={:flat_price}/>
+      :periods => {
+        for period in Period.all {
+          <Entry field={:period_price(period)} hint="Hours {period.hours}"/>
+        }
+      }
+      :hourly => <HourlyPrices/>
+    }
+  </Group>
+}
+
+view HourlyPrices() {
+  var is_pasting = false
+
+  <div class="hourly">
+    for hour in 0..hours_a_day {
+      <label>"{hour.zero_pad(2)}:00" <NumberBox field={:hour_price(hour)}/></label>
+    }
+  </div>
+  <button on.click={@is_pasting = true}>
+    <Icon name={icons.clipboard_paste}/>"Paste a day's prices"
+  </button>
+  if @is_pasting { <PasteDialog on.close={@is_pasting = false}/> }
+}
+
+view PasteDialog(on.close) {
+  var text = ""
+  var problem: Text? = none
+
+  fn use_prices() {
+    prices = read_prices(@text) catch refusal {
+      @problem = match refusal {
+        :wrong_count(count) =>
+          "That has {count.with_noun("number", "numbers")}, and a day needs 24 prices."
+        :out_of_range(price) => "{price} isn't a price from 0 to 5 euros for a kWh."
+      }
+
+      return
+    }
+
+    pool.change(saved => saved.hourly_prices = prices)
+    on.close()
+  }
+
+  <dialog.Dialog aria-label="Paste prices" on.close={on.close()}>
+    <form on.submit={use_prices()}>
+      <label>
+        "24 prices, from midnight on"
+        <textarea class="pasted" autofocus value={edit @text} on.input={@problem = none}></textarea>
+        <small>"A row or a column will do, and each line may begin with its hour."</small>
+      </label>
+      if @problem is some(message) { <p class="alert danger" role="alert">{message}</p> }
+      <footer>
+        <button type="button" on.click={on.close()}>"Cancel"</button>
+        <button class="primary">"Use these prices"</button>
+      </footer>
+    </form>
+  </dialog.Dialog>
+}

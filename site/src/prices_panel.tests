@@ -1,0 +1,60 @@
+import test_tabs { BrowserTab, css, open_tab, role }
+import ./helpers { mistakes, open_section, suggestion }
+
+with test_tabs
+
+fn open_prices(tariff: Str) -> BrowserTab {
+  tab = open_tab("/")
+  open_section(tab, "Prices")
+  tab.click(tariff)
+  tab
+}
+
+test "one price gives one run" {
+  tab = open_prices("One price")
+  tab.type("Price", "0,20")
+  expect suggestion(tab) == ["1,250 rpm", "07:00–16:15"]
+  expect tab.texts(css("#bill-suggested dt + dd")) == ["€7.16"]
+}
+
+test "a dear peak is avoided by running faster" {
+  tab = open_prices("Three periods")
+  tab.type("Punta price", "0.5")
+  expect suggestion(tab) == ["1,600 rpm", "07:00–10:00", "14:00–18:00"]
+}
+
+test "free electricity costs nothing, and saves nothing" {
+  tab = open_prices("One price")
+  tab.type("Price", "0")
+  expect tab.texts(css(".bills dt + dd")) == ["€0.00", "€0.00", "€0.00"]
+}
+
+test "pasted prices fill every hour, once there are 24 of them" {
+  tab = open_prices("Hour by hour")
+  tab.click("Paste a day's prices")
+  tab.type(css("textarea"), "0,3 0,3")
+  tab.click("Use these prices")
+  expect tab.texts(role(:alert)).has("That has 2 numbers, and a day needs 24 prices.")
+
+  tab.type(css("textarea"), "0,3\n".repeat(12) + "0,1\n".repeat(12))
+  tab.click("Use these prices")
+  expect tab.count(css("dialog")) == 0
+  expect tab.value("Price at 11:00") == "0,3" and tab.value("Price at 12:00") == "0,1"
+  expect suggestion(tab) == ["1,250 rpm", "12:00–21:15"]
+}
+
+test "a paste that's canceled changes nothing" {
+  tab = open_prices("Hour by hour")
+  tab.click("Paste a day's prices")
+  tab.type(css("textarea"), "1 ".repeat(24))
+  tab.click("Cancel")
+  expect tab.value("Price at 00:00") == "0.128"
+}
+
+test "a long list of mistakes is cut short, and another tariff doesn't have them" {
+  tab = open_prices("Hour by hour")
+  for hour in 10..17 { tab.type("Price at {hour}:00", "") }
+  expect mistakes(tab)[4..] == ["Price at 14:00 needs a number from 0 to 5.", "And 2 more."]
+  tab.click("Three periods")
+  expect mistakes(tab) == []
+}
