@@ -10,6 +10,8 @@
   --good: light-dark(#2f7040, #7fcb92);
   --clean: light-dark(#0f7f78, #58cfc4);
   --dirty: light-dark(#b3501f, #f0966a);
+  --night: light-dark(#3d4a8a, #a3aeec);
+  --spare: light-dark(#cfc8ba, #57524a);
   --pump: light-dark(#14507a, #86bff0);
 }
 
@@ -42,10 +44,22 @@ main { display: grid; grid-template-columns: minmax(0, 1fr); gap: 1.25rem; align
   .sheet { grid-area: 1 / 1 / 3; position: sticky; top: 1rem; max-height: calc(100dvh - 2rem); overflow-y: auto; }
 }
 
-.notice { min-height: 20rem; border-top: 0.4rem solid var(--dirty); }
-.notice h2 { display: flex; gap: 0.6rem; align-items: center; margin: 0.5rem 0; font-size: 1.6rem; }
-.notice h2 svg { flex: none; width: 1.6rem; height: 1.6rem; color: var(--dirty); }
-.notice p, .notice ul { max-width: 42rem; margin: 0.75rem 0; font-size: 1rem; }
+.details { display: grid; grid-template-columns: minmax(0, 1fr); gap: 1.25rem; }
+.titled { display: flex; flex-wrap: wrap; gap: 0.25rem 1rem; align-items: baseline; justify-content: space-between; margin-bottom: 0.75rem; }
+.titled h2 { margin: 0; font-size: 1.4rem; }
+
+.legend { display: flex; flex-wrap: wrap; gap: 0.2rem 1rem; margin: 0; padding: 0; font-size: 0.85rem; list-style: none; color: var(--muted-foreground); }
+.legend li { margin: 0; }
+.legend li::before { content: ""; display: inline-block; width: 0.7rem; height: 0.7rem; margin-right: 0.35rem; border-radius: 0.2rem; background: var(--ink); print-color-adjust: exact; }
+.sun { --ink: var(--sun); }
+.spare { --ink: var(--spare); }
+
+/* A notice is as tall as the answer that it stands in for, so that what's below it stays still. */
+.notice { display: grid; align-content: center; min-height: 33.2rem; border-top: 0.4rem solid var(--dirty); }
+.notice > * { width: min(100%, 36rem); justify-self: center; }
+.notice h2 { display: grid; gap: 1rem; margin: 0.5rem 0; font-size: 1.9rem; }
+.notice h2 svg { width: 3.5rem; height: 3.5rem; color: var(--dirty); stroke-width: 1.5; }
+.notice p, .notice ul { margin: 0.5rem 0; font-size: 1rem; }
 .notice .link { height: auto; font-size: inherit; text-align: start; white-space: normal; }
 
 /* The form. */

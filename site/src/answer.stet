@@ -2,7 +2,7 @@
 import icons { Icon }
 import ./advice { Survey }
 import ./dial { Dial }
-import ./saving { Fault, days_a_month, monthly_cents, monthly_saving, monthly_watt_hours }
+import ./saving { days_a_month, monthly_cents, monthly_saving, monthly_watt_hours }
 import ./setting { Setting }
 import ./timer
 import ./words
@@ -20,7 +20,7 @@ pub view Suggestion(survey: Survey, best: Setting, habit: Setting?) {
       <div class="timer"><Dial pins={best.pins} prices={survey.day}/></div>
     </div>
     <Bills survey={survey} best={best} habit={habit}/>
-    <Checks survey={survey} best={best} habit={habit}/>
+    <Checks survey={survey} best={best}/>
   </section>
 }
 
@@ -35,6 +35,8 @@ view Bills(survey: Survey, best: Setting, habit: Setting?) {
         <dd>{words.euros(saved.abs())}</dd>
         if saved > 0 {
           <dd>"{(saved * 100) / monthly_cents(today, survey.day)}% of the pump's bill"</dd>
+        } else if saved < 0 {
+          <dd>"Today's setting falls short. See “Your day”."</dd>
         }
       </div>
       <div id="bill-today"><Bill title="As it runs today" setting={today} survey={survey}/></div>
@@ -54,7 +56,7 @@ view Bill(title: Str, setting: Setting, survey: Survey) {
   <dd>"{words.kilowatt_hours(monthly_watt_hours(setting))} in {days_a_month} days"</dd>
 }
 
-view Checks(survey: Survey, best: Setting, habit: Setting?) {
+view Checks(survey: Survey, best: Setting) {
   flow = words.flow(best.duty.sure_flow())
 
   <ul class="checks">
@@ -66,7 +68,13 @@ view Checks(survey: Survey, best: Setting, habit: Setting?) {
         "The flow is at least {flow}, and “{device.name}” needs {words.flow(device.least_flow)}."
       </Check>
     }
-    if survey.day.quiet.has(true) { <Check>"It's off in all of your quiet hours."</Check> }
+    <Check>
+      if survey.day.quiet.has(true) {
+        "It's off in all of your quiet hours."
+      } else {
+        "You have no quiet hours, so it may run at any time."
+      }
+    </Check>
     if best.duty.clean_flow > survey.plumbing.filter.rated_flow {
       <Caution>
         "When the filter is clean it gets {words.flow(words.rounded_up(best.duty.clean_flow))}, which is more than it's rated for."
@@ -77,21 +85,7 @@ view Checks(survey: Survey, best: Setting, habit: Setting?) {
         "The flow runs off the end of your chart, so only that much is counted. Add a point with more flow."
       </Caution>
     }
-    if habit is some(today) {
-      for fault in saving.faults(today, survey.job()) key fault {
-        <Caution>{describe(fault, today)}</Caution>
-      }
-    }
   </ul>
-}
-
-fn describe(fault: Fault, today: Setting) -> Text {
-  match fault {
-    :too_little_water =>
-      "Today's setting moves only {words.volume(today.daily_liters())} a day with a dirty filter."
-    :too_little_flow => "Today's setting gives your equipment only {words.flow(today.duty.sure_flow())} with a dirty filter."
-    :breaks_quiet => "Today's setting runs in your quiet hours."
-  }
 }
 
 view Check(children: view()) {

@@ -2,6 +2,7 @@
 import icons { Icon }
 import widgets/toasts
 import ./answer { Suggestion }
+import ./day_card { DayCard }
 import ./pool
 import ./sheet { Mistakes, Sheet }
 import ./too_weak { TooWeak }
@@ -30,6 +31,9 @@ view Page() {
         }
       </div>
       <Sheet/>
+      <div class="details">
+        <DayCard/>
+      </div>
     </main>
     <toasts.ToastList/>
   </div>

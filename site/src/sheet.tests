@@ -65,7 +65,8 @@ test "a pump with set speeds gets one of them" {
 test "a habit that's too slow for the job is cheaper, and the page says why" {
   tab = open_tab("/")
   tab.type("Speed today", "1000")
-  expect tab.texts(css("#saving > *")) == ["Extra cost each month", "€1.54"]
+  expect tab.texts(css("#saving > *"))
+    == ["Extra cost each month", "€1.54", "Today's setting falls short. See “Your day”."]
   expect cautions(tab) == [
     "Today's setting moves only 30.9 m³ a day with a dirty filter.",
     "Today's setting gives your equipment only 3.8 m³/h with a dirty filter.",

@@ -1,0 +1,82 @@
+// The day's prices with the suggested hours on them, and the hours that the owner marks herself.
+import icons { Icon }
+import ./day { Day, Hour, price_units_a_euro, quarters_an_hour }
+import ./hour_picker { HourPicker }
+import ./pool
+import ./saving { Fault }
+import ./setting { Setting }
+import ./timer { Pins }
+import ./words
+
+pub view DayCard() {
+  <section aria-labelledby="day-title">
+    <header class="titled">
+      <h2 id="day-title">"Your day"</h2>
+      <ul class="legend">
+        <li class="sun">"Suggested hours"</li>
+        <li class="spare">"Cents for a kWh"</li>
+      </ul>
+    </header>
+    if pool.report is some(report) {
+      <PriceBars prices={report.survey.day} pins={report.advice.best?.pins}/>
+    }
+    <h3>
+      <Icon name={icons.moon}/>"Quiet hours" <small>"Click or drag to keep the pump off."</small>
+    </h3>
+    <HourPicker
+      class="quiet-hours"
+      label="Quiet"
+      hours={pool.entries.quiet_hours}
+      on.mark={pool.change(saved => saved.quiet_hours = value.applied_to(saved.quiet_hours))}
+    />
+    <h3>
+      <Icon name={icons.clock}/>
+      "When it runs today"
+      <small>"The saving is measured from this."</small>
+    </h3>
+    <HourPicker
+      class="habit-hours"
+      label="Runs today"
+      hours={pool.entries.habit_hours}
+      on.mark={pool.change(saved => saved.habit_hours = value.applied_to(saved.habit_hours))}
+    />
+    if pool.report is some(report) and report.habit is some(today) {
+      for fault in saving.faults(today, report.survey.job()) key fault {
+        <p class="caution"><Icon name={icons.triangle_alert}/>{describe(fault, today)}</p>
+      }
+    }
+  </section>
+}
+
+fn describe(fault: Fault, today: Setting) -> Text {
+  match fault {
+    :too_little_water =>
+      "Today's setting moves only {words.volume(today.daily_liters())} a day with a dirty filter."
+    :too_little_flow => "Today's setting gives your equipment only {words.flow(today.duty.sure_flow())} with a dirty filter."
+    :breaks_quiet => "Today's setting runs in your quiet hours."
+  }
+}
+
+view PriceBars(prices: Day, pins: Pins?) {
+  dearest = max(prices.prices.max() else 0, 1)
+
+  <div class="bars" role="img" aria-label="The price of each hour, with the suggested hours lit up">
+    for hour, price in prices.prices key hour {
+      <div class="slot" class.quiet={prices.quiet[hour]} data-hour={hour}>
+        <span class="price">"{(price * 100 + price_units_a_euro / 2) / price_units_a_euro}"</span>
+        <Bar hour={hour} percent={price * 100 / dearest} pins={pins}/>
+      </div>
+    }
+  </div>
+  <div class="axis" aria-hidden="true">
+    for hour in 0..24 by 3 { <span>"{hour.zero_pad(2)}:00"</span> }
+  </div>
+}
+
+view Bar(hour: Hour, percent: Int, pins: Pins?) {
+  <div class="bar" style.height="{percent}%">
+    for quarter in hour * quarters_an_hour..(hour + 1) * quarters_an_hour {
+      <span class.on={pins is some(set) and set[quarter]}></span>
+    }
+  </div>
+}

@@ -1,0 +1,80 @@
+import test_tabs { BrowserTab, css, open_tab }
+import ./helpers { cautions, suggestion }
+
+with test_tabs
+
+fn quiet_hours(tab: BrowserTab) -> Text {
+  tab.texts(css(".quiet-hours [aria-pressed=true]")).join(" ")
+}
+
+test "the bars show each hour's price, and the quarters that the pump runs in" {
+  tab = open_tab("/")
+  expect tab.texts(css(".price")).join(" ")
+    == "9 9 9 9 9 9 9 9 14 14 22 22 22 22 14 14 14 14 22 22 22 22 14 14"
+  expect List.filled_by(24, hour => tab.count(css("[data-hour='{hour}'] .on")))
+    == [0, 0, 0, 0, 0, 0, 0, 4, 4, 4, 4, 4, 1, 0, 4, 4, 4, 4, 0, 0, 0, 0, 0, 0]
+  expect tab.attribute(css("[data-hour='8'] .bar"), "style") == "height: 63%;"
+  expect tab.count(css(".slot.quiet")) == 9 and tab.count(css("[data-hour='22'].quiet")) == 1
+}
+
+test "a siesta moves the pump out of the afternoon" {
+  tab = open_tab("/")
+  for hour in 14..18 { tab.click("Quiet, {hour}:00") }
+  expect suggestion(tab) == ["1,250 rpm", "07:00–14:00", "18:00–20:15"]
+  expect cautions(tab) == ["Today's setting runs in your quiet hours."]
+}
+
+test "a drag clears the night, and the pump runs through midnight" {
+  tab = open_tab("/")
+  tab.drag("Quiet, 06:00", "Quiet, 00:00")
+  tab.drag("Quiet, 22:00", "Quiet, 23:00")
+  expect quiet_hours(tab) == ""
+  tab.drag("Quiet, 08:00", "Quiet, 09:00")
+  expect suggestion(tab) == ["1,250 rpm", "22:45–08:00"]
+}
+
+test "a drag can be pulled back, and ends when the button is let go" {
+  tab = open_tab("/")
+  tab.hover("Quiet, 10:00")
+  tab.pointer_down()
+  tab.hover("Quiet, 12:00")
+  tab.hover("Quiet, 11:00")
+  tab.pointer_up()
+  tab.drag("Quiet, 14:00", "Quiet, 15:00")
+  tab.hover("Quiet, 19:00")
+  expect quiet_hours(tab) == "00 01 02 03 04 05 06 10 11 14 15 22 23"
+
+  tab.press_in("Quiet, 14:00", "enter")
+  expect quiet_hours(tab) == "00 01 02 03 04 05 06 10 11 15 22 23"
+}
+
+test "a day that's all quiet has no suggestion, and can be opened again" {
+  tab = open_tab("/")
+  tab.drag("Quiet, 07:00", "Quiet, 21:00")
+  expect tab.texts(css("#too-weak h2")) == ["Every hour is a quiet hour"]
+    and tab.count(css(".bar .on")) == 0
+  tab.drag("Quiet, 07:00", "Quiet, 21:00")
+  expect suggestion(tab) == ["1,250 rpm", "07:00–12:15", "14:00–18:00"]
+}
+
+test "the saving follows today's hours, and there's none without any" {
+  tab = open_tab("/")
+  tab.click("Runs today, 17:00")
+  expect tab.texts(css(".bills dt + dd")) == ["€31.50", "€37.01", "€5.51"]
+  tab.drag("Runs today, 10:00", "Runs today, 16:00")
+  expect tab.texts(css("#saving dd"))
+    == ["Mark the hours that the pump runs today, under “Your day”."]
+}
+
+test "a drag that overshoots the row keeps what it crossed, and a tap marks one hour" {
+  tab = open_tab("/")
+  tab.hover("Quiet, 19:00")
+  tab.pointer_down()
+  tab.hover("Quiet, 21:00")
+  tab.hover(css("#day-title"))
+  tab.pointer_up()
+  tab.hover("Quiet, 09:00")
+  tab.tap("Quiet, 12:00")
+  tab.reload()
+  expect quiet_hours(tab) == "00 01 02 03 04 05 06 12 19 20 21 22 23"
+}
