@@ -17,6 +17,8 @@
 
 html, body { background: var(--wall); }
 
+.titled h2, .notice h2, .group h3 { font-family: var(--font-heading); }
+
 .page { max-width: 86rem; margin: auto; padding: 1.5rem clamp(0.75rem, 2.5vw, 2rem) 3rem; }
 
 .masthead { display: flex; flex-wrap: wrap; gap: 0.75rem 1rem; align-items: center; margin-bottom: 1.5rem; }
@@ -46,13 +48,17 @@ main { display: grid; grid-template-columns: minmax(0, 1fr); gap: 1.25rem; align
 
 .details { display: grid; grid-template-columns: minmax(0, 1fr); gap: 1.25rem; }
 .titled { display: flex; flex-wrap: wrap; gap: 0.25rem 1rem; align-items: baseline; justify-content: space-between; margin-bottom: 0.75rem; }
-.titled h2 { margin: 0; font-size: 1.4rem; }
+.titled h2 { margin: 0; font-size: 1.5rem; }
 
 .legend { display: flex; flex-wrap: wrap; gap: 0.2rem 1rem; margin: 0; padding: 0; font-size: 0.85rem; list-style: none; color: var(--muted-foreground); }
 .legend li { margin: 0; }
 .legend li::before { content: ""; display: inline-block; width: 0.7rem; height: 0.7rem; margin-right: 0.35rem; border-radius: 0.2rem; background: var(--ink); print-color-adjust: exact; }
 .sun { --ink: var(--sun); }
 .spare { --ink: var(--spare); }
+.pump { --ink: var(--pump); }
+.clean { --ink: var(--clean); }
+.dirty { --ink: var(--dirty); }
+.starved { --ink: color-mix(in srgb, var(--dirty) 11%, transparent); }
 
 /* A notice is as tall as the answer that it stands in for, so that what's below it stays still. */
 .notice { display: grid; align-content: center; min-height: 33.2rem; border-top: 0.4rem solid var(--dirty); }
@@ -68,7 +74,7 @@ main .sheet { padding-top: 0.5rem; }
 .flag { width: 0.5rem; height: 0.5rem; border-radius: 50%; background: var(--destructive); }
 .group { display: grid; gap: 0.75rem; margin-top: 1rem; }
 .group + .group { padding-top: 1rem; border-top: 1px solid var(--border); }
-.group h3 { margin: 0; font-size: 1.2rem; }
+.group h3 { margin: 0; font-size: 1.3rem; }
 .group p { margin: 0; font-size: 0.85rem; }
 .group h3 + p { margin-top: -0.6rem; }
 .group .segmented { display: flex; width: 100%; }

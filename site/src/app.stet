@@ -3,6 +3,7 @@ import icons { Icon }
 import widgets/toasts
 import ./answer { Suggestion }
 import ./day_card { DayCard }
+import ./explorer { Explorer }
 import ./pool
 import ./sheet { Mistakes, Sheet }
 import ./too_weak { TooWeak }
@@ -33,6 +34,7 @@ view Page() {
       <Sheet/>
       <div class="details">
         <DayCard/>
+        if pool.report is some(report) { <Explorer report={report}/> }
       </div>
     </main>
     <toasts.ToastList/>

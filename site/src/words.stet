@@ -1,5 +1,6 @@
 // How figures are written on the page.
 import ./day { quarters_an_hour }
+import ./setting { Outcome }
 import ./timer { Run }
 
 pub fn rpm(speed: Int) -> Text { "{speed.with_commas()} rpm" }
@@ -36,6 +37,16 @@ pub fn duration(quarters: Int) -> Text {
     (hours, 0) => "{hours.with_commas()} h"
     (0, minutes) => "{minutes} min"
     (hours, minutes) => "{hours.with_commas()} h {minutes} min"
+  }
+}
+
+// Says why a speed can't be used.
+pub fn objection(outcome: Outcome) -> Text {
+  match outcome {
+    :works(_) => ""
+    :no_flow => "No flow"
+    :too_little_flow => "Too little flow"
+    :too_long(quarters) => "Needs {duration(quarters)}"
   }
 }
 
