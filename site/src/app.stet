@@ -6,6 +6,7 @@ import ./day_card { DayCard }
 import ./explorer { Explorer }
 import ./pool
 import ./sheet { Mistakes, Sheet }
+import ./speed_table { SpeedTable }
 import ./too_weak { TooWeak }
 
 view Page() {
@@ -34,7 +35,10 @@ view Page() {
       <Sheet/>
       <div class="details">
         <DayCard/>
-        if pool.report is some(report) { <Explorer report={report}/> }
+        if pool.report is some(report) {
+          <Explorer report={report}/>
+          <SpeedTable report={report}/>
+        }
       </div>
     </main>
     <toasts.ToastList/>

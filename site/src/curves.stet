@@ -68,7 +68,9 @@ pub view Curves(survey: Survey, duty: Duty) {
         <polyline class="dirty" points={plot.plumbing_line(survey, :dirty)}/>
         <polyline class="pump" points={plot.pump_line(survey, duty.speed)}/>
       </svg>
-      <text class="note" x="8" y="{plot.y(survey.pump.chart[0].head)}%" dy="-7">"Your chart, at {words.rpm(survey.pump.top_speed)}"</text>
+      <text class="note" x="8" y="{plot.y(survey.pump.chart[0].head)}%" dy="-7">
+        "Your chart, at {words.rpm(survey.pump.top_speed)}"
+      </text>
       for point in survey.pump.chart key point.flow {
         <circle class="entered" cx="{plot.x(point.flow)}%" cy="{plot.y(point.head)}%" r="3.5"/>
       }

@@ -11,6 +11,11 @@ import ./words
 // While this is none, or isn't one of the motor's speeds, the chart follows the suggestion.
 var tried_speed: Rpm? = none
 
+pub fn show_speed(speed: Rpm) {
+  @tried_speed = speed
+  Window.scroll_to("explorer")
+}
+
 pub view Explorer(report: Report) {
   trials = report.advice.trials
   suggested = report.advice.best?.duty.speed

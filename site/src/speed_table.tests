@@ -1,0 +1,47 @@
+import test_tabs { BrowserTab, css, open_tab }
+import ./helpers { open_section }
+
+with test_tabs
+
+fn column(tab: BrowserTab, number: Int) -> List<Text> {
+  tab.texts(css("#speeds td:nth-child({number})"))
+}
+
+fn with_three_speeds() -> BrowserTab {
+  tab = open_tab("/")
+  tab.click("Two or three")
+  tab.type("Middle speed", "2000")
+  tab
+}
+
+test "each speed has its flows, its power, its hours and its cost" {
+  tab = with_three_speeds()
+  expect column(tab, 1) == ["1,000 rpm", "2,000 rpm", "2,850 rpm"]
+  expect column(tab, 2) == ["5.3 m³/h", "10.8 m³/h", "15.5 m³/h"]
+  expect column(tab, 3) == ["3.8 m³/h", "9.2 m³/h", "13.8 m³/h"]
+  expect column(tab, 4) == ["92 W", "361 W", "949 W"]
+  expect column(tab, 5) == ["–", "5 h 15 min", "3 h 30 min"]
+  expect tab.texts(css("#speeds .amount")) == ["€7.42", "€12.53"]
+  expect tab.texts(css(".best .amount")) == ["€7.42"]
+  expect tab.attribute(css(".best .track span"), "style") == "width: 59%;"
+  expect column(tab, 6)[0] == "Too little flow"
+}
+
+test "a speed that would take too long says how long" {
+  tab = with_three_speeds()
+  open_section(tab, "Pool")
+  tab.type("Turnovers", "3")
+  expect column(tab, 6)[1] == "Needs 15 h 45 min"
+}
+
+test "sorting by cost puts the speeds that are ruled out last" {
+  tab = with_three_speeds()
+  tab.click(css("#speeds th button", text: "A month"))
+  expect column(tab, 1) == ["2,000 rpm", "2,850 rpm", "1,000 rpm"]
+}
+
+test "a click on a speed shows it on the chart" {
+  tab = with_three_speeds()
+  tab.click("1,000 rpm")
+  expect tab.texts(css(".readings dd"))[0] == "1,000 rpm"
+}
