@@ -44,6 +44,7 @@
 .checks li { display: flex; gap: 0.6rem; margin: 0; }
 .checks :global(svg) { flex: none; margin-top: 0.2em; color: var(--good); }
 .caution :global(svg) { color: var(--dirty); }
+.tip :global(svg) { color: var(--pump); }
 
 @media print {
   .water, .orders h2, .orders p, .orders strong { color: black; background: none; }

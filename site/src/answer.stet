@@ -7,7 +7,7 @@ import ./setting { Setting }
 import ./timer
 import ./words
 
-pub view Suggestion(survey: Survey, best: Setting, habit: Setting?) {
+pub view Suggestion(survey: Survey, best: Setting, habit: Setting?, if_variable: Setting?) {
   <section class="answer" aria-label="Suggested setting">
     <div class="water">
       <div class="orders">
@@ -20,7 +20,10 @@ pub view Suggestion(survey: Survey, best: Setting, habit: Setting?) {
       <div class="timer"><Dial pins={best.pins} prices={survey.day}/></div>
     </div>
     <Bills survey={survey} best={best} habit={habit}/>
-    <Checks survey={survey} best={best}/>
+    <ul class="checks">
+      <Checks survey={survey} best={best}/>
+      if if_variable is some(better) { <Upgrade survey={survey} best={best} better={better}/> }
+    </ul>
   </section>
 }
 
@@ -59,33 +62,42 @@ view Bill(title: Str, setting: Setting, survey: Survey) {
 view Checks(survey: Survey, best: Setting) {
   flow = words.flow(best.duty.sure_flow())
 
-  <ul class="checks">
+  <Check>
+    "Even with a dirty filter it moves {words.volume(best.daily_liters())} a day, and the pool needs {words.volume(survey.liters)}."
+  </Check>
+  if survey.plumbing.devices.max_by(device => device.least_flow) is some(device) {
     <Check>
-      "Even with a dirty filter it moves {words.volume(best.daily_liters())} a day, and the pool needs {words.volume(survey.liters)}."
+      "The flow is at least {flow}, and “{device.name}” needs {words.flow(device.least_flow)}."
     </Check>
-    if survey.plumbing.devices.max_by(device => device.least_flow) is some(device) {
-      <Check>
-        "The flow is at least {flow}, and “{device.name}” needs {words.flow(device.least_flow)}."
-      </Check>
+  }
+  <Check>
+    if survey.day.quiet.has(true) {
+      "It's off in all of your quiet hours."
+    } else {
+      "You have no quiet hours, so it may run at any time."
     }
-    <Check>
-      if survey.day.quiet.has(true) {
-        "It's off in all of your quiet hours."
-      } else {
-        "You have no quiet hours, so it may run at any time."
-      }
-    </Check>
-    if best.duty.clean_flow > survey.plumbing.filter.rated_flow {
-      <Caution>
-        "When the filter is clean it gets {words.flow(words.rounded_up(best.duty.clean_flow))}, which is more than it's rated for."
-      </Caution>
-    }
-    if best.duty.clean_flow == survey.pump.chart_end(best.duty.speed) {
-      <Caution>
-        "The flow runs off the end of your chart, so only that much is counted. Add a point with more flow."
-      </Caution>
-    }
-  </ul>
+  </Check>
+  if best.duty.clean_flow > survey.plumbing.filter.rated_flow {
+    <Caution>
+      "When the filter is clean it gets {words.flow(words.rounded_up(best.duty.clean_flow))}, which is more than it's rated for."
+    </Caution>
+  }
+  if best.duty.clean_flow == survey.pump.chart_end(best.duty.speed) {
+    <Caution>
+      "The flow runs off the end of your chart, so only that much is counted. Add a point with more flow."
+    </Caution>
+  }
+}
+
+view Upgrade(survey: Survey, best: Setting, better: Setting) {
+  further = monthly_saving(best, better, survey.day)
+
+  if further > 0 {
+    <li class="tip">
+      <Icon name={icons.lightbulb}/>
+      "A variable-speed motor at {words.rpm(better.duty.speed)} would cost {words.euros(further)} a month less than this."
+    </li>
+  }
 }
 
 view Check(children: view()) {

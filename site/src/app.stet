@@ -24,7 +24,12 @@ view Page() {
       <div class="verdict">
         if pool.report is some(report) {
           if report.advice.best is some(best) {
-            <Suggestion survey={report.survey} best={best} habit={report.habit}/>
+            <Suggestion
+              survey={report.survey}
+              best={best}
+              habit={report.habit}
+              if_variable={report.if_variable}
+            />
           } else {
             <TooWeak survey={report.survey}/>
           }

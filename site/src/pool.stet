@@ -5,10 +5,13 @@ import ./example
 import ./field { Field }
 import ./form { Form }
 import ./problems { Problem }
-import ./reading { read_form }
+import ./reading { read_form, speeds_between }
 import ./setting { Setting }
 
-pub data Report { survey: Survey, advice: Advice, habit: Setting? }
+// `if_variable` is the best that the same pump could do with a variable motor, if it hasn't one.
+pub data Report { survey: Survey, advice: Advice, habit: Setting?, if_variable: Setting? }
+
+const usual_slowest_speed = 1000
 
 live store = storage.slot("pool", example.farmhouse())
 live read = read_form(@entries)
@@ -18,8 +21,18 @@ pub live mistakes: List<Problem> = if @read is :incomplete(found) { found } else
 
 // There's no report while the form has a mistake, so that old figures are never shown as new.
 pub live report: Report? = match @read {
-  :complete(survey, habit) => Report { survey, advice: advise(survey), habit }
+  :complete(survey, habit) => Report {
+    survey,
+    advice: advise(survey),
+    habit,
+    if_variable: if @entries.motor is :variable { none } else { best_if_variable(survey) },
+  }
   :incomplete(_) => none
+}
+
+fn best_if_variable(survey: Survey) -> Setting? {
+  speeds = speeds_between(min(usual_slowest_speed, survey.speeds[0]), survey.pump.top_speed)
+  advise(Survey { ..survey, speeds }).best
 }
 
 pub fn change(make_change: pure fn(edit Form)) { @store.change(make_change) }

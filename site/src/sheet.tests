@@ -55,6 +55,17 @@ test "a pump with one speed can only have its hours changed" {
     == ["When the filter is clean it gets 15.6 m³/h, which is more than it's rated for."]
 }
 
+test "the page says what a variable motor would save, unless that's nothing" {
+  tab = open_tab("/")
+  expect tab.texts(css(".tip")) == []
+  tab.click("One speed")
+  expect tab.texts(css(".tip"))
+    == ["A variable-speed motor at 1,250 rpm would cost €7.02 a month less than this."]
+  tab.click("Two or three")
+  tab.type("Middle speed", "1250")
+  expect tab.texts(css(".tip")) == []
+}
+
 test "a pump with set speeds gets one of them" {
   tab = open_tab("/")
   tab.click("Two or three")
