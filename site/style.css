@@ -25,6 +25,7 @@ html, body { background: var(--wall); }
 .masthead hgroup { flex: 1 1 15rem; }
 .masthead h1 { margin: 0; font-size: 1.75rem; }
 .masthead p { margin: 0; color: var(--muted-foreground); }
+.example { padding: 0.35rem 0.8rem; border-radius: 0.5rem; background: color-mix(in srgb, var(--sun) 30%, transparent); }
 
 .emblem { display: grid; place-items: center; width: 3rem; height: 3rem; border-radius: 50% 50% 0.4rem 0.4rem; color: #fffaf0; background: #b3501f; }
 .emblem svg { width: 1.6rem; height: 1.6rem; }
@@ -93,3 +94,9 @@ main .sheet { padding-top: 0.5rem; }
 .item { display: grid; gap: 0.6rem; padding: 0.75rem; border-radius: 0.6rem; background: var(--wall); }
 .item header { display: flex; gap: 0.5rem; }
 .item header input { font-weight: 600; }
+
+/* A printout is for the wall of the pump house, so it has the results and not the form. */
+@media print {
+  html, body { background: white; }
+  .sheet, .masthead .row, #speeds { display: none; }
+}

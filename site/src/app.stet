@@ -1,9 +1,12 @@
 // Finds the cheapest speed and hours for a pool's pump.
 import icons { Icon }
+import widgets/dialog
 import widgets/toasts
 import ./answer { Suggestion }
 import ./day_card { DayCard }
 import ./explorer { Explorer }
+import ./method { Method }
+import ./plumbing_panel
 import ./pool
 import ./sheet { Mistakes, Sheet }
 import ./speed_table { SpeedTable }
@@ -11,32 +14,9 @@ import ./too_weak { TooWeak }
 
 view Page() {
   <div class="page">
-    <header class="masthead">
-      <span class="emblem"><Icon name={icons.droplets}/></span>
-      <hgroup>
-        <h1>"Pool Pump Speed"</h1>
-        <p>
-          "A pump at half speed uses about a sixth of the power. Find out how slow yours can go."
-        </p>
-      </hgroup>
-    </header>
+    <Masthead/>
     <main>
-      <div class="verdict">
-        if pool.report is some(report) {
-          if report.advice.best is some(best) {
-            <Suggestion
-              survey={report.survey}
-              best={best}
-              habit={report.habit}
-              if_variable={report.if_variable}
-            />
-          } else {
-            <TooWeak survey={report.survey}/>
-          }
-        } else {
-          <Mistakes/>
-        }
-      </div>
+      <div class="verdict"><Verdict/></div>
       <Sheet/>
       <div class="details">
         <DayCard/>
@@ -44,8 +24,64 @@ view Page() {
           <Explorer report={report}/>
           <SpeedTable report={report}/>
         }
+        <Method/>
       </div>
     </main>
+    <dialog.ConfirmDialog/>
     <toasts.ToastList/>
   </div>
+}
+
+view Masthead() {
+  <header class="masthead">
+    <span class="emblem"><Icon name={icons.droplets}/></span>
+    <hgroup>
+      <h1>"Pool Pump Speed"</h1>
+      <p>
+        "At half speed, a pump draws about a sixth of the power. Find out how slow yours can go."
+      </p>
+    </hgroup>
+    <div class="row">
+      if pool.is_example {
+        <span class="example">"This is an example. Type your own figures over it."</span>
+      } else {
+        <button class="ghost" on.click={start_over()}>
+          <Icon name={icons.rotate_ccw}/>"Back to the example"
+        </button>
+      }
+      <button on.click={Window.print()}><Icon name={icons.printer}/>"Print"</button>
+    </div>
+  </header>
+}
+
+view Verdict() {
+  if pool.report is some(report) {
+    if report.advice.best is some(best) {
+      <Suggestion
+        survey={report.survey}
+        best={best}
+        habit={report.habit}
+        if_variable={report.if_variable}
+      />
+    } else {
+      <TooWeak survey={report.survey}/>
+    }
+  } else {
+    <Mistakes/>
+  }
+}
+
+action start_over() {
+  skip if running
+
+  if await dialog.confirm(
+    "Go back to the example?",
+    detail: "Your own figures will be erased.",
+    accept: "Erase them",
+    is_destructive: true,
+  ) {
+    // An Undo that's still on offer would put one of her pipes into the example.
+    plumbing_panel.remove_pipe.stop()
+    pool.start_over()
+  }
 }

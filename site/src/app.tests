@@ -1,5 +1,6 @@
 // The figures in the page tests were worked out apart from this code, with the same formulas.
 import test_tabs { css, open_tab }
+import ./helpers { open_section, suggestion }
 
 with test_tabs
 
@@ -33,4 +34,43 @@ test "the dial has a pin out for each quarter of an hour that the pump runs" {
 
   // The pin for noon to a quarter past is just beyond the bottom.
   expect tab.attribute(css(".dial rect:nth-of-type(49)"), "transform") == "rotate(181.875)"
+}
+
+test "her figures are only erased once she agrees" {
+  tab = open_tab("/")
+  example_note = "This is an example. Type your own figures over it."
+  expect tab.is_visible(example_note)
+  tab.type("Full power", "750")
+  expect not tab.is_visible(example_note)
+  tab.click("Back to the example")
+  tab.click("Cancel")
+  expect tab.value("Full power") == "750"
+
+  open_section(tab, "Plumbing")
+  tab.click("Remove pipe 1")
+  expect tab.is_visible("Undo")
+  tab.click("Back to the example")
+  tab.click("Erase them")
+  expect tab.is_visible(example_note) and not tab.is_visible("Undo")
+}
+
+test "saved text that can't be read gives the example" {
+  tab = open_tab("/")
+  tab.store(:local, "pool", `{"quiet_hours": [true]}`)
+  tab.reload()
+  expect suggestion(tab)[0] == "1,250 rpm"
+}
+
+test "every section fits a phone" {
+  tab = open_tab("/")
+  tab.resize(360, 740)
+  for section in ["Pump", "Plumbing", "Pool", "Prices"] {
+    open_section(tab, section)
+    expect not tab.overflows_horizontally(css("html"))
+  }
+}
+
+test "clicking and typing at random breaks nothing" {
+  set_time_limit(120s)
+  open_tab("/").run_random_steps(150)
 }

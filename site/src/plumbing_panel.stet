@@ -84,7 +84,7 @@ fn resize_pipe(row: Size, size: PipeSize) {
 }
 
 // Counting a pipe's fittings takes a walk round the garden, so removing it can be undone.
-action remove_pipe(row: Size) {
+pub action remove_pipe(row: Size) {
   restart if running
 
   removed = copy pool.entries.pipes[row]

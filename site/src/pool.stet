@@ -17,6 +17,7 @@ live store = storage.slot("pool", example.farmhouse())
 live read = read_form(@entries)
 
 pub live entries = @store.value
+pub live is_example = @entries == example.farmhouse()
 pub live mistakes: List<Problem> = if @read is :incomplete(found) { found } else { [] }
 
 // There's no report while the form has a mistake, so that old figures are never shown as new.
@@ -34,6 +35,8 @@ fn best_if_variable(survey: Survey) -> Setting? {
   speeds = speeds_between(min(usual_slowest_speed, survey.speeds[0]), survey.pump.top_speed)
   advise(Survey { ..survey, speeds }).best
 }
+
+pub fn start_over() { @store.set(example.farmhouse()) }
 
 pub fn change(make_change: pure fn(edit Form)) { @store.change(make_change) }
 
