@@ -48,6 +48,7 @@ main { display: grid; grid-template-columns: minmax(0, 1fr); gap: 1.25rem; align
 }
 
 .details { display: grid; grid-template-columns: minmax(0, 1fr); gap: 1.25rem; }
+[inert] { opacity: 0.35; filter: grayscale(1); }
 .titled { display: flex; flex-wrap: wrap; gap: 0.25rem 1rem; align-items: baseline; justify-content: space-between; margin-bottom: 0.75rem; }
 .titled h2 { margin: 0; font-size: 1.5rem; }
 
@@ -72,6 +73,9 @@ main { display: grid; grid-template-columns: minmax(0, 1fr); gap: 1.25rem; align
 /* The form. */
 main .sheet { padding-top: 0.5rem; }
 .sheet [role=tab] { flex: 1; }
+.nudge { position: sticky; bottom: 0; pointer-events: none; }
+.nudge p { margin: 0.75rem 0 0; padding: 0.5rem 0.75rem; border-radius: 0.5rem; color: var(--card); background: var(--destructive); }
+.sheet input { scroll-margin-bottom: 4rem; }
 .flag { width: 0.5rem; height: 0.5rem; border-radius: 50%; background: var(--destructive); }
 .group { display: grid; gap: 0.75rem; margin-top: 1rem; }
 .group + .group { padding-top: 1rem; border-top: 1px solid var(--border); }

@@ -20,9 +20,11 @@ view Page() {
       <Sheet/>
       <div class="details">
         <DayCard/>
-        if pool.report is some(report) {
-          <Explorer report={report}/>
-          <SpeedTable report={report}/>
+        if pool.charted is some(report) {
+          <div class="details" inert={pool.report is none}>
+            <Explorer report={report}/>
+            <SpeedTable report={report}/>
+          </div>
         }
         <Method/>
       </div>

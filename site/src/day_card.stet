@@ -17,8 +17,10 @@ pub view DayCard() {
         <li class="spare">"Cents for a kWh"</li>
       </ul>
     </header>
-    if pool.report is some(report) {
-      <PriceBars prices={report.survey.day} pins={report.advice.best?.pins}/>
+    if pool.charted is some(report) {
+      <div inert={pool.report is none}>
+        <PriceBars prices={report.survey.day} pins={report.advice.best?.pins}/>
+      </div>
     }
     <h3>
       <Icon name={icons.moon}/>"Quiet hours" <small>"Click or drag to keep the pump off."</small>

@@ -20,7 +20,7 @@ pub live entries = @store.value
 pub live is_example = @entries == example.farmhouse()
 pub live mistakes: List<Problem> = if @read is :incomplete(found) { found } else { [] }
 
-// There's no report while the form has a mistake, so that old figures are never shown as new.
+// There's no report while the form has a mistake.
 pub live report: Report? = match @read {
   :complete(survey, habit) => Report {
     survey,
@@ -29,6 +29,17 @@ pub live report: Report? = match @read {
     if_variable: if @entries.motor is :variable { none } else { best_if_variable(survey) },
   }
   :incomplete(_) => none
+}
+
+// The charts keep the last report, grayed out, so that the page doesn't collapse under someone who
+// has cleared a field to type in it.
+var last_report: Report? = none
+pub live charted: Report? = if @report is not none { @report } else { @last_report }
+
+task remember_report {
+  restart on @report
+
+  if @report is not none { @last_report = @report }
 }
 
 fn best_if_variable(survey: Survey) -> Setting? {

@@ -37,6 +37,12 @@ pub view Sheet() {
         :prices => <PricesPanel/>
       }
     </tabs.Panel>
+    <div class="nudge" role="status">
+      if pool.mistakes.first_where(mistake => mistake.field.section == @open_section)
+          is some(mistake) {
+        <p>{mistake.message}</p>
+      }
+    </div>
   </section>
 }
 

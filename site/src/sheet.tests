@@ -21,6 +21,8 @@ test "a mistake takes the answer away, and leads to its field" {
   tab.type("Volume", "48000")
   expect suggestion(tab) == []
   expect tab.attribute("Volume", "aria-invalid") == "true"
+  expect tab.texts(css(".nudge p")) == ["Volume needs a number from 1 to 999."]
+  expect tab.count(css("[inert] #explorer")) == 1 and tab.count(css("[inert] .bars")) == 1
   tab.reload()
   expect tab.texts(css("[role=tab]:has(.flag)")) == ["Pool"]
 
@@ -28,6 +30,7 @@ test "a mistake takes the answer away, and leads to its field" {
   expect tab.is_focused("Volume") and tab.value("Volume") == "48000"
   tab.type("Volume", "48")
   expect suggestion(tab) == farmhouse_setting and mistakes(tab) == []
+  expect tab.count(css("[inert], .nudge p")) == 0
 }
 
 test "equipment that needs more flow raises the speed, until it's removed" {
