@@ -99,6 +99,10 @@ main .sheet { padding-top: 0.5rem; }
 .item header { display: flex; gap: 0.5rem; }
 .item header input { font-weight: 600; }
 
+@media (max-width: 40rem) {
+  .masthead .row { flex: 1 1 100%; flex-wrap: nowrap; justify-content: space-between; }
+}
+
 /* A printout is for the wall of the pump house, so it has the results and not the form. */
 @media print {
   html, body { background: white; }

@@ -14,9 +14,9 @@
     linear-gradient(120deg, #0b3f5e, #0e6a8e 70%, #1686a3);
 }
 
-.orders { flex: 1 1 17rem; }
+.orders { flex: 1 1 15rem; }
 .orders h2, .orders p { margin: 0; font: 400 1.15rem var(--font-sans); color: #d5eef7; }
-.orders strong { display: block; margin-bottom: 0.9rem; font: 600 clamp(2.8rem, 5vw, 4.2rem) / 1.1 var(--font-heading); color: white; }
+.orders strong { display: block; margin-bottom: 0.9rem; font: 600 clamp(2.8rem, 4.6vw, 4.2rem) / 1.1 var(--font-heading); color: white; }
 .orders ol { display: flex; flex-wrap: wrap; gap: 0.5rem; margin: 0.6rem 0 0; padding: 0; list-style: none; }
 
 .orders li {
@@ -30,11 +30,11 @@
   background: var(--sun);
 }
 
-.timer { flex: 0 1 16rem; line-height: 0; }
+.timer { flex: 1 1 12rem; max-width: 16rem; line-height: 0; }
 
 .bills { display: flex; flex-wrap: wrap; gap: 0; margin: 0; border-bottom: 1px solid var(--border); }
-.bills > div { flex: 1 1 9rem; padding: 1.1rem 0 1.1rem clamp(1.25rem, 3vw, 2.25rem); }
-.bills > #saving { flex-basis: 14rem; }
+.bills > div { flex: 1 1 9rem; padding: 1.1rem 0.5rem 1.1rem 1.25rem; }
+.bills > #saving { flex-basis: 13rem; padding-left: clamp(1.25rem, 3vw, 2.25rem); }
 .bills dt, .bills dd { margin: 0; font-size: 0.875rem; font-weight: 400; color: var(--muted-foreground); }
 .bills > :not(.unknown) dt + dd { font: 600 2rem / 1.25 var(--font-heading); color: var(--foreground); }
 .bills > .gain dt + dd { color: var(--good); }

@@ -11,8 +11,8 @@ pub view Suggestion(survey: Survey, best: Setting, habit: Setting?, if_variable:
   <section class="answer" aria-label="Suggested setting">
     <div class="water">
       <div class="orders">
-        <h2>"Set the pump to " <strong id="speed">{words.rpm(best.duty.speed)}</strong></h2>
-        <p>"and the timer to"</p>
+        <h2>"Run the pump at " <strong id="speed">{words.rpm(best.duty.speed)}</strong></h2>
+        <p>"with the timer set to"</p>
         <ol id="runs">
           for run in timer.runs(best.pins) key run.start { <li>{words.times(run)}</li> }
         </ol>

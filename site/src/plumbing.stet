@@ -12,13 +12,13 @@ pub table PipeSize | millimeters: Int | bore: F64 {
 }
 
 // Each fitting loses `resistance` times the head of the water's speed. These are handbook values.
-pub table Fitting | label: Str         | resistance: F64 {
-  elbow           | "90° elbows"       | 0.9
-  bend            | "45° bends"        | 0.4
-  tee             | "Tees"             | 1.8
-  valve           | "Open valves"      | 0.2
-  check_valve     | "Check valves"     | 2.5
-  opening         | "Skimmers or jets" | 2.0
+pub table Fitting | label: Str       | resistance: F64 {
+  elbow           | "90° elbows"     | 0.9
+  bend            | "45° bends"      | 0.4
+  tee             | "Tees"           | 1.8
+  valve           | "Open valves"    | 0.2
+  check_valve     | "Check valves"   | 2.5
+  opening         | "Skimmers, jets" | 2.0
 }
 
 // The flow is shared equally by `lines` pipes side by side, each with this length and these

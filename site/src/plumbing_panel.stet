@@ -7,6 +7,16 @@ import ./pool
 
 pub view PlumbingPanel() {
   <Group
+    title="The filter"
+    help="Give the pressure that it loses at its rated flow. By the time that it's due for a backwash, that has usually risen by 0.4 to 0.6 bar."
+  >
+    <div class="trio">
+      <Entry field={:filter_flow}/>
+      <Entry field={:clean_loss}/>
+      <Entry field={:dirty_loss}/>
+    </div>
+  </Group>
+  <Group
     title="The pipes"
     help="Follow the water from the pool and back. For lines that run side by side, give the length and the fittings of one."
   >
@@ -17,16 +27,6 @@ pub view PlumbingPanel() {
       placeholder="0"
       hint="Only for water that comes out above the pool, as from a fountain."
     />
-  </Group>
-  <Group
-    title="The filter"
-    help="Give the pressure that it loses at its rated flow. By the time that it's due for a backwash, that has usually risen by 0.4 to 0.6 bar."
-  >
-    <div class="trio">
-      <Entry field={:filter_flow}/>
-      <Entry field={:clean_loss}/>
-      <Entry field={:dirty_loss}/>
-    </div>
   </Group>
 }
 

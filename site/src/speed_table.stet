@@ -6,6 +6,7 @@ import ./explorer
 import ./pool { Report }
 import ./pump { Rpm }
 import ./saving
+import ./setting { Setting }
 import ./timer
 import ./words
 
@@ -22,7 +23,7 @@ pub data SpeedRow {
 pub SpeedRow is fields.Fields
 
 fn row_for(trial: Trial, report: Report) -> SpeedRow {
-  setting = if trial.outcome is :works(found) { some(found) } else { none }
+  setting: read Setting? = if trial.outcome is :works(found) { some(found) } else { none }
   SpeedRow {
     speed: trial.duty.speed,
     clean: trial.duty.clean_flow,
