@@ -24,10 +24,19 @@ pub fn read_prices(text: Str) -> HourlyEntries {
   prices
 }
 
-// A comma is a decimal mark, unless it comes before a space or the line's decimals have points.
+// A comma is a decimal mark, unless it ends a word or the word's decimals have points.
 fn numbers_in(line: Str) -> List<Text> {
-  var spaced = line.replace(", ", " ").replace("−", "-")
-  if line.has('.') { spaced = spaced.replace(",", " ") }
-  for mark in [";", "€", "\"", "\u{a0}"] { spaced = spaced.replace(mark, " ") }
-  spaced.words().list().filter(word => read_number(word) is not none).map(word => Text(word))
+  var spaced = line.replace("−", "-")
+  for mark in [", ", ";", "€", "\"", "\u{a0}"] { spaced = spaced.replace(mark, " ") }
+
+  var found = List<Text>()
+  for word in spaced.words() {
+    if word.has('.') {
+      for part in word.split(',') { found.push(part) }
+    } else {
+      found.push(word)
+    }
+  }
+
+  found.filter(word => read_number(word) is not none)
 }

@@ -24,3 +24,7 @@ test "a price for a megawatt hour is refused, and so is a negative one" {
   expect read_prices("0.1 ".repeat(23) + "132.5") fails :out_of_range("132.5")
   expect read_prices("0.1 ".repeat(23) + "−0.01") fails :out_of_range("-0.01")
 }
+
+test "a date with points in it doesn't split a price at its comma" {
+  expect read_prices("08.01.2027 0,004\n".repeat(24)).all(price => price == "0,004")
+}
