@@ -64,3 +64,11 @@ test "a pump that moves nothing has no crossing" {
   expect readings(tab) == ["2,850 rpm", "0.0 m³/h", "0.0 m³/h", "682 W", "No flow"]
   expect tab.count(css(".crossing")) == 0
 }
+
+test "her own points are marked, and the bar of losses is to scale" {
+  tab = open_tab("/")
+  third = css("circle.entered:nth-of-type(3)")
+  expect tab.attribute(third, "cx") == "48%" and tab.attribute(third, "cy") == "25%"
+  expect tab.attribute(css(".shares .loss-0"), "style") == "flex-grow: 1780;"
+  expect tab.attribute(css(".shares .loss-2"), "style") == "flex-grow: 489;"
+}

@@ -36,10 +36,11 @@ test "a new pipe counts once it has a length, and so do its fittings" {
 
 test "a pipe that's removed can be put back in its place, and the last one has to stay" {
   tab = open_plumbing()
+  tab.type("Pipe 1 name", "Under the terrace")
   tab.click("Remove pipe 1")
   expect tab.value("Pipe 1 name") == "Filter back to pool" and tab.is_disabled("Remove pipe 1")
   tab.click("Undo")
-  expect tab.value("Pipe 1 name") == "Skimmers to pump"
+  expect tab.value("Pipe 1 name") == "Under the terrace"
   expect speed_and_bill(tab) == ["1,250 rpm", "€5.51"]
 
   tab.click("Remove pipe 2")

@@ -44,6 +44,8 @@ test "equipment that needs more flow raises the speed, until it's removed" {
   expect suggestion(tab) == ["2,000 rpm", "07:00–10:00", "14:00–16:15"]
   expect tab.is_visible("The flow is at least 9.2 m³/h, and “Heat pump” needs 9.0 m³/h.")
 
+  tab.click("Add equipment")
+  tab.click("Remove equipment 3")
   tab.click("Remove equipment 1")
   expect tab.value("Equipment 1 name") == "Heat pump"
     and tab.value("Equipment 1 minimum flow") == "9"

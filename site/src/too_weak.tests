@@ -43,3 +43,11 @@ test "equipment that the pump can't feed gets no suggestion" {
     "At full speed, it gives 14.1 m³/h through a dirty filter. Your equipment needs 20.0 m³/h.",
   ]
 }
+
+test "a pump isn't blamed for a chart that stops short" {
+  tab = with_pool_field("Volume", "150")
+  open_section(tab, "Pump")
+  for _ in 0..3 { tab.click("Remove point 3") }
+  expect report(tab).last()
+    == "The flow runs off the end of your chart, so only that much is counted. Add a point with more flow."
+}
