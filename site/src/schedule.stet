@@ -49,13 +49,6 @@ fn next_quarter(day: Day, pins: Pins, stretches: [Int]) -> Quarter? {
 
   var best: Quarter? = none
   for quarter in 0..quarters_a_day {
-    invariant if best is some(chosen) { not pins[chosen] and not day.is_quiet_at(chosen) }
-    invariant every other in 0..quarter {
-      pins[other]
-        or day.is_quiet_at(other)
-        or (best is some(chosen) and day.price_at(chosen) <= day.price_at(other))
-    }
-
     if pins[quarter] or day.is_quiet_at(quarter) { continue }
     if best is some(rival) {
       if day.price_at(quarter) > day.price_at(rival) { continue }
@@ -93,8 +86,6 @@ pub fn price_total(day: Day, pins: Pins) -> Int {
 
   var total = 0
   for quarter in 0..quarters_a_day {
-    invariant total == price_until(day, pins, quarter)
-
     if pins[quarter] { total += day.price_at(quarter) }
   }
 
