@@ -1,22 +1,46 @@
 // What the page promises about its suggestion, from the survey that goes in to the speed and the
 // times that come out. Each of these is proved for every survey.
+//
+// They're worded with the survey's own fields and plain numbers, and not with the search's helpers
+// or constants, so that a slip in one of those can't change a promise along with the code.
 import ./advice { Survey, advise }
-import ./duty { crossing }
+import ./duty { crossing, duty_at }
 import ./plumbing { FilterState }
 import ./pump { Rpm }
 import ./saving
 import ./schedule
 import ./setting { Setting, does_job }
-import ./timer { Pins, quarters_on, runs }
+import ./timer { Pins, runs }
 
-// The speed is one that the motor has. Whatever state the filter is in, the day's water is moved,
-// and no equipment is starved.
-pub proof fn suggestion_does_the_job(survey: Survey, state: FilterState) {
+// In this state of the filter, the day's water is moved and no equipment is starved.
+spec fn serves_pool(survey: Survey, speed: Rpm, pins: Pins, state: FilterState) -> Bool {
+  flow = crossing(survey.pump, survey.plumbing, speed, state)
+  flow * pins.count(is_set => is_set) >= 4 * survey.liters
+    and every device in survey.plumbing.devices { flow >= device.least_flow }
+}
+
+// This speed and timer keep all of the brief's rules.
+pub spec fn would_do(survey: Survey, speed: Rpm, pins: Pins) -> Bool {
+  serves_pool(survey, speed, pins, :clean)
+    and serves_pool(survey, speed, pins, :dirty)
+    and every quarter in 0..96 { not (pins[quarter] and survey.day.quiet[quarter / 4]) }
+}
+
+spec fn prices_paid(survey: Survey, pins: Pins, end: Int) -> Int {
+  require 0 <= end <= 96
+
+  range_list(0, end).sum(quarter => if pins[quarter] { survey.day.prices[quarter / 4] } else { 0 })
+}
+
+// A day's cost is the power times the price of each quarter of an hour that the pump runs in.
+pub spec fn cost_of(survey: Survey, speed: Rpm, pins: Pins) -> Int {
+  duty_at(survey.pump, survey.plumbing, speed).watts * prices_paid(survey, pins, 96)
+}
+
+// The speed is one that the motor has, and with its timer it keeps every rule.
+pub proof fn suggestion_does_the_job(survey: Survey) {
   claim if advise(survey).best is some(best) {
-    flow = crossing(survey.pump, survey.plumbing, best.duty.speed, state)
-    survey.speeds.has(best.duty.speed)
-      and flow * quarters_on(best.pins) / 4 >= survey.liters
-      and every device in survey.plumbing.devices { flow >= device.least_flow }
+    survey.speeds.has(best.duty.speed) and would_do(survey, best.duty.speed, best.pins)
   }
 }
 
@@ -31,12 +55,13 @@ pub proof fn suggestion_keeps_quiet(survey: Survey, quarter: Int) {
 // If any speed and timer would do the job, the pump isn't called too weak, and the suggestion costs
 // no more than they would.
 pub proof fn nothing_beats_the_suggestion(survey: Survey, speed: Rpm, pins: Pins) {
-  require survey.speeds.has(speed) and does_job(survey.job(), survey.duty_at(speed), pins)
+  require survey.speeds.has(speed) and would_do(survey, speed, pins)
   claim advise(survey).best is some(best)
-    and best.daily_cost(survey.day)
-      <= survey.duty_at(speed).watts * schedule.price_total(survey.day, pins)
+    and cost_of(survey, best.duty.speed, best.pins) <= cost_of(survey, speed, pins)
 
   setting.no_timer_is_cheaper(survey.job(), survey.duty_at(speed), pins)
+  prices_agree(survey, pins, 96)
+  if advise(survey).best is some(best) { prices_agree(survey, best.pins, 96) }
 }
 
 // Taking the advice never raises the bill, unless the owner's own setting was breaking a rule.
@@ -45,5 +70,12 @@ pub proof fn a_sound_habit_never_loses(survey: Survey, habit: Setting) {
   require saving.faults(habit, survey.job()).is_empty()
   claim advise(survey).best is some(best) and saving.monthly_saving(habit, best, survey.day) >= 0
 
-  nothing_beats_the_suggestion(survey, habit.duty.speed, habit.pins)
+  setting.no_timer_is_cheaper(survey.job(), habit.duty, habit.pins)
+}
+
+proof fn prices_agree(survey: Survey, pins: Pins, end: Int) {
+  require 0 <= end <= 96
+  claim schedule.price_until(survey.day, pins, end) == prices_paid(survey, pins, end)
+
+  if end > 0 { prices_agree(survey, pins, end - 1) }
 }
