@@ -28,8 +28,10 @@ fn can_push(pump: Pump, plumbing: Plumbing, speed: Rpm, state: FilterState, flow
 pub fn crossing(pump: Pump, plumbing: Plumbing, speed: Rpm, state: FilterState) -> Flow {
   // The pump can push this flow, and either can't push a liter more or has run out of chart.
   claim result <= pump.chart_end(speed)
-  claim result == 0 or can_push(pump, plumbing, speed, state, result)
-  claim if result < pump.chart_end(speed) { not can_push(pump, plumbing, speed, state, result + 1) }
+  claim result == 0 or pump.head(speed, result) > plumbing.head(state, result)
+  claim if result < pump.chart_end(speed) {
+    not (pump.head(speed, result + 1) > plumbing.head(state, result + 1))
+  }
 
   end = pump.chart_end(speed)
   var enough = 0, too_much = end + 1

@@ -31,6 +31,30 @@ test "the flow stops at the end of the chart" {
   expect crossing(straight_pump, open, 1500, :clean) == 8000
 }
 
+// The search only proves that it stops at a crossing, so this looks for a second one.
+test "the pump can push every flow below the crossing, and none above it" (
+  drops: [u8; 3],
+  size: PipeSize,
+  meters: u8,
+  lift: u8,
+  state: FilterState,
+  slowing: u8,
+) {
+  var chart: List<Point> = [Point { flow: 500, head: 20.0 }]
+  for at, drop in drops {
+    chart.push(Point { flow: 1000 * (at + 1), head: chart[at].head - F64(drop) / 40.0 })
+  }
+
+  pump = Pump { ..straight_pump, chart }
+  pipe = Pipe { size, meters: F64(meters) * 2.0, lines: 1, fittings: [(:elbow, 20)] }
+  plumbing = Plumbing { ..lifting(F64(lift) / 20.0), pipes: [pipe] }
+  speed = 3000 - 10 * Int(slowing)
+  found = crossing(pump, plumbing, speed, state)
+  for flow in 1..=speed {
+    expect (pump.head(speed, flow) > plumbing.head(state, flow)) == (flow <= found)
+  }
+}
+
 test "dirt never adds flow, and speed never takes it away" (
   size: PipeSize,
   meters: u8,

@@ -23,6 +23,12 @@ fn Pump.ratio(self, speed: Rpm) -> F64 { F64(speed) / F64(@top_speed) }
 
 // The chart says nothing about flows beyond its last point, so the pump isn't credited with them.
 pub fn Pump.chart_end(self, speed: Rpm) -> Flow {
+  // It's the last point's flow in proportion to the speed, rounded down. Only a speed above the
+  // chart's own can reach the most that a Flow holds.
+  spec scaled = @chart[@chart.size - 1].flow * speed
+  claim result * @top_speed <= scaled
+  claim scaled < (result + 1) * @top_speed or (result == 500_000 and speed > @top_speed)
+
   min(@chart[@chart.size - 1].flow * speed / @top_speed, water.max_flow)
 }
 
