@@ -5,15 +5,24 @@ import ./plumbing { Plumbing }
 import ./pump { Pump, Rpm }
 import ./schedule
 import ./setting { DailyLiters, Job, Outcome, Setting, does_job, try_duty }
+import ./shortfall { Shortfall, shortfall_of }
 import ./timer { Pins }
 
 // Everything that's known about the pool. `speeds` are those that the motor can be set to.
 pub data Survey { pump: Pump, speeds: List<Rpm>, plumbing: Plumbing, liters: DailyLiters, day: Day }
+  where speeds.has(pump.top_speed)
 
 pub data Trial { duty: Duty, outcome: Outcome }
 
-// There's a trial for each speed. `best` is none if the pump is too weak for the job.
-pub data Advice { trials: List<Trial>, best: Setting? }
+// A pump that's too weak has the shortfall of its full speed, since that has the best chance.
+pub type Verdict = suggest(Setting) | too_weak(Shortfall)
+
+// There's a trial for each speed.
+pub data Advice { trials: List<Trial>, verdict: Verdict }
+
+pub fn Advice.best(self) -> read Setting? {
+  if @verdict is :suggest(best) { some(best) } else { none }
+}
 
 pub fn Survey.job(self) -> Job {
   Job { liters: @liters, least_flow: @plumbing.least_flow(), day: @day }
@@ -26,10 +35,26 @@ fn Survey.try_speed(self, speed: Rpm) -> Trial {
   Trial { duty, outcome: try_duty(@job(), duty) }
 }
 
+fn Survey.try_every_speed(self) -> List<Trial> {
+  claim any trial in result { trial.outcome == try_duty(@job(), @duty_at(@pump.top_speed)) }
+  claim never panics
+
+  @speeds.map(speed => @try_speed(speed))
+}
+
 pub fn advise(survey: Survey) -> Advice {
-  trials = survey.speeds.map(speed => survey.try_speed(speed))
-  best = cheapest(trials, survey.day)
-  Advice { trials, best }
+  // Every survey gets a suggestion, or else a reason.
+  claim never panics
+  claim terminates
+
+  trials = survey.try_every_speed()
+  if cheapest(trials, survey.day) is some(best) {
+    return Advice { trials, verdict: :suggest(best) }
+  }
+
+  // Full speed was among those that were tried, so it does fall short.
+  shortfall = shortfall_of(survey.job(), survey.duty_at(survey.pump.top_speed)) else never
+  Advice { trials, verdict: :too_weak(shortfall) }
 }
 
 // Of two that cost the same, this takes the earlier, which is the slower and the quieter.

@@ -58,15 +58,14 @@ view Masthead() {
 
 view Verdict() {
   if pool.report is some(report) {
-    if report.advice.best is some(best) {
-      <Suggestion
+    match report.advice.verdict {
+      :suggest(best) => <Suggestion
         survey={report.survey}
         best={best}
         habit={report.habit}
         if_variable={report.if_variable}
       />
-    } else {
-      <TooWeak survey={report.survey}/>
+      :too_weak(shortfall) => <TooWeak survey={report.survey} shortfall={shortfall}/>
     }
   } else {
     <Mistakes/>

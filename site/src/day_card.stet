@@ -19,7 +19,7 @@ pub view DayCard() {
     </header>
     if pool.charted is some(report) {
       <div inert={pool.report is none}>
-        <PriceBars prices={report.survey.day} pins={report.advice.best?.pins}/>
+        <PriceBars prices={report.survey.day} pins={report.advice.best()?.pins}/>
       </div>
     }
     <h3>
@@ -59,7 +59,7 @@ fn describe(fault: Fault, today: Setting) -> Text {
   }
 }
 
-view PriceBars(prices: Day, pins: Pins?) {
+view PriceBars(prices: Day, pins: read Pins?) {
   dearest = max(prices.prices.max() else 0, 1)
 
   <div class="bars" role="img" aria-label="The price of each hour, with the suggested hours lit up">
@@ -75,7 +75,7 @@ view PriceBars(prices: Day, pins: Pins?) {
   </div>
 }
 
-view Bar(hour: Hour, percent: Int, pins: Pins?) {
+view Bar(hour: Hour, percent: Int, pins: read Pins?) {
   <div class="bar" style.height="{percent}%">
     for quarter in hour * quarters_an_hour..(hour + 1) * quarters_an_hour {
       <span class.on={pins is some(set) and set[quarter]}></span>

@@ -14,6 +14,7 @@ pub fn duty_at(pump: Pump, plumbing: Plumbing, speed: Rpm) -> Duty {
   claim result.speed == speed
   claim result.clean_flow == crossing(pump, plumbing, speed, :clean)
   claim result.dirty_flow == crossing(pump, plumbing, speed, :dirty)
+  claim never panics
 
   clean_flow = crossing(pump, plumbing, speed, :clean)
   dirty_flow = crossing(pump, plumbing, speed, :dirty)

@@ -18,7 +18,7 @@ pub fn show_speed(speed: Rpm) {
 
 pub view Explorer(report: Report) {
   trials = report.advice.trials
-  suggested = report.advice.best?.duty.speed
+  suggested = report.advice.best()?.duty.speed
   position = trials.find_where(trial => @tried_speed == trial.duty.speed)
     else trials.find_where(trial => suggested == trial.duty.speed)
     else trials.size - 1

@@ -44,7 +44,7 @@ task remember_report {
 
 fn best_if_variable(survey: Survey) -> Setting? {
   speeds = speeds_between(min(usual_slowest_speed, survey.speeds[0]), survey.pump.top_speed)
-  advise(Survey { ..survey, speeds }).best
+  advise(Survey { ..survey, speeds }).best()
 }
 
 pub fn start_over() { @store.set(example.farmhouse()) }

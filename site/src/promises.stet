@@ -39,7 +39,7 @@ pub spec fn cost_of(survey: Survey, speed: Rpm, pins: Pins) -> Int {
 
 // The speed is one that the motor has, and with its timer it keeps every rule.
 pub proof fn suggestion_does_the_job(survey: Survey) {
-  claim if advise(survey).best is some(best) {
+  claim if advise(survey).verdict is :suggest(best) {
     survey.speeds.has(best.duty.speed) and would_do(survey, best.duty.speed, best.pins)
   }
 }
@@ -47,7 +47,7 @@ pub proof fn suggestion_does_the_job(survey: Survey) {
 // Nobody is woken. That the same runs never overlap is claimed by `timer.runs`.
 pub proof fn suggestion_keeps_quiet(survey: Survey, quarter: Int) {
   require 0 <= quarter < 96 and survey.day.quiet[quarter / 4]
-  claim if advise(survey).best is some(best) {
+  claim if advise(survey).verdict is :suggest(best) {
     every run in runs(best.pins) { not run.covers(quarter) }
   }
 }
@@ -56,19 +56,45 @@ pub proof fn suggestion_keeps_quiet(survey: Survey, quarter: Int) {
 // no more than they would.
 pub proof fn nothing_beats_the_suggestion(survey: Survey, speed: Rpm, pins: Pins) {
   require survey.speeds.has(speed) and would_do(survey, speed, pins)
-  claim advise(survey).best is some(best)
+  claim advise(survey).verdict is :suggest(best)
     and cost_of(survey, best.duty.speed, best.pins) <= cost_of(survey, speed, pins)
 
   setting.no_timer_is_cheaper(survey.job(), survey.duty_at(speed), pins)
   prices_agree(survey, pins, 96)
-  if advise(survey).best is some(best) { prices_agree(survey, best.pins, 96) }
+  if advise(survey).verdict is :suggest(best) { prices_agree(survey, best.pins, 96) }
+}
+
+// When the pump is called too weak, the reason that's given is true of its full speed.
+pub proof fn the_reason_is_true(survey: Survey) {
+  claim if advise(survey).verdict is :too_weak(reason) {
+    flow = min(
+      crossing(survey.pump, survey.plumbing, survey.pump.top_speed, :clean),
+      crossing(survey.pump, survey.plumbing, survey.pump.top_speed, :dirty),
+    )
+
+    match reason {
+      :no_flow => flow == 0
+      :too_little_flow(given, needed) => given == flow
+        and flow < needed
+        and any device in survey.plumbing.devices { device.least_flow == needed }
+      :too_little_water(liters) => liters == 24 * flow and liters < survey.liters
+      :too_few_hours(needed, open, hours) => open
+          == 4 * survey.day.quiet.count(is_quiet => not is_quiet)
+        and open < needed <= 96
+        and flow * (needed - 1) < 4 * survey.liters <= flow * needed
+        and open + 4 * (hours - 1) < needed <= open + 4 * hours
+    }
+  }
+
+  four_pins_an_hour(survey, 24)
 }
 
 // Taking the advice never raises the bill, unless the owner's own setting was breaking a rule.
 pub proof fn a_sound_habit_never_loses(survey: Survey, habit: Setting) {
   require survey.speeds.has(habit.duty.speed) and habit.duty == survey.duty_at(habit.duty.speed)
   require saving.faults(habit, survey.job()).is_empty()
-  claim advise(survey).best is some(best) and saving.monthly_saving(habit, best, survey.day) >= 0
+  claim advise(survey).verdict is :suggest(best)
+    and saving.monthly_saving(habit, best, survey.day) >= 0
 
   setting.no_timer_is_cheaper(survey.job(), habit.duty, habit.pins)
 }
@@ -78,4 +104,12 @@ proof fn prices_agree(survey: Survey, pins: Pins, end: Int) {
   claim schedule.price_until(survey.day, pins, end) == prices_paid(survey, pins, end)
 
   if end > 0 { prices_agree(survey, pins, end - 1) }
+}
+
+proof fn four_pins_an_hour(survey: Survey, end: Int) {
+  require 0 <= end <= 24
+  claim schedule.open_pins(survey.day)[..4 * end].count(is_set => is_set)
+    == 4 * survey.day.quiet[..end].count(is_quiet => not is_quiet)
+
+  if end > 0 { four_pins_an_hour(survey, end - 1) }
 }

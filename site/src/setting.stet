@@ -36,6 +36,7 @@ pub spec fn does_job(job: Job, duty: Duty, pins: Pins) -> Bool {
 
 pub fn try_duty(job: Job, duty: Duty) -> Outcome {
   claim if result is :works(setting) { setting.duty == duty and does_job(job, duty, setting.pins) }
+  claim never panics
 
   flow = duty.sure_flow()
   if flow == 0 { return :no_flow }

@@ -79,7 +79,7 @@ pub view SpeedTable(report: Report) {
           else => <Cost
             row={row}
             dearest={@dearest}
-            is_best={report.advice.best?.duty.speed == row.speed}
+            is_best={report.advice.best()?.duty.speed == row.speed}
           />
         }
       }
