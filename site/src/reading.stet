@@ -3,6 +3,7 @@ import ./advice { Survey }
 import ./day { Day, hours_a_day }
 import ./field { Field }
 import ./form { Form }
+import ./meaning { is_her_day, is_her_equipment, is_her_water, typed }
 import ./plumbing { Device, Filter, Fitting, Pipe, Plumbing }
 import ./problems { Problem, chart_rows, point_flow, price_field, problems_in }
 import ./pump { Point, Pump, Rpm }
@@ -17,6 +18,12 @@ pub const speed_step = 50
 pub type Reading = complete(survey: Survey, habit: Setting?) | incomplete(List<Problem>)
 
 pub fn read_form(form: Form) -> Reading {
+  claim if result is :complete(survey, _) {
+    is_her_water(form, survey.liters)
+      and is_her_equipment(form, survey.plumbing.devices)
+      and is_her_day(form, survey.day)
+  }
+
   found = problems_in(form)
   if not found.is_empty() { return :incomplete(found) }
 
@@ -33,10 +40,16 @@ pub fn read_form(form: Form) -> Reading {
 
 // Returns a field's number in smaller units, of which `scale` make one.
 fn whole(form: Form, field: Field, scale: Int = 1) -> Int {
+  claim if not field.is_optional and not field.is_whole {
+    typed(field.text_in(form), scale) == result
+  }
+
   (field.checked_in(form) * F64(scale)).round().to_int_clamped()
 }
 
 fn read_daily_liters(form: Form) -> Int {
+  claim is_her_water(form, result)
+
   volume = whole(form, :volume, scale: liters_a_cubic_meter)
   (volume * whole(form, :turnovers, scale: 1_000_000)).ceil_div(1_000_000)
 }
@@ -66,8 +79,20 @@ fn read_speeds(form: Form) -> List<Rpm> {
 
 // Today's speed is tried even if it's between two steps, so that the suggestion is never worse.
 pub fn speeds_between(low: Rpm, top: Rpm, also: Rpm? = none) -> List<Rpm> {
+  claim every speed: Rpm {
+    result.has(speed)
+      == (low <= speed <= top
+        and (speed % 50 == 0 or speed == low or speed == top or also == speed))
+  }
+
   var speeds = List<Rpm>()
-  for speed in low..=top {
+  for speed in low..top + 1 {
+    invariant every other: Rpm {
+      speeds.has(other)
+        == (low <= other < speed
+          and (other % 50 == 0 or other == low or other == top or also == other))
+    }
+
     if speed % speed_step == 0 or speed == low or speed == top or also == speed {
       speeds.push(speed)
     }
@@ -77,6 +102,8 @@ pub fn speeds_between(low: Rpm, top: Rpm, also: Rpm? = none) -> List<Rpm> {
 }
 
 fn read_plumbing(form: Form) -> Plumbing {
+  claim is_her_equipment(form, result.devices)
+
   var pipes = List<Pipe>(), devices = List<Device>()
   for row, _ in form.pipes { pipes.push(read_pipe(form, row)) }
   for row, device in form.devices {
@@ -102,6 +129,8 @@ fn read_pipe(form: Form, row: Size) -> Pipe {
 }
 
 fn read_device(form: Form, row: Size) -> Device {
+  claim row < form.devices.size and typed(form.devices[row].least_flow, 1000) == result.least_flow
+
   name = form.devices[row].name.trim()
   Device {
     name: if name.is_empty() { "Equipment {row + 1}" } else { name },
@@ -111,6 +140,8 @@ fn read_device(form: Form, row: Size) -> Device {
 }
 
 fn read_day(form: Form) -> Day {
+  claim is_her_day(form, result)
+
   Day {
     prices: List.filled_by(
       hours_a_day,
