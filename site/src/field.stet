@@ -118,6 +118,16 @@ pub fn Field.checked_in(self, form: Form) -> F64 {
   @number_in(form) else panic("the field wasn't checked")
 }
 
+// Returns a checked field's number in smaller units, of which `scale` make one.
+pub fn Field.whole_in(self, form: Form, scale: Int = 1) -> Int {
+  claim if not (@is_optional and @text_in(form).is_blank()) {
+    read_number(@text_in(form), @is_whole) is some(number)
+      and result == (number * F64(scale)).round().to_int_clamped()
+  }
+
+  (@checked_in(form) * F64(scale)).round().to_int_clamped()
+}
+
 // The chart's limits depend on its units.
 pub fn Field.high_in(self, form: Form) -> F64 {
   match self {

@@ -2,10 +2,14 @@
 //
 // It's worded with the form's own boxes and plain numbers, and not with `Field` or the reader's
 // helpers, so that a slip in those can't change it too. All that they share is `read_number`.
+import ./advice { Survey }
 import ./day { Day }
+import ./duty { duty_at }
 import ./field { read_number }
 import ./form { Form }
 import ./plumbing { Device }
+import ./pump { Rpm }
+import ./setting { Setting }
 
 // The number in a box, to the nearest of the smaller units of which `scale` make one.
 pub spec fn typed(text: Str, scale: Int) -> Int? {
@@ -48,4 +52,52 @@ pub spec fn is_her_day(form: Form, day: Day) -> Bool {
   day.quiet == form.quiet_hours and every hour in 0..24 {
     typed(price_box(form, hour) else "", 1_000_000) == day.prices[hour]
   }
+}
+
+pub spec fn typed_whole(text: Str) -> Int? {
+  number = try read_number(text, is_whole: true)
+  (number * 1.0).round().to_int_clamped()
+}
+
+pub spec fn todays_speed(form: Form) -> Int? {
+  is_given = form.motor is not :single and not form.habit_speed.is_blank()
+  typed_whole(if is_given { form.habit_speed } else { form.top_speed })
+}
+
+// A variable motor offers every 50 rpm, and its slowest, its fastest and today's speed.
+pub spec fn motor_offers(form: Form, speed: Int) -> Bool {
+  match form.motor {
+    :single => typed_whole(form.top_speed) == speed
+    :stepped => typed_whole(form.top_speed) == speed
+      or typed_whole(form.low_speed) == speed
+      or (not form.middle_speed.is_blank() and typed_whole(form.middle_speed) == speed)
+    :variable => typed_whole(form.low_speed) is some(low)
+      and typed_whole(form.top_speed) is some(top)
+      and low <= speed <= top
+      and (speed % 50 == 0 or speed == low or speed == top or todays_speed(form) == speed)
+  }
+}
+
+pub spec fn offers_full_and_todays_speed(form: Form) -> Bool {
+  typed_whole(form.top_speed) is some(top)
+    and motor_offers(form, top)
+    and todays_speed(form) is some(today)
+    and motor_offers(form, today)
+}
+
+// The speeds to try are just those that her motor offers. They include full speed and today's.
+pub spec fn are_her_speeds(form: Form, survey: Survey) -> Bool {
+  typed_whole(form.top_speed) == survey.pump.top_speed
+    and survey.speeds.has(survey.pump.top_speed)
+    and any speed in survey.speeds { todays_speed(form) == speed }
+    and every speed: Rpm { survey.speeds.has(speed) == motor_offers(form, speed) }
+}
+
+// The saving is measured from today's speed, in just the hours that she marked.
+pub spec fn is_her_habit(form: Form, survey: Survey, habit: Setting?) -> Bool {
+  today = habit else return not form.habit_hours.has(true)
+  form.habit_hours.has(true)
+    and todays_speed(form) == today.duty.speed
+    and today.duty == duty_at(survey.pump, survey.plumbing, today.duty.speed)
+    and every quarter in 0..96 { today.pins[quarter] == form.habit_hours[quarter / 4] }
 }

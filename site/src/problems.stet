@@ -2,6 +2,7 @@
 import ./day { hours_a_day }
 import ./field { Field }
 import ./form { Form }
+import ./meaning { offers_full_and_todays_speed, todays_speed }
 import ./plumbing { Fitting }
 import ./tariff
 
@@ -9,6 +10,8 @@ pub data Problem { field: Field, message: Text }
 
 // Fields are compared with each other only once they all hold numbers.
 pub fn problems_in(form: Form) -> List<Problem> {
+  claim if result.is_empty() { form.motor is :single or offers_full_and_todays_speed(form) }
+
   unread = fields_in_use(form).filter_map(field => entry_problem(form, field))
   if not unread.is_empty() { return unread }
 
@@ -100,15 +103,26 @@ fn pair_problem(form: Form, left: Size, right: Size) -> Problem? {
   none
 }
 
+// A blank means that she runs it at full speed.
+pub fn habit_speed(form: Form) -> Int {
+  claim todays_speed(form) == result
+
+  is_flat_out = form.motor is :single or form.habit_speed.is_blank()
+  if is_flat_out { Field.top_speed.whole_in(form) } else { Field.habit_speed.whole_in(form) }
+}
+
 fn speed_problem(form: Form) -> Problem? {
+  claim if result is none and form.motor is not :single { offers_full_and_todays_speed(form) }
+
   if form.motor is :single { return none }
 
-  (low, top) = (Field.low_speed.checked_in(form), Field.top_speed.checked_in(form))
+  (low, top) = (Field.low_speed.whole_in(form), Field.top_speed.whole_in(form))
   if low >= top {
     return Problem { field: :low_speed, message: "The slowest speed has to be below full speed." }
   }
 
-  middle = if form.motor is :stepped { Field.middle_speed.number_in(form) } else { none }
+  has_middle = form.motor is :stepped and not form.middle_speed.is_blank()
+  middle = if has_middle { some(Field.middle_speed.whole_in(form)) } else { none }
   if middle is some(speed) and not (low < speed < top) {
     return Problem {
       field: :middle_speed,
@@ -116,7 +130,7 @@ fn speed_problem(form: Form) -> Problem? {
     }
   }
 
-  habit = try Field.habit_speed.number_in(form)
+  habit = habit_speed(form)
   is_possible = if form.motor is :stepped {
     habit == low or middle == habit or habit == top
   } else {

@@ -54,6 +54,16 @@ test "the speeds have to be in order, and today's has to be possible" {
   expect messages(impossible) == ["Today's speed has to be one that the motor can run at."]
 }
 
+test "the middle speed and today's are checked at both ends of their range" {
+  stepped = Form { ..farmhouse(), motor: :stepped, middle_speed: "2.000" }
+  expect messages(Form { ..stepped, middle_speed: each("1000", "2850") })
+    == ["The middle speed has to be between the other two."]
+  expect messages(Form { ..stepped, habit_speed: each("1000", "2000", "2,850", " ") }) == []
+  expect messages(Form { ..farmhouse(), habit_speed: each("1000", "2850") }) == []
+  expect messages(Form { ..farmhouse(), habit_speed: each("999", "2851") })
+    == ["Today's speed has to be one that the motor can run at."]
+}
+
 test "dirt can't make a filter easier" {
   expect messages(Form { ..farmhouse(), dirty_loss: "0.2" })
     == ["A dirty filter can't lose less pressure than a clean one."]

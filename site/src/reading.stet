@@ -3,9 +3,12 @@ import ./advice { Survey }
 import ./day { Day, hours_a_day }
 import ./field { Field }
 import ./form { Form }
-import ./meaning { is_her_day, is_her_equipment, is_her_water, typed }
+import ./meaning {
+  are_her_speeds, is_her_day, is_her_equipment, is_her_habit, is_her_water, motor_offers, typed,
+  todays_speed, typed_whole,
+}
 import ./plumbing { Device, Filter, Fitting, Pipe, Plumbing }
-import ./problems { Problem, chart_rows, point_flow, price_field, problems_in }
+import ./problems { Problem, chart_rows, habit_speed, point_flow, price_field, problems_in }
 import ./pump { Point, Pump, Rpm }
 import ./setting { Setting }
 import ./timer
@@ -18,10 +21,12 @@ pub const speed_step = 50
 pub type Reading = complete(survey: Survey, habit: Setting?) | incomplete(List<Problem>)
 
 pub fn read_form(form: Form) -> Reading {
-  claim if result is :complete(survey, _) {
+  claim if result is :complete(survey, habit) {
     is_her_water(form, survey.liters)
       and is_her_equipment(form, survey.plumbing.devices)
       and is_her_day(form, survey.day)
+      and are_her_speeds(form, survey)
+      and is_her_habit(form, survey, habit)
   }
 
   found = problems_in(form)
@@ -38,23 +43,16 @@ pub fn read_form(form: Form) -> Reading {
   :complete(survey, read_habit(form, survey))
 }
 
-// Returns a field's number in smaller units, of which `scale` make one.
-fn whole(form: Form, field: Field, scale: Int = 1) -> Int {
-  claim if not field.is_optional and not field.is_whole {
-    typed(field.text_in(form), scale) == result
-  }
-
-  (field.checked_in(form) * F64(scale)).round().to_int_clamped()
-}
-
 fn read_daily_liters(form: Form) -> Int {
   claim is_her_water(form, result)
 
-  volume = whole(form, :volume, scale: liters_a_cubic_meter)
-  (volume * whole(form, :turnovers, scale: 1_000_000)).ceil_div(1_000_000)
+  volume = Field.volume.whole_in(form, scale: liters_a_cubic_meter)
+  (volume * Field.turnovers.whole_in(form, scale: 1_000_000)).ceil_div(1_000_000)
 }
 
 fn read_pump(form: Form) -> Pump {
+  claim typed_whole(form.top_speed) == result.top_speed
+
   points = chart_rows(form).map(row => Point {
     flow: point_flow(form, row),
     head: Field.point_pressure(row).checked_in(form) * form.pressure_unit.head,
@@ -62,18 +60,20 @@ fn read_pump(form: Form) -> Pump {
 
   Pump {
     chart: points.sorted_by(point => point.flow),
-    top_speed: whole(form, :top_speed),
-    top_watts: whole(form, :watts),
+    top_speed: Field.top_speed.whole_in(form),
+    top_watts: Field.watts.whole_in(form),
   }
 }
 
 fn read_speeds(form: Form) -> List<Rpm> {
-  top = whole(form, :top_speed)
+  claim every speed: Rpm { result.has(speed) == motor_offers(form, speed) }
+
+  top = Field.top_speed.whole_in(form)
   match form.motor {
     :single => [top]
-    :stepped if form.middle_speed.is_blank() => [whole(form, :low_speed), top]
-    :stepped => [whole(form, :low_speed), whole(form, :middle_speed), top]
-    :variable => speeds_between(whole(form, :low_speed), top, also: habit_speed(form))
+    :stepped if form.middle_speed.is_blank() => [Field.low_speed.whole_in(form), top]
+    :stepped => [Field.low_speed.whole_in(form), Field.middle_speed.whole_in(form), top]
+    :variable => speeds_between(Field.low_speed.whole_in(form), top, also: habit_speed(form))
   }
 }
 
@@ -111,7 +111,7 @@ fn read_plumbing(form: Form) -> Plumbing {
   }
 
   filter = Filter {
-    rated_flow: whole(form, :filter_flow, scale: liters_a_cubic_meter),
+    rated_flow: Field.filter_flow.whole_in(form, scale: liters_a_cubic_meter),
     clean_head: Field.clean_loss.checked_in(form) * meters_a_bar,
     dirty_head: Field.dirty_loss.checked_in(form) * meters_a_bar,
   }
@@ -123,8 +123,8 @@ fn read_pipe(form: Form, row: Size) -> Pipe {
   Pipe {
     size: form.pipes[row].size,
     meters: Field.pipe_length(row).checked_in(form),
-    lines: whole(form, :pipe_lines(row)),
-    fittings: Fitting.all.map(fitting => (fitting, whole(form, :fittings(row, fitting)))),
+    lines: Field.pipe_lines(row).whole_in(form),
+    fittings: Fitting.all.map(fitting => (fitting, Field.fittings(row, fitting).whole_in(form))),
   }
 }
 
@@ -134,7 +134,7 @@ fn read_device(form: Form, row: Size) -> Device {
   name = form.devices[row].name.trim()
   Device {
     name: if name.is_empty() { "Equipment {row + 1}" } else { name },
-    least_flow: whole(form, :device_flow(row), scale: liters_a_cubic_meter),
+    least_flow: Field.device_flow(row).whole_in(form, scale: liters_a_cubic_meter),
     head: Field.device_head(row).checked_in(form),
   }
 }
@@ -145,18 +145,15 @@ fn read_day(form: Form) -> Day {
   Day {
     prices: List.filled_by(
       hours_a_day,
-      hour => whole(form, price_field(form, hour), scale: day.price_units_a_euro),
+      hour => price_field(form, hour).whole_in(form, scale: day.price_units_a_euro),
     ),
     quiet: form.quiet_hours,
   }
 }
 
-fn habit_speed(form: Form) -> Rpm {
-  is_flat_out = form.motor is :single or form.habit_speed.is_blank()
-  whole(form, if is_flat_out { :top_speed } else { :habit_speed })
-}
-
 fn read_habit(form: Form, survey: Survey) -> Setting? {
+  claim is_her_habit(form, survey, result)
+
   if not form.habit_hours.has(true) { return none }
   Setting { duty: survey.duty_at(habit_speed(form)), pins: timer.pins_for_hours(form.habit_hours) }
 }
