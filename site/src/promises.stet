@@ -5,11 +5,13 @@
 // or constants, so that a slip in one of those can't change a promise along with the code.
 import ./advice { Survey, advise }
 import ./duty { crossing, duty_at }
+import ./form { Form }
 import ./plumbing { FilterState }
 import ./pump { Rpm }
+import ./reading { read_form }
 import ./saving
 import ./schedule
-import ./setting { Setting, does_job }
+import ./setting { Setting }
 import ./timer { Pins, runs }
 
 // In this state of the filter, the day's water is moved and no equipment is starved.
@@ -24,6 +26,13 @@ pub spec fn would_do(survey: Survey, speed: Rpm, pins: Pins) -> Bool {
   serves_pool(survey, speed, pins, :clean)
     and serves_pool(survey, speed, pins, :dirty)
     and every quarter in 0..96 { not (pins[quarter] and survey.day.quiet[quarter / 4]) }
+}
+
+spec fn sure_flow(survey: Survey, speed: Rpm) -> Int {
+  min(
+    crossing(survey.pump, survey.plumbing, speed, :clean),
+    crossing(survey.pump, survey.plumbing, speed, :dirty),
+  )
 }
 
 spec fn prices_paid(survey: Survey, pins: Pins, end: Int) -> Int {
@@ -41,6 +50,17 @@ pub spec fn cost_of(survey: Survey, speed: Rpm, pins: Pins) -> Int {
 pub proof fn suggestion_does_the_job(survey: Survey) {
   claim if advise(survey).verdict is :suggest(best) {
     survey.speeds.has(best.duty.speed) and would_do(survey, best.duty.speed, best.pins)
+  }
+}
+
+// The daily volume that's shown is what the weaker of the two flows moves, rounded down to a liter.
+// So it's never more than is really moved, and never less than the pool needs.
+pub proof fn the_volume_shown_is_true(survey: Survey) {
+  claim if advise(survey).verdict is :suggest(best) {
+    best.daily_liters()
+        == sure_flow(survey, best.duty.speed) * best.pins.count(is_set => is_set) / 4
+      and best.daily_liters() >= survey.liters
+      and best.duty.sure_flow() == sure_flow(survey, best.duty.speed)
   }
 }
 
@@ -67,11 +87,7 @@ pub proof fn nothing_beats_the_suggestion(survey: Survey, speed: Rpm, pins: Pins
 // When the pump is called too weak, the reason that's given is true of its full speed.
 pub proof fn the_reason_is_true(survey: Survey) {
   claim if advise(survey).verdict is :too_weak(reason) {
-    flow = min(
-      crossing(survey.pump, survey.plumbing, survey.pump.top_speed, :clean),
-      crossing(survey.pump, survey.plumbing, survey.pump.top_speed, :dirty),
-    )
-
+    flow = sure_flow(survey, survey.pump.top_speed)
     match reason {
       :no_flow => flow == 0
       :too_little_flow(given, needed) => given == flow
@@ -89,14 +105,47 @@ pub proof fn the_reason_is_true(survey: Survey) {
   four_pins_an_hour(survey, 24)
 }
 
+// A bill is 30 days' cost, to the nearest cent. A cost counts watts, millionths of a euro for a kWh
+// and quarters of an hour, so a cent is 1,000 * 10,000 * 4 of its units.
+pub proof fn a_bill_is_thirty_days(survey: Survey, run_at: Setting) {
+  require run_at.duty == duty_at(survey.pump, survey.plumbing, run_at.duty.speed)
+  claim -20_000_000
+    < saving.monthly_cents(run_at, survey.day) * 40_000_000
+      - 30 * cost_of(survey, run_at.duty.speed, run_at.pins)
+    <= 20_000_000
+
+  prices_agree(survey, run_at.pins, 96)
+}
+
+// She's told that her own setting falls short only if it breaks a rule, and always if it does.
+pub proof fn a_habit_is_judged_fairly(survey: Survey, habit: Setting) {
+  require habit.duty == duty_at(survey.pump, survey.plumbing, habit.duty.speed)
+  claim saving.faults(habit, survey.job()).is_empty()
+    == would_do(survey, habit.duty.speed, habit.pins)
+}
+
 // Taking the advice never raises the bill, unless the owner's own setting was breaking a rule.
 pub proof fn a_sound_habit_never_loses(survey: Survey, habit: Setting) {
   require survey.speeds.has(habit.duty.speed) and habit.duty == survey.duty_at(habit.duty.speed)
-  require saving.faults(habit, survey.job()).is_empty()
+  require would_do(survey, habit.duty.speed, habit.pins)
   claim advise(survey).verdict is :suggest(best)
     and saving.monthly_saving(habit, best, survey.day) >= 0
 
   setting.no_timer_is_cheaper(survey.job(), habit.duty, habit.pins)
+}
+
+// That holds for every form, since today's speed is always among those that are tried.
+pub proof fn no_form_loses_by_the_advice(form: Form) {
+  claim if read_form(form) returns :complete(survey, some(habit)) {
+    if would_do(survey, habit.duty.speed, habit.pins) {
+      advise(survey).verdict is :suggest(best)
+        and saving.monthly_saving(habit, best, survey.day) >= 0
+    }
+  }
+
+  if read_form(form) returns :complete(survey, some(habit)) {
+    if would_do(survey, habit.duty.speed, habit.pins) { a_sound_habit_never_loses(survey, habit) }
+  }
 }
 
 proof fn prices_agree(survey: Survey, pins: Pins, end: Int) {

@@ -1,5 +1,6 @@
 // What a setting comes to over a month, and what's saved by changing to another.
 import ./day { Day, quarters_an_hour }
+import ./schedule
 import ./setting { Job, Setting, cost_units_a_euro, does_job }
 import ./timer { quarters_on }
 
@@ -17,6 +18,8 @@ pub fn monthly_watt_hours(setting: Setting) -> Int {
 
 // Each bill is rounded first, so that the three figures on the page add up.
 pub fn monthly_saving(before: Setting, after: Setting, day: Day) -> Int {
+  claim monthly_cents(after, day) + result == monthly_cents(before, day)
+
   monthly_cents(before, day) - monthly_cents(after, day)
 }
 
@@ -25,6 +28,12 @@ pub type Fault = too_little_water | too_little_flow | breaks_quiet
 // Returns the rules that the owner's own setting breaks, which may be why it costs less than ours.
 pub fn faults(setting: Setting, job: Job) -> List<Fault> {
   claim result.is_empty() == does_job(job, setting.duty, setting.pins)
+  claim result.has(:too_little_flow)
+    == (min(setting.duty.clean_flow, setting.duty.dirty_flow) < job.least_flow)
+  claim result.has(:too_little_water)
+    == (min(setting.duty.clean_flow, setting.duty.dirty_flow) * quarters_on(setting.pins)
+      < 4 * job.liters)
+  claim result.has(:breaks_quiet) == not schedule.keeps_quiet(job.day, setting.pins)
 
   var found = List<Fault>()
   if setting.daily_liters() < job.liters { found.push(:too_little_water) }

@@ -6,14 +6,23 @@ import ./timer { Run }
 pub fn rpm(speed: Int) -> Text { "{speed.with_commas()} rpm" }
 
 // This rounds down, so that the pump is never credited with more than it moves.
-pub fn cubic_meters(liters: Int) -> Text { "{(liters / 1000).with_commas()}.{liters % 1000 / 100}" }
+pub fn cubic_meters(liters: Int) -> Text {
+  spec tenths = liters / 100
+  claim if liters >= 0 { result == "{(tenths / 10).with_commas()}.{tenths % 10}" }
+
+  "{(liters / 1000).with_commas()}.{liters % 1000 / 100}"
+}
 
 pub fn volume(liters: Int) -> Text { "{cubic_meters(liters)} m³" }
 
 pub fn flow(liters_an_hour: Int) -> Text { "{volume(liters_an_hour)}/h" }
 
 // Rounds a need up to what `cubic_meters` can show, so that a shortfall never looks like enough.
-pub fn rounded_up(liters: Int) -> Int { liters.ceil_div(100) * 100 }
+pub fn rounded_up(liters: Int) -> Int {
+  claim result % 100 == 0 and liters <= result < liters + 100
+
+  liters.ceil_div(100) * 100
+}
 
 pub fn euros(cents: Int) -> Text {
   sign = if cents < 0 { "−" } else { "" }
@@ -24,6 +33,11 @@ pub fn kilowatt_hours(watt_hours: Int) -> Text { "{((watt_hours + 500) / 1000).w
 
 // A timer has no 24:00, so the end of the day is 00:00 too.
 pub fn clock(quarter: Int) -> Text {
+  spec minutes = quarter * 15 % 1440
+  claim if quarter >= 0 {
+    result == "{(minutes / 60).zero_pad(2)}:{(minutes % 60).zero_pad(2)}"
+  }
+
   "{(quarter / quarters_an_hour % 24).zero_pad(2)}:{(quarter % quarters_an_hour * 15).zero_pad(2)}"
 }
 
