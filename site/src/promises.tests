@@ -1,0 +1,158 @@
+// The proofs take the two curves and the power as given. So this types generated pools into the
+// form, and compares the advice with a plain model that shares no code or constant with the page.
+import ./advice { Trial }
+import ./example { farmhouse }
+import ./form { DeviceEntry, FlowUnit, PipeEntry, PointEntry, PressureUnit }
+import ./plumbing { Fitting, PipeSize }
+
+type Count = Int where 0 <= it <= 6
+data PlainPipe { size: PipeSize, meters: u8, extra_lines: Count, fittings: [Count; 6] }
+data PlainDevice { tenths_of_flow: Count, tenths_of_head: Count }
+type PlainPipes = List<PlainPipe> where it.size <= 5
+type PlainDevices = List<PlainDevice> where it.size <= 3
+
+data PlainPool {
+  pipes: PlainPipes,
+  devices: PlainDevices,
+  lift: Count,
+  cubic_meters: u8,
+  cents: [u8; 24],
+  quiet: [Bool; 24],
+  flow_unit: FlowUnit,
+  pressure_unit: PressureUnit,
+}
+
+// These are in m³/h and meters, at 3,000 rpm.
+const chart = [(3.0, 18.0), (9.0, 15.0), (15.0, 9.0), (21.0, 2.0)]
+const speeds = [600, 1700, 3000]
+
+fn typed_in(pool: PlainPool) -> Form {
+  flow_scale = if pool.flow_unit is :liters_a_minute { 1000.0 / 60.0 } else { 1.0 }
+  pressure_scale = match pool.pressure_unit {
+    :meters => 1.0
+    :bar => 1.0 / 10.197
+    :kilopascals => 100.0 / 10.197
+  }
+
+  Form {
+    ..farmhouse(),
+    volume: "{Int(pool.cubic_meters) + 1}",
+    turnovers: "0,5",
+    devices: pool.devices.map(device => DeviceEntry {
+      least_flow: "1.{device.tenths_of_flow}",
+      head: "0,{device.tenths_of_head}",
+    }),
+    motor: :stepped,
+    low_speed: "600",
+    middle_speed: "1700",
+    top_speed: "3000",
+    watts: "1200",
+    flow_unit: pool.flow_unit,
+    pressure_unit: pool.pressure_unit,
+    points: chart.reversed().map(((flow, head)) => PointEntry {
+      flow: "{flow * flow_scale}",
+      pressure: "{head * pressure_scale}",
+    }),
+    pipes: pool.pipes.map(pipe => PipeEntry {
+      size: pipe.size,
+      meters: "{pipe.meters}.5",
+      lines: "{pipe.extra_lines + 1}",
+      fittings: Map.of(Fitting.all, fitting => (fitting, "{pipe.fittings[Int(fitting)]}")),
+    }),
+    lift: "0.{pool.lift}",
+    filter_flow: "12",
+    clean_loss: "0.2",
+    dirty_loss: "0.5",
+    tariff: :hourly,
+    hourly_prices: pool.cents.map(cents => "{cents / 100},{(cents % 100).zero_pad(2)}"),
+    quiet_hours: pool.quiet.map(is_quiet => is_quiet),
+  }
+}
+
+fn head_given(speed: Int, liters_an_hour: Int) -> F64 {
+  ratio = F64(speed) / 3000.0
+  flow = F64(liters_an_hour) / 1000.0 / ratio
+  var head = chart[0].1
+  for at in 1..chart.size {
+    (left, right) = (chart[at - 1], chart[at])
+    head -= (left.1 - right.1) * ((flow - left.0) / (right.0 - left.0)).clamp(0.0, 1.0)
+  }
+
+  head * ratio * ratio
+}
+
+fn pipe_head(pipe: PlainPipe, flow: F64) -> F64 {
+  wall = [1.6, 1.9, 2.4, 3.0, 3.6, 4.3][Int(pipe.size)]
+  bore = ([32.0, 40.0, 50.0, 63.0, 75.0, 90.0][Int(pipe.size)] - 2.0 * wall) / 1000.0
+  velocity = flow / F64(pipe.extra_lines + 1) / 3600.0 / (0.7853981633974483 * bore * bore)
+  reynolds = velocity * bore * 1e6
+  turbulent = 0.25 / (1.5e-6 / bore / 3.7 + 5.74 / reynolds.pow(0.9)).log10().powi(2)
+  factor = if reynolds < 2000.0 { 64.0 / reynolds } else { turbulent }
+  var resistance = factor * (F64(pipe.meters) + 0.5) / bore
+  for at, loss in [0.9, 0.4, 1.8, 0.2, 2.5, 2.0] { resistance += loss * F64(pipe.fittings[at]) }
+  resistance * velocity * velocity / 19.6133
+}
+
+fn head_needed(pool: PlainPool, is_dirty: Bool, liters_an_hour: Int) -> F64 {
+  flow = F64(liters_an_hour) / 1000.0
+  var head = F64(pool.lift) / 10.0 + 0.2 * 10.197 * (flow / 12.0).powi(2)
+  if is_dirty { head += 0.3 * 10.197 * flow / 12.0 }
+  for pipe in pool.pipes { head += pipe_head(pipe, flow) }
+  for device in pool.devices {
+    least = 1.0 + F64(device.tenths_of_flow) / 10.0
+    head += F64(device.tenths_of_head) / 10.0 * (flow / least).powi(2)
+  }
+
+  head
+}
+
+// The margin is only for the last bits of a float, since the two add up in different orders.
+fn is_crossing(pool: PlainPool, speed: Int, is_dirty: Bool, flow: Int) -> Bool {
+  (flow == 0 or head_given(speed, flow) > head_needed(pool, is_dirty, flow) - 1e-9)
+    and head_given(speed, flow + 1) < head_needed(pool, is_dirty, flow + 1) + 1e-9
+}
+
+fn plain_watts(speed: Int, flow: F64) -> F64 {
+  ratio = F64(speed) / 3000.0
+  60.0 + 1140.0 * (0.6 + 0.4 * flow / (21_000.0 * ratio)) * ratio.powi(3)
+}
+
+// Takes the cheapest quarters of an hour until the water is moved, and returns a month's cents.
+fn plain_bill(pool: PlainPool, trial: Trial) -> Int? {
+  flow = trial.duty.dirty_flow
+  if pool.devices.any(device => flow < 1000 + 100 * device.tenths_of_flow) { return none }
+
+  var open = List<Int>()
+  for hour, cents in pool.cents {
+    if not pool.quiet[hour] { open.grow_by(4, cents) }
+  }
+
+  var paid = 0
+  for at, cents in open.sorted() {
+    paid += cents
+    if flow * (at + 1) >= 4 * 500 * (Int(pool.cubic_meters) + 1) {
+      return (30 * trial.duty.watts * paid + 2000) / 4000
+    }
+  }
+
+  none
+}
+
+test "the flows, the power and the bill are those of a plain model" (pool: PlainPool) {
+  :complete(survey, _) = read_form(typed_in(pool)) else panic("the form was refused")
+  advice = advise(survey)
+  expect advice.trials.map(trial => Int(trial.duty.speed)) == speeds
+  for trial in advice.trials {
+    duty = trial.duty
+    expect is_crossing(pool, duty.speed, false, duty.clean_flow)
+    expect is_crossing(pool, duty.speed, true, duty.dirty_flow)
+    expect F64(duty.watts)
+      .is_near(plain_watts(duty.speed, F64(duty.clean_flow + duty.dirty_flow) / 2.0), 0.500001)
+  }
+
+  cheapest = advice.trials.filter_map(trial => plain_bill(pool, trial)).min()
+  match advice.verdict {
+    :suggest(best) => expect saving.monthly_cents(best, survey.day) == cheapest
+    :too_weak(_) => expect cheapest is none
+  }
+}
