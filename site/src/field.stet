@@ -141,7 +141,10 @@ pub fn Field.high_in(self, form: Form) -> F64 {
 // instead, since a motor's plate says 2.850 in Spain and 2,850 in England.
 pub fn read_number(text: Str, is_whole: Bool = false) -> F64? {
   spelled = text.trim().replace(",", ".")
-  if is_whole and spelled.cut('.') is (thousands, some(rest)) and rest.size == 3 {
+  if is_whole
+      and spelled.cut('.') is (thousands, some(rest))
+      and rest.size == 3
+      and rest.bytes.all(byte => byte.is_digit()) {
     return "{thousands}{rest}".to_float()
   }
 

@@ -32,6 +32,12 @@ test "a chart has to have two points, and to fall" {
     == ["Point 1 has more flow than point 2, so it can't have more pressure."]
 }
 
+test "every pair of points is compared, and a level stretch is allowed" {
+  expect messages(with_chart([("0", "15"), ("5", "15"), ("10", "5")])) == []
+  expect messages(with_chart([("0", "15"), ("5", "12"), ("10", "8"), ("15", "9")]))
+    == ["Point 4 has more flow than point 3, so it can't have more pressure."]
+}
+
 test "a field that's hidden isn't checked" {
   expect messages(Form {
     ..farmhouse(),
@@ -65,6 +71,7 @@ test "the middle speed and today's are checked at both ends of their range" {
 }
 
 test "dirt can't make a filter easier" {
+  expect messages(Form { ..farmhouse(), dirty_loss: "0.3" }) == []
   expect messages(Form { ..farmhouse(), dirty_loss: "0.2" })
     == ["A dirty filter can't lose less pressure than a clean one."]
 }

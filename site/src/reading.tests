@@ -1,6 +1,6 @@
 import ./example { farmhouse }
 import ./form { DeviceEntry, FlowUnit, Motor, PointEntry }
-import ./tariff { Tariff }
+import ./tariff { Period, Tariff }
 
 fn survey_of(form: Form) -> Survey {
   :complete(survey, _) = read_form(form) else panic("the form has problems")
@@ -39,6 +39,60 @@ test "the three periods fall on Spain's hours" {
 test "the hungriest equipment sets the least flow" {
   devices = [DeviceEntry { least_flow: "3" }, DeviceEntry {}, DeviceEntry { least_flow: "6.5" }]
   expect survey_of(Form { ..farmhouse(), devices }).job().least_flow == 6500
+}
+
+// These are all of the example's boxes, whether or not they're in use.
+fn every_field() -> List<Field> {
+  var fields: List<Field> = [
+    :volume, :turnovers, :device_flow(0), :device_head(0), :top_speed, :middle_speed, :low_speed,
+    :habit_speed, :watts, :lift, :filter_flow, :clean_loss, :dirty_loss, :flat_price,
+  ]
+
+  for row in 0..5 { fields.extend([:point_flow(row), :point_pressure(row)]) }
+  for row in 0..2 {
+    fields.extend([:pipe_length(row), :pipe_lines(row)])
+    for fitting in Fitting.all { fields.push(:fittings(row, fitting)) }
+  }
+
+  for period in Period.all { fields.push(:period_price(period)) }
+  for hour in 0..24 { fields.push(:hour_price(hour)) }
+  fields
+}
+
+// The reader panics at a box that wasn't checked, and no proof rules that out.
+test "a mistake in any box is reported there, or else makes no difference" {
+  form = Form { ..farmhouse(), motor: each(Motor.all), tariff: each(Tariff.all) }
+  sound = read_form(form)
+  for field in every_field() {
+    for mistake in ["x", "-1", "99999"] {
+      var changed = copy form
+      field.write(edit changed, mistake)
+      match read_form(changed) {
+        :incomplete(found) => expect found.map(problem => problem.field) == [field]
+        else => expect read_form(changed) == sound
+      }
+    }
+  }
+}
+
+test "any one box at either end of its range is refused or can be advised on" {
+  form = Form { ..farmhouse(), motor: :stepped, tariff: each(Tariff.all) }
+  for field in every_field() {
+    for text in ["", "{field.low}", "{field.high_in(form)}"] {
+      var changed = copy form
+      field.write(edit changed, text)
+      match read_form(changed) {
+        :incomplete(found) => expect not found.is_empty()
+        :complete(survey, _) => expect advice.advise(survey).trials.size == survey.speeds.size
+      }
+    }
+  }
+}
+
+test "the least and the most water that she can ask for are read exactly" {
+  expect survey_of(Form { ..farmhouse(), volume: "1", turnovers: "0.1" }).liters == 100
+  expect survey_of(Form { ..farmhouse(), volume: "999", turnovers: "12" }).liters == 11_988_000
+  expect survey_of(Form { ..farmhouse(), volume: "1.001", turnovers: "0.1" }).liters == 101
 }
 
 type Entry = lowest | highest | blank | halfway
