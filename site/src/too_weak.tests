@@ -51,3 +51,28 @@ test "a pump isn't blamed for a chart that stops short" {
   expect report(tab).last()
     == "The flow runs off the end of your chart, so only that much is counted. Add a point with more flow."
 }
+
+test "a need is rounded up, so that a narrow miss doesn't look like enough" {
+  // A whole day moves 332.352 m³.
+  expect report(with_pool_field("Volume", "332.353"))[1]
+    == "At full speed all day and night, it moves 332.3 m³ through a dirty filter. The pool needs 332.4 m³."
+
+  tab = with_pool_field("Equipment 1 head loss", "")
+  tab.type("Equipment 1 minimum flow", "14.199")
+  expect report(tab)[1]
+    == "At full speed, it gives 14.1 m³/h through a dirty filter. Your equipment needs 14.2 m³/h."
+}
+
+test "a day that's all quiet says how many hours to free, and doesn't blame the pump" {
+  tab = with_pool_field("Volume", "48")
+  for hour in 7..22 { tab.click("Quiet, {hour.zero_pad(2)}:00") }
+  expect report(tab) == [
+    "Every hour is a quiet hour",
+    "Even at full speed, it takes 3 h 30 min to move 48.0 m³ through a dirty filter. Your quiet hours leave 0 h, so give up at least 4 of them.",
+  ]
+
+  for hour in 10..13 { tab.click("Quiet, {hour}:00") }
+  expect suggestion(tab) == []
+  tab.click("Quiet, 13:00")
+  expect report(tab) == [] and suggestion(tab).size == 2
+}

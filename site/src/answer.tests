@@ -1,0 +1,56 @@
+import test_tabs { BrowserTab, css, open_tab }
+import ./helpers { open_section, suggestion }
+
+with test_tabs
+
+fn checks(tab: BrowserTab) -> List<Text> { tab.texts(css(".checks .met")) }
+
+// At full speed the farmhouse's pump gives 13.848 m³/h with a dirty filter.
+fn with_one_speed() -> BrowserTab {
+  tab = open_tab("/")
+  tab.click("One speed")
+  open_section(tab, "Pool")
+  tab
+}
+
+test "the volume that's moved is shown apart from the one that's needed" {
+  tab = with_one_speed()
+  tab.type("Volume", "10")
+  tab.type("Turnovers", "1.5")
+
+  // An hour and a quarter moves 17.31 m³.
+  expect suggestion(tab) == ["2,850 rpm", "07:00–08:15"]
+  expect checks(tab)[0]
+    == "Even with a dirty filter it moves 17.3 m³ a day, and the pool needs 15.0 m³."
+}
+
+test "the equipment that's named is the hungriest, wherever it's listed" {
+  tab = with_one_speed()
+  for row, (name, flow) in [("Heater", "8"), ("Lamp", "2")] {
+    tab.click("Add equipment")
+    tab.type("Equipment {row + 2} name", name)
+    tab.type("Equipment {row + 2} minimum flow", flow)
+  }
+
+  expect checks(tab)[1] == "The flow is at least 13.8 m³/h, and “Heater” needs 8.0 m³/h."
+}
+
+test "with no quiet hours the pump may run all day, until the last hour is made quiet" {
+  tab = with_one_speed()
+  for hour in [0, 1, 2, 3, 4, 5, 6, 22, 23] { tab.click("Quiet, {hour.zero_pad(2)}:00") }
+  tab.type("Volume", "332.352")
+  expect suggestion(tab) == ["2,850 rpm", "All day and night"]
+  expect checks(tab)[2] == "You have no quiet hours, so it may run at any time."
+
+  tab.click("Quiet, 23:00")
+  expect suggestion(tab) == []
+  tab.type("Volume", "318")
+  expect suggestion(tab) == ["2,850 rpm", "00:00–23:00"]
+}
+
+test "a motor that's slower than the usual variable one still gets an answer" {
+  tab = open_tab("/")
+  tab.click("One speed")
+  tab.type("Full speed", "900")
+  expect suggestion(tab) == ["900 rpm", "07:00–10:00", "14:00–14:30"]
+}
