@@ -113,8 +113,6 @@ pub proof fn a_bill_is_thirty_days(survey: Survey, run_at: Setting) {
     < saving.monthly_cents(run_at, survey.day) * 40_000_000
       - 30 * cost_of(survey, run_at.duty.speed, run_at.pins)
     <= 20_000_000
-
-  prices_agree(survey, run_at.pins, 96)
 }
 
 // She's told that her own setting falls short only if it breaks a rule, and always if it does.
