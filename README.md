@@ -18,27 +18,51 @@ come back. Below them you can try any speed on the pump's chart, and compare the
 
 ## The rules that it keeps
 
-These are **proved** for every pool, given the flows and the power that the page works out for it.
-Most are stated in [promises.stet](site/src/promises.stet).
+These are **proved** for every pool, given the two curves and the power that the page works out for
+it. Most are stated in [promises.stet](site/src/promises.stet), without the search's own helpers.
 
 - The suggested speed is one of those that were tried. With a clean filter and with a dirty one, it
   moves the day's volume and meets the minimum flow of every piece of equipment.
+- The daily volume that's worked out for the page is what the lower of those two flows moves,
+  rounded down. It's never less than the pool needs.
 - The timer's runs cover just the time that was counted. No two overlap, and none touches a quiet
   hour.
-- There's no suggestion only if no speed that was tried, with any timer, would keep those rules.
-  The page then reports that the pump is too weak.
-- No other speed that was tried, with any timer in quarters of an hour, keeps them for less money.
-- The saving is never negative, if today's setting keeps the rules and its speed was tried.
-- Each flow is where the two curves cross, rounded down to a liter an hour, or else is zero or the
-  end of the chart.
+- No other speed that was tried, with any timer in quarters of an hour, keeps those rules for less
+  money.
+- The search always ends in a suggestion, or in a reason why the pump is too weak. It's called too
+  weak only if no speed that was tried, with any timer, would keep the rules. The reason is true of
+  full speed, and so are the flow, the volume or the hours that go with it.
+- A bill is 30 days' cost, to the nearest cent, and the saving is the difference between two bills.
+- Today's setting is faulted if it breaks a rule, and only then. If it keeps them all, the saving is
+  never negative.
+- Each flow is in whole liters an hour, and the pump can push it, unless it's zero. The pump can't
+  push a liter more, unless that's past the end of the chart. The end is the last point's flow in
+  proportion to the speed, rounded down.
+
+These are **proved** of every form that's read, given the number that's read from each box. They're
+stated in [meaning.stet](site/src/meaning.stet), without the reader's own helpers.
+
+- The day's volume is your volume times your turnovers, rounded up to a liter.
+- Every piece of equipment is counted, with its minimum flow, and none is made up.
+- The quiet hours are those that you marked, and each hour has its price in the tariff that you chose.
+- The speeds that are tried are your motor's set speeds, or for a variable motor, every 50 rpm in
+  its range, both ends and today's speed. They always include full speed and today's.
+- The saving is measured from today's speed, in the hours that you marked.
 
 These are **only tested**:
 
-- The curves themselves and the motor's power, against hand-worked cases and, for friction, a
-  second formula. They haven't been compared with a real pool.
-- Reading the form and pasted prices, converting units, and listing the speeds to try.
-- Turning a cost into euros a month, and the reason that's given for a pump that's too weak.
-- All that the page draws. Page tests read back its figures, its dial, its charts and its table.
+- The two curves and the motor's power, and reading the chart, the pipes, the filter and the head
+  losses that they come from. They're compared with hand-worked cases, a plain model of generated
+  pools and, for friction, a second formula. They haven't been compared with a real pool.
+- That the curves cross only once, that dirt never adds flow, and that speed never takes it away.
+- Turning what's typed or pasted into numbers, and which forms are refused. That a box was checked
+  before it's read is also checked on every call.
+- Keeping the form in the browser, and handing it to the reader and its survey to the search.
+- The kWh, the remedy for a pump that's too weak, the warnings, and what a variable motor would save.
+  So is blaming the outlet's height when there's no flow.
+- All that the page draws, including which figure goes in which sentence. Page tests read back its
+  figures, its dial, its charts and its table. The digits of a volume and of a time of day are
+  proved, but putting two times together as a run is only tested.
 
 ## What it assumes
 
@@ -50,6 +74,8 @@ These are **only tested**:
   induction motor will draw more at its low speed than this says.
 - The pump keeps to one speed. A variable motor is tried every 50 rpm, and at its slowest, its
   fastest and today's speed.
+- The volume and each minimum flow are read to the nearest liter, and turnovers and prices to six
+  decimal places.
 - A month is 30 days at the same prices, so cheap weekends aren't counted. A price can't be negative.
 - The timer can have any number of runs. Among equal prices the page prefers to lengthen a run, but
   it never pays more to have fewer.
@@ -62,8 +88,8 @@ It's all in site/src, with each file's tests beside it.
 | Part | Files |
 |-|-|
 | Water | `water`, `pump`, `plumbing`, `duty` |
-| Time and money | `day`, `timer`, `schedule`, `setting`, `advice`, `saving`, `promises` |
-| The form | `form`, `field`, `problems`, `reading`, `tariff`, `price_list`, `example` |
+| Time and money | `day`, `timer`, `schedule`, `setting`, `shortfall`, `advice`, `saving`, `promises` |
+| The form | `form`, `field`, `problems`, `reading`, `meaning`, `tariff`, `price_list`, `example` |
 | State | `pool` |
 | Views | `app`, and the rest |
 
