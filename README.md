@@ -43,7 +43,7 @@ These are **proved** of every form that's read, given the number that's read fro
 stated in [meaning.stet](site/src/meaning.stet), without the reader's own helpers.
 
 - The day's volume is your volume times your turnovers, rounded up to a liter.
-- Every piece of equipment is counted, with its minimum flow, and none is made up.
+- The minimum flow of every piece of equipment is counted, and none is made up.
 - The quiet hours are those that you marked, and each hour has its price in the tariff that you chose.
 - The speeds that are tried are your motor's set speeds, or for a variable motor, every 50 rpm in
   its range, both ends and today's speed. They always include full speed and today's.

@@ -24,7 +24,7 @@ pub spec fn is_her_water(form: Form, liters: Int) -> Bool {
     and (liters - 1) * 1_000_000 < volume * millionths <= liters * 1_000_000
 }
 
-// No equipment is left out, and none is made up.
+// No minimum flow is left out, and none is made up.
 pub spec fn is_her_equipment(form: Form, devices: [Device]) -> Bool {
   every entry in form.devices {
     (entry.name.is_blank() and entry.least_flow.is_blank() and entry.head.is_blank())
