@@ -76,3 +76,32 @@ test "a day that's all quiet says how many hours to free, and doesn't blame the 
   tab.click("Quiet, 13:00")
   expect report(tab) == [] and suggestion(tab).size == 2
 }
+
+// Many makers print only the middle of the curve. This chart begins at 18 m³/h and 10.5 m.
+test "a pump isn't blamed for a chart that starts late" {
+  add_a_point = "The flow is below the first point of your chart, so only that point's pressure is counted. Add a point with less flow."
+  tab = with_pool_field("Volume", "200")
+  expect suggestion(tab) == ["2,800 rpm", "07:00–21:45"]
+  open_section(tab, "Pump")
+  for _ in 0..3 { tab.click("Remove point 1") }
+  expect report(tab)[2..] == [add_a_point]
+
+  open_section(tab, "Plumbing")
+  tab.type("Outlet height", "11")
+  expect report(tab)[1..] == [
+    "Your chart goes no higher than 10.5 m, and the outlet is 11.0 m above the pool.",
+    add_a_point,
+  ]
+}
+
+// With the whole chart, a clean filter would manage this pool.
+test "a clean filter isn't ruled out by a chart that stops before its flow" {
+  tab = with_pool_field("Volume", "225")
+  open_section(tab, "Pump")
+  tab.click("Remove point 5")
+  tab.type("Point 4 flow", "14.2")
+  tab.type("Point 4 pressure", "13.35")
+  expect report(tab)[2..] == [
+    "The flow runs off the end of your chart, so only that much is counted. Add a point with more flow.",
+  ]
+}
