@@ -1,5 +1,9 @@
+import json
 import test_tabs { BrowserTab, css, open_tab }
+import ./example { farmhouse }
+import ./form { Form, PointEntry }
 import ./helpers { open_section, suggestion }
+import ./reading { read_form }
 
 with test_tabs
 
@@ -53,4 +57,35 @@ test "a motor that's slower than the usual variable one still gets an answer" {
   tab.click("One speed")
   tab.type("Full speed", "900")
   expect suggestion(tab) == ["900 rpm", "07:00–10:00", "14:00–14:30"]
+}
+
+test "if leaving points off her chart changes a flow, she's asked for one at that end" {
+  set_time_limit(120s)
+  points = [
+    ("0", "18.5"), ("6", "17.5"), ("12", "15"), ("14.2", "13.35"), ("18", "10.5"), ("23", "5"),
+  ].map(((flow, pressure)) => PointEntry { flow, pressure })
+  whole = Form {
+    ..farmhouse(),
+    points,
+    motor: :stepped,
+    middle_speed: "1400",
+    volume: each("48", "150", "225"),
+  }
+
+  :complete(survey, _) = read_form(whole) else panic("the form has problems")
+  truth = survey.speeds.map(speed => survey.duty_at(speed)).map(duty => {
+    [words.rpm(duty.speed), words.flow(duty.clean_flow), words.flow(duty.dirty_flow)]
+  })
+
+  tab = open_tab("/")
+  for start in 0..points.size {
+    for end in start + 2..=points.size {
+      tab.store(:local, "pool", json.encode(Form { ..whole, points: points[start..end] }))
+      shown = tab.texts(css(".readings dd"))
+      wants_less = tab.has_text(css(".verdict"), "Add a point with less flow.")
+      wants_more = tab.has_text(css(".verdict"), "Add a point with more flow.")
+      expect wants_less or wants_more or truth.any(figures => figures == shown[..3])
+      expect (start > 0 or not wants_less) and (end < points.size or not wants_more)
+    }
+  }
 }
