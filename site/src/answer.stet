@@ -82,10 +82,8 @@ view Checks(survey: Survey, best: Setting) {
       "When the filter is clean it gets {words.flow(words.rounded_up(best.duty.clean_flow))}, which is more than it's rated for."
     </Caution>
   }
-  if best.duty.clean_flow == survey.pump.chart_end(best.duty.speed) {
-    <Caution>
-      "The flow runs off the end of your chart, so only that much is counted. Add a point with more flow."
-    </Caution>
+  for gap in best.duty.chart_gaps(survey.pump) key gap {
+    <Caution>{words.missing_point(gap)}</Caution>
   }
 }
 

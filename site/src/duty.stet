@@ -22,6 +22,16 @@ pub fn duty_at(pump: Pump, plumbing: Plumbing, speed: Rpm) -> Duty {
   Duty { speed, clean_flow, dirty_flow, watts: watts.round().to_int_clamped(1, pump.top_watts) }
 }
 
+pub type ChartGap = before_start | past_end
+
+// Returns the ends of the chart that either flow lies beyond. The pump may really give more there.
+pub fn Duty.chart_gaps(self, pump: Pump) -> List<ChartGap> {
+  var gaps = List<ChartGap>()
+  if @sure_flow() * pump.top_speed < pump.chart[0].flow * @speed { gaps.push(:before_start) }
+  if max(@clean_flow, @dirty_flow) == pump.chart_end(@speed) { gaps.push(:past_end) }
+  gaps
+}
+
 fn can_push(pump: Pump, plumbing: Plumbing, speed: Rpm, state: FilterState, flow: Flow) -> Bool {
   pump.head(speed, flow) > plumbing.head(state, flow)
 }

@@ -7,6 +7,9 @@ import ./shortfall { Shortfall }
 import ./words
 
 pub view TooWeak(survey: Survey, shortfall: Shortfall) {
+  flat_out = survey.duty_at(survey.pump.top_speed)
+  gaps = flat_out.chart_gaps(survey.pump)
+
   <section class="notice" id="too-weak" aria-label="No setting">
     match shortfall {
       :too_few_hours(quarters, open_quarters, hours_to_give_up) => {
@@ -39,11 +42,13 @@ pub view TooWeak(survey: Survey, shortfall: Shortfall) {
       :no_flow => {
         <Title>"This pump is too weak to move any water"</Title>
         <p>
-          "It can't raise more than {survey.pump.chart[0].head.to_fixed(1)} m, and the outlet is {survey.plumbing.lift.to_fixed(1)} m above the pool."
+          if gaps.has(:before_start) { "Your chart goes no higher" } else { "It can't raise more" }
+          " than {survey.pump.chart[0].head.to_fixed(1)} m, and the outlet is {survey.plumbing.lift.to_fixed(1)} m above the pool."
         </p>
       }
     }
-    if survey.day.quiet.has(false) { <p>{remedy(survey)}</p> }
+    for gap in gaps key gap { <p>{words.missing_point(gap)}</p> }
+    if gaps.is_empty() and survey.day.quiet.has(false) { <p>{remedy(survey, flat_out)}</p> }
   </section>
 }
 
@@ -51,12 +56,8 @@ view Title(children: view()) {
   <h2><Icon name={icons.triangle_alert}/>children()</h2>
 }
 
-fn remedy(survey: Survey) -> Str {
-  flat_out = survey.duty_at(survey.pump.top_speed)
-  if flat_out.dirty_flow == survey.pump.chart_end(flat_out.speed) {
-    "The flow runs off the end of your chart, so only that much is counted. Add a point with more flow."
-  } else if try_duty(survey.job(), Duty { ..flat_out, dirty_flow: flat_out.clean_flow })
-      is :works(_) {
+fn remedy(survey: Survey, flat_out: Duty) -> Str {
+  if try_duty(survey.job(), Duty { ..flat_out, dirty_flow: flat_out.clean_flow }) is :works(_) {
     "It would manage with a clean filter, so washing that more often may be enough."
   } else {
     "A clean filter wouldn't be enough. Check the units of your chart, or try wider pipes or a stronger pump."

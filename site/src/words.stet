@@ -1,5 +1,6 @@
 // How figures are written on the page.
 import ./day { quarters_an_hour }
+import ./duty { ChartGap }
 import ./setting { Outcome }
 import ./timer { Run }
 
@@ -62,6 +63,11 @@ pub fn objection(outcome: Outcome) -> Text {
     :too_little_flow => "Too little flow"
     :too_long(quarters) => "Needs {duration(quarters)}"
   }
+}
+
+pub table missing_point(gap: ChartGap) -> Str {
+  :before_start => "The flow is below the first point of your chart, so only that point's pressure is counted. Add a point with less flow."
+  :past_end     => "The flow runs off the end of your chart, so only that much is counted. Add a point with more flow."
 }
 
 expect flow(4999) == "4.9 m³/h" and volume(rounded_up(1_200_001)) == "1,200.1 m³"
