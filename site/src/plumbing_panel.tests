@@ -58,3 +58,10 @@ test "a fountain costs more, and one that's too high can't be reached" {
     "It can't raise more than 18.5 m, and the outlet is 20.0 m above the pool.",
   ]
 }
+
+test "removing a second pipe doesn't take away the first one's Undo" {
+  tab = open_plumbing()
+  tab.click("Add a pipe")
+  tab.double_click("Remove pipe 1")
+  expect tab.count(css(".item")) == 1 and tab.count("Undo") == 2
+}

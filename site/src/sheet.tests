@@ -138,3 +138,14 @@ test "the page still answers when it can't save" {
   tab.type("Middle speed", "1450")
   expect suggestion(tab).first() == "1,450 rpm"
 }
+
+// The next row slides under the pointer, so a double click removes that too.
+test "equipment that's removed by a double click can be put back" {
+  tab = open_tab("/")
+  open_section(tab, "Pool")
+  tab.click("Add equipment")
+  tab.type("Equipment 2 name", "Heat pump")
+  tab.type("Equipment 2 minimum flow", "9")
+  tab.double_click("Remove equipment 1")
+  expect tab.count(css(".item")) == 0 and tab.count("Undo") == 2
+}
