@@ -1,4 +1,7 @@
+import json
 import test_tabs { css, open_tab }
+import ./example { farmhouse }
+import ./form { DeviceEntry, Form, PipeEntry }
 import ./helpers { cautions, mistakes, open_section, suggestion }
 
 with test_tabs
@@ -148,4 +151,41 @@ test "equipment that's removed by a double click can be put back" {
   tab.type("Equipment 2 minimum flow", "9")
   tab.double_click("Remove equipment 1")
   expect tab.count(css(".item")) == 0 and tab.count("Undo") == 2
+}
+
+table Removable | section: Str {
+  point         | "Pump"
+  pipe          | "Plumbing"
+  equipment     | "Pool"
+}
+
+type RowNumber = Int where 1 <= it <= 3
+
+test "whichever rows are removed, Undo brings back all that she typed" (
+  removals: [(Removable, RowNumber); 3],
+) {
+  set_time_limit(120s)
+  hers = Form {
+    ..farmhouse(),
+    motor: :single,
+    pipes: List.filled_by(5, row => PipeEntry { name: "Pipe {row}", meters: "{row + 1}" }),
+    devices: List.filled_by(5, row => DeviceEntry { least_flow: "{row + 1}" }),
+  }
+
+  tab = open_tab("/")
+  tab.store(:local, "pool", json.encode(hers))
+  for (kind, number) in removals {
+    open_section(tab, kind.section)
+    tab.click("Remove {kind.name} {number}")
+  }
+
+  // F8 goes to the newest Undo.
+  for _ in removals {
+    expect tab.stored(:local, "pool") != json.encode(hers)
+    tab.press("f8")
+    expect tab.texts(css(":focus")) == ["Undo"]
+    tab.press("enter")
+  }
+
+  expect tab.stored(:local, "pool") == json.encode(hers)
 }
