@@ -6,7 +6,6 @@ import ./answer { Suggestion }
 import ./day_card { DayCard }
 import ./explorer { Explorer }
 import ./method { Method }
-import ./plumbing_panel
 import ./pool
 import ./sheet { Mistakes, Sheet }
 import ./speed_table { SpeedTable }
@@ -81,8 +80,6 @@ action start_over() {
     accept: "Erase them",
     is_destructive: true,
   ) {
-    // An Undo that's still on offer would put one of her pipes into the example.
-    plumbing_panel.remove_pipe.stop()
     pool.start_over()
   }
 }

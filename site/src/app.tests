@@ -46,9 +46,11 @@ test "her figures are only erased once she agrees" {
   tab.click("Cancel")
   expect tab.value("Full power") == "750"
 
+  tab.click("Remove point 2")
+  expect tab.is_visible("The point at 6 was removed.")
   open_section(tab, "Plumbing")
   tab.click("Remove pipe 1")
-  expect tab.is_visible("Undo")
+  expect tab.count("Undo") == 2
   tab.click("Back to the example")
   tab.click("Erase them")
   expect tab.is_visible(example_note) and not tab.is_visible("Undo")

@@ -1,5 +1,4 @@
 // The part of the form about the pipes, their fittings and the filter.
-import widgets/toasts
 import ./form { PipeEntry }
 import ./inputs { AddButton, Entry, Group, RemoveButton }
 import ./plumbing { Fitting, PipeSize }
@@ -43,7 +42,7 @@ view PipeCard(row: Size, pipe: PipeEntry) {
       <RemoveButton
         label="Remove pipe {row + 1}"
         is_allowed={pool.entries.pipes.size > 1}
-        on.remove={remove_pipe(row)}
+        on.remove={pool.remove_row(:pipe, row)}
       />
     </header>
     <div class="trio">
@@ -81,18 +80,4 @@ fn resize_pipe(row: Size, size: PipeSize) {
   pool.change(saved => {
     if edit saved.pipes.get(row) is some(pipe) { pipe.size = size }
   })
-}
-
-// Counting a pipe's fittings takes a walk round the garden, so removing it can be undone.
-pub action remove_pipe(row: Size) {
-  restart if running
-
-  removed = copy pool.entries.pipes[row]
-  pool.change(saved => {
-    if row < saved.pipes.size { _ = saved.pipes.remove(row) }
-  })
-
-  if await toasts.show_with_button("The pipe was removed.", "Undo") {
-    pool.change(saved => saved.pipes.insert(min(row, saved.pipes.size), removed))
-  }
 }

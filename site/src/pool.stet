@@ -1,11 +1,13 @@
 // The page's state. Only the form is stored, in the browser, and all else is worked out from it.
 import storage
+import widgets/toasts
 import ./advice { Advice, Survey, advise }
 import ./example
 import ./field { Field }
 import ./form { Form }
 import ./problems { Problem }
 import ./reading { read_form, speeds_between }
+import ./rows { RowKind }
 import ./setting { Setting }
 
 // `if_variable` is the best that the same pump could do with a variable motor, if it hasn't one.
@@ -47,8 +49,22 @@ fn best_if_variable(survey: Survey) -> Setting? {
   advise(Survey { ..survey, speeds }).best()
 }
 
-pub fn start_over() { @store.set(example.farmhouse()) }
+pub fn start_over() {
+  // An Undo that's still on offer would put one of her rows into the example.
+  remove_row.stop()
+  @store.set(example.farmhouse())
+}
 
 pub fn change(make_change: pure fn(edit Form)) { @store.change(make_change) }
 
 pub fn write(field: Field, text: Str) { change(saved => field.write(edit saved, text)) }
+
+// The next row slides under the pointer, where a second click removes it too. So each has its Undo.
+pub action remove_row(kind: RowKind, at: Size) {
+  overlap if running
+
+  removed = @store.change(saved => rows.take_out(edit saved, kind, at)) else return
+  if await toasts.show_with_button("{removed.title()} was removed.", "Undo") {
+    change(saved => rows.put_back(edit saved, removed, at))
+  }
+}

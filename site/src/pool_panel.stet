@@ -29,7 +29,7 @@ view DeviceCard(row: Size, device: DeviceEntry) {
         value={device.name}
         on.input={rename_device(row, value)}
       />
-      <RemoveButton label="Remove equipment {row + 1}" on.remove={remove_device(row)}/>
+      <RemoveButton label="Remove equipment {row + 1}" on.remove={pool.remove_row(:device, row)}/>
     </header>
     <div class="pair">
       <Entry field={:device_flow(row)} caption="Minimum flow"/>
@@ -46,11 +46,5 @@ fn add_device() {
 fn rename_device(row: Size, name: Str) {
   pool.change(saved => {
     if edit saved.devices.get(row) is some(device) { device.name = name }
-  })
-}
-
-fn remove_device(row: Size) {
-  pool.change(saved => {
-    if row < saved.devices.size { _ = saved.devices.remove(row) }
   })
 }

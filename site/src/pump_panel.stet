@@ -67,17 +67,11 @@ view PointRow(row: Size) {
   <RemoveButton
     label="Remove point {row + 1}"
     is_allowed={pool.entries.points.size > 2}
-    on.remove={remove_point(row)}
+    on.remove={pool.remove_row(:point, row)}
   />
 }
 
 fn add_point() {
   pool.change(saved => saved.points.push(PointEntry {}))
   Window.focus(inputs.id_of(:point_flow(pool.entries.points.size - 1)))
-}
-
-fn remove_point(row: Size) {
-  pool.change(saved => {
-    if row < saved.points.size { _ = saved.points.remove(row) }
-  })
 }

@@ -151,6 +151,8 @@ test "equipment that's removed by a double click can be put back" {
   tab.type("Equipment 2 minimum flow", "9")
   tab.double_click("Remove equipment 1")
   expect tab.count(css(".item")) == 0 and tab.count("Undo") == 2
+  expect tab.is_visible("“Salt chlorinator” was removed.")
+    and tab.is_visible("“Heat pump” was removed.")
 }
 
 table Removable | section: Str {
