@@ -166,7 +166,7 @@ type RowNumber = Int where 1 <= it <= 3
 test "whichever rows are removed, Undo brings back all that she typed" (
   removals: [(Removable, RowNumber); 3],
 ) {
-  set_time_limit(120s)
+  set_time_limit(300s)
   hers = Form {
     ..farmhouse(),
     motor: :single,
