@@ -28,3 +28,29 @@ test "a price for a megawatt hour is refused, and so is a negative one" {
 test "a date with points in it doesn't split a price at its comma" {
   expect read_prices("08.01.2027 0,004\n".repeat(24)).all(price => price == "0,004")
 }
+
+fn numbered(mark: Str, price: Str) -> List<Text> {
+  List.filled_by(24, hour => "{hour}{mark}{price}")
+}
+
+test "an hour whose price is missing isn't given its own number as a price" {
+  var lines = numbered("\t", "0,12")
+  lines[0] = each("0\t", "0\tn/d", "0\t–0,01")
+  expect read_prices(lines.join("\n")) fails _
+}
+
+test "a free hour in a CSV file isn't read as 3,0 euros" {
+  var lines = numbered(",", "0.12")
+  lines[3] = "3,0"
+  expect read_prices(lines.join("\n")) fails _
+}
+
+test "a table in two columns isn't read across, as if noon came after midnight" {
+  lines = List.filled_by(12, hour => "{hour}:00\t0,2\t{hour + 12}:00\t0,1")
+  expect read_prices(lines.join("\n")) fails _
+}
+
+test "a list with the cheapest hour first isn't read as if it began at midnight" {
+  lines = ["14:00 0,05"] + numbered(":00 ", "0,2").filter(line => not line.starts_with("14"))
+  expect read_prices(lines.join("\n")) fails _
+}
