@@ -54,3 +54,47 @@ test "a list with the cheapest hour first isn't read as if it began at midnight"
   lines = ["14:00 0,05"] + numbered(":00 ", "0,2").filter(line => not line.starts_with("14"))
   expect read_prices(lines.join("\n")) fails _
 }
+
+type Labels = from_zero | from_one | clock | span | spoken
+
+type Flaw =
+  | sound
+  | blank(day.Hour)
+  | swapped(day.Hour, day.Hour)
+  | starts_at(day.Hour)
+  | two_columns
+
+fn label(labels: Labels, hour: Int) -> Text {
+  match labels {
+    :from_zero => "{hour}"
+    :from_one => "{hour + 1}"
+    :clock => "{hour.zero_pad(2)}:00"
+    :span => "{hour}-{hour + 1}"
+    :spoken => "De {hour}h a {hour + 1}h"
+  }
+}
+
+test "a table gives each hour the price that's written beside it, or is refused" (
+  cents: [u8; 24],
+  labels: Labels,
+  flaw: Flaw,
+) {
+  (gap, mark) = each(("\t", ","), (";", ","), (" ", "."), (",", "."))
+  written: List<Text> = cents.map(cent => "{cent / 100}{mark}{(cent % 100).zero_pad(2)}")
+  in_order = List.filled_by(24, hour => "{label(labels, hour)}{gap}{written[hour]}")
+  var lines = copy in_order
+  match flaw {
+    :sound => {}
+    :blank(hour) => lines[hour] = "{label(labels, hour)}{gap}"
+    :swapped(first, second) => lines.swap(first, second)
+    :starts_at(hour) => lines = in_order[hour..] + in_order[..hour]
+    :two_columns => lines = List.filled_by(12, hour => "{in_order[hour]}{gap}{in_order[hour + 12]}")
+  }
+
+  found = read_prices(lines.join("\n")) catch _ {
+    expect lines != in_order
+    return
+  }
+
+  expect found == written
+}
