@@ -3,18 +3,23 @@ import ./day { hours_a_day }
 import ./field { Field, read_number }
 import ./form { HourlyEntries }
 
-pub type Refusal = wrong_count(Int) | out_of_range(Text)
+pub type Refusal = wrong_count(Int) | out_of_range(Text) | odd_line(Text) | out_of_order(Text)
+
+// `hour` is the one that the line seems to begin with.
+data Line { text: Text, hour: Int?, numbers: List<Text> }
 
 // If each hour has a line, its price is the last number there, so the line may begin with the hour.
 pub fn read_prices(text: Str) -> HourlyEntries {
-  lines = text.lines().map(numbers_in).filter(numbers => not numbers.is_empty())
+  lines = text.lines().map(read_line).filter(line => not line.numbers.is_empty())
   prices = if lines.size == hours_a_day {
-    lines.filter_map(numbers => numbers.last())
+    check_alike(lines)
+    lines.filter_map(line => line.numbers.last())
   } else {
-    lines.flat_map(numbers => numbers)
+    lines.flat_map(line => line.numbers)
   }
 
   if prices.size != hours_a_day { fail Refusal.wrong_count(prices.size) }
+  check_order(lines)
   for hour, price in prices {
     if not (read_number(price) is some(number) and 0.0 <= number <= Field.hour_price(hour).high) {
       fail Refusal.out_of_range(price)
@@ -24,10 +29,49 @@ pub fn read_prices(text: Str) -> HourlyEntries {
   prices
 }
 
+// Where a price is missing, the last number on its line is the hour.
+fn check_alike(lines: [Line]) {
+  usual = lines.map(line => line.numbers.size).sorted()[lines.size / 2]
+  if lines.first_where(line => line.numbers.size != usual) is some(odd) {
+    fail Refusal.odd_line(odd.text)
+  }
+}
+
+// The lines begin with hours only if no two are the same, unlike a date. Those count from 0 or 1.
+fn check_order(lines: [Line]) {
+  hours = lines.filter_map(line => line.hour)
+  if lines.size == 1 or Set.of(hours).size < lines.size { return }
+
+  var expected = if hours.has(0) { 0 } else { 1 }
+  for line in lines {
+    if line.hour != expected { fail Refusal.out_of_order(line.text) }
+    expected += if lines.size == hours_a_day { 1 } else { line.numbers.size }
+  }
+}
+
+fn read_line(text: Str) -> Line {
+  words = words_in(text)
+  Line {
+    text: text.trim(),
+    hour: if words.first_where(word => word[0].is_digit()) is some(word) {
+      hour_in(word)
+    } else {
+      none
+    },
+    numbers: words.filter(word => read_number(word) is not none),
+  }
+}
+
+// Each of 7, 07:00, 7h and 7-8 gives 7, but a number with decimals isn't an hour.
+fn hour_in(word: Str) -> Int? {
+  end = word.bytes.find_where(byte => not byte.is_digit()) else return word.to_int()
+  if word[end] is '.' | ',' { none } else { word[..end].to_int() }
+}
+
 // A comma is a decimal mark, unless it ends a word or the word's decimals have points.
-fn numbers_in(line: Str) -> List<Text> {
+fn words_in(line: Str) -> List<Text> {
   var spaced = line.replace("−", "-")
-  for mark in [", ", ";", "€", "\"", "\u{a0}"] { spaced = spaced.replace(mark, " ") }
+  for mark in [";", "€", "\"", "\u{a0}", ", "] { spaced = spaced.replace(mark, " ") }
 
   var found = List<Text>()
   for word in spaced.words() {
@@ -38,5 +82,5 @@ fn numbers_in(line: Str) -> List<Text> {
     }
   }
 
-  found.filter(word => read_number(word) is not none)
+  found.filter(word => not word.is_empty())
 }

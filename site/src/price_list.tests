@@ -36,23 +36,34 @@ fn numbered(mark: Str, price: Str) -> List<Text> {
 test "an hour whose price is missing isn't given its own number as a price" {
   var lines = numbered("\t", "0,12")
   lines[0] = each("0\t", "0\tn/d", "0\t–0,01")
-  expect read_prices(lines.join("\n")) fails _
+  expect read_prices(lines.join("\n")) fails :odd_line(_)
 }
 
 test "a free hour in a CSV file isn't read as 3,0 euros" {
   var lines = numbered(",", "0.12")
   lines[3] = "3,0"
-  expect read_prices(lines.join("\n")) fails _
+  expect read_prices(lines.join("\n")) fails :odd_line("3,0")
 }
 
 test "a table in two columns isn't read across, as if noon came after midnight" {
   lines = List.filled_by(12, hour => "{hour}:00\t0,2\t{hour + 12}:00\t0,1")
-  expect read_prices(lines.join("\n")) fails _
+  expect read_prices(lines.join("\n")) fails :out_of_order("1:00\t0,2\t13:00\t0,1")
 }
 
 test "a list with the cheapest hour first isn't read as if it began at midnight" {
   lines = ["14:00 0,05"] + numbered(":00 ", "0,2").filter(line => not line.starts_with("14"))
-  expect read_prices(lines.join("\n")) fails _
+  expect read_prices(lines.join("\n")) fails :out_of_order("14:00 0,05")
+}
+
+test "dates, a 12-hour clock and several prices to a line aren't taken for disorder" {
+  text = each(
+    "08/01/2027 0,1\n".repeat(24),
+    List.filled_by(24, hour => "{(hour + 11) % 12 + 1}:00 0,1").join("\n"),
+    List.filled_by(4, row => "{6 * row}:00" + " 0,1".repeat(6)).join("\n"),
+    "08/01/2027" + " 0,1".repeat(24),
+  )
+
+  expect read_prices(text).all(price => price == "0,1")
 }
 
 type Labels = from_zero | from_one | clock | span | spoken
@@ -79,7 +90,7 @@ test "a table gives each hour the price that's written beside it, or is refused"
   labels: Labels,
   flaw: Flaw,
 ) {
-  (gap, mark) = each(("\t", ","), (";", ","), (" ", "."), (",", "."))
+  (gap, mark) = each(("\t", ","), (";", ","), (" ", "."), (",", "."), (",\"", ","))
   written: List<Text> = cents.map(cent => "{cent / 100}{mark}{(cent % 100).zero_pad(2)}")
   in_order = List.filled_by(24, hour => "{label(labels, hour)}{gap}{written[hour]}")
   var lines = copy in_order

@@ -58,3 +58,19 @@ test "a long list of mistakes is cut short, and another tariff doesn't have them
   tab.click("Three periods")
   expect mistakes(tab) == []
 }
+
+test "a paste with a line that can't be right names that line, and changes nothing" {
+  tab = open_prices("Hour by hour")
+  tab.click("Paste a day's prices")
+  tab.type(css("textarea"), "0\n" + List.filled_by(23, at => "{at + 1} 0,1").join("\n"))
+  tab.click("Use these prices")
+  expect tab.texts(role(:alert))
+    .has("“0” doesn't have as many numbers as the other lines. Check its price.")
+
+  tab.type(css("textarea"), List.filled_by(24, at => "{23 - at} 0,1").join("\n"))
+  tab.click("Use these prices")
+  expect tab.texts(role(:alert))
+    .has("“23 0,1” is out of order. Give the hours in one column, from midnight on.")
+  tab.click("Cancel")
+  expect tab.value("Price at 00:00") == "0.128"
+}
