@@ -89,3 +89,12 @@ test "if leaving points off her chart changes a flow, she's asked for one at tha
     }
   }
 }
+
+test "today's flow isn't faulted for being just what the equipment is said to need" {
+  tab = open_tab("/")
+  tab.type("Speed today", "1220")
+  open_section(tab, "Pool")
+  tab.type("Equipment 1 minimum flow", "5.08")
+  expect tab.is_visible("Today's setting gives your equipment only 5.0 m³/h with a dirty filter.")
+  expect checks(tab)[1].ends_with("“Salt chlorinator” needs 5.08 m³/h.")
+}
