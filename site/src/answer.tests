@@ -98,3 +98,26 @@ test "today's flow isn't faulted for being just what the equipment is said to ne
   expect tab.is_visible("Today's setting gives your equipment only 5.0 m³/h with a dirty filter.")
   expect checks(tab)[1].ends_with("“Salt chlorinator” needs 5.08 m³/h.")
 }
+
+// Returns each of a sentence's volumes and flows, in liters.
+fn liters_in(sentence: Str) -> List<Int> {
+  parts = sentence.split_text(" m³").list()
+  parts[..parts.size - 1].map(part => {
+    number = part.cut_last(' ').1?.to_float() else panic("that isn't a figure")
+    (number * 1000.0).round().to_int_clamped()
+  })
+}
+
+// With no loss in the equipment the pump gives 14.181 m³/h, which some of these needs are close to.
+test "a need is shown as she gave it, and what meets it never looks less, or more than it is" {
+  tab = with_one_speed()
+  tab.type("Equipment 1 head loss", "0")
+  for need in [100, 101, 150, 5005, 13_100, 13_150, 14_100, 14_110, 14_181] {
+    tab.type("Equipment 1 minimum flow", "{F64(need) / 1000.0}")
+    tab.type("Volume", "{F64(need + 1000) / 1000.0}")
+    [moved, volume] = liters_in(checks(tab)[0]) else panic("there should be two volumes")
+    [flow, least] = liters_in(checks(tab)[1]) else panic("there should be two flows")
+    expect volume == need + 1000 and volume <= moved
+    expect least == need and least <= flow <= 14_181
+  }
+}
