@@ -60,14 +60,15 @@ view Bill(title: Str, setting: Setting, survey: Survey) {
 }
 
 view Checks(survey: Survey, best: Setting) {
-  flow = words.flow(best.duty.sure_flow())
+  moved = words.volume_beside(best.daily_liters(), survey.liters)
 
   <Check>
-    "Even with a dirty filter it moves {words.volume(best.daily_liters())} a day, and the pool needs {words.volume(survey.liters)}."
+    "Even with a dirty filter it moves {moved} a day, and the pool needs {words.exact_volume(survey.liters)}."
   </Check>
   if survey.plumbing.devices.max_by(device => device.least_flow) is some(device) {
+    given = words.volume_beside(best.duty.sure_flow(), device.least_flow)
     <Check>
-      "The flow is at least {flow}, and “{device.name}” needs {words.flow(device.least_flow)}."
+      "The flow is at least {given}/h, and “{device.name}” needs {words.exact_volume(device.least_flow)}/h."
     </Check>
   }
   <Check>

@@ -21,7 +21,7 @@ pub view TooWeak(survey: Survey, shortfall: Shortfall) {
           }
         </Title>
         <p>
-          "Even at full speed, it takes {words.duration(quarters)} to move {words.volume(survey.liters)} through a dirty filter. "
+          "Even at full speed, it takes {words.duration(quarters)} to move {words.exact_volume(survey.liters)} through a dirty filter. "
           "Your quiet hours leave {words.duration(open_quarters)}, so give up at least {hours_to_give_up} of them."
         </p>
       }

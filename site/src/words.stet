@@ -18,6 +18,22 @@ pub fn volume(liters: Int) -> Text { "{cubic_meters(liters)} m³" }
 
 pub fn flow(liters_an_hour: Int) -> Text { "{volume(liters_an_hour)}/h" }
 
+// Rounds down to as many decimals as `need` has, so that the two can be compared as they're
+// written.
+pub fn volume_beside(liters: Int, need: Int) -> Text {
+  if need % 100 == 0 { return volume(liters) }
+
+  decimals = if need % 10 == 0 {
+    (liters % 1000 / 10).zero_pad(2)
+  } else {
+    (liters % 1000).zero_pad(3)
+  }
+
+  "{(liters / 1000).with_commas()}.{decimals} m³"
+}
+
+pub fn exact_volume(liters: Int) -> Text { volume_beside(liters, liters) }
+
 // Rounds a need up to what `cubic_meters` can show, so that a shortfall never looks like enough.
 pub fn rounded_up(liters: Int) -> Int {
   claim result % 100 == 0 and liters <= result < liters + 100
@@ -71,6 +87,7 @@ pub table missing_point(gap: ChartGap) -> Str {
 }
 
 expect flow(4999) == "4.9 m³/h" and volume(rounded_up(1_200_001)) == "1,200.1 m³"
+expect volume_beside(5099, 5080) == "5.09 m³" and exact_volume(1_200_001) == "1,200.001 m³"
 expect euros(123_405) == "€1,234.05" and euros(-7) == "−€0.07"
 expect times(Run { start: 89, stop: 96 }) == "22:15–00:00"
 expect times(Run { start: 0, stop: 96 }) == "All day and night"
