@@ -78,3 +78,18 @@ test "a drag that overshoots the row keeps what it crossed, and a tap marks one 
   tab.reload()
   expect quiet_hours(tab) == "00 01 02 03 04 05 06 12 19 20 21 22 23"
 }
+
+test "a drag that slips off the row and ends where it began doesn't clear that hour" {
+  tab = open_tab("/")
+  tab.hover("Quiet, 14:00")
+  tab.pointer_down()
+  tab.hover("Quiet, 16:00")
+  tab.hover(css("#day-title"))
+  tab.hover("Quiet, 14:00")
+  tab.pointer_up()
+  expect quiet_hours(tab) == "00 01 02 03 04 05 06 14 15 16 22 23"
+
+  tab.press_in("Quiet, 14:00", "enter")
+  tab.click("Quiet, 15:00")
+  expect quiet_hours(tab) == "00 01 02 03 04 05 06 16 22 23"
+}
