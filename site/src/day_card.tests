@@ -1,4 +1,6 @@
+import json
 import test_tabs { BrowserTab, css, open_tab }
+import ./example { farmhouse }
 import ./helpers { cautions, suggestion }
 
 with test_tabs
@@ -92,4 +94,28 @@ test "a drag that slips off the row and ends where it began doesn't clear that h
   tab.press_in("Quiet, 14:00", "enter")
   tab.click("Quiet, 15:00")
   expect quiet_hours(tab) == "00 01 02 03 04 05 06 16 22 23"
+}
+
+test "wherever the pointer wanders, one press marks one stretch of hours, from the first" {
+  set_time_limit(120s)
+  places: List<Text> = ["Quiet, 12:00", "Quiet, 14:00", "Quiet, 16:00", css("#day-title")]
+  tab = open_tab("/")
+  for second in places {
+    for last in places {
+      tab.store(:local, "pool", json.encode(farmhouse()))
+      tab.hover("Quiet, 14:00")
+      tab.pointer_down()
+      for place in ["Quiet, 12:00", second, last] { tab.hover(place) }
+      tab.pointer_up()
+      marked = quiet_hours(tab).strip_prefix("00 01 02 03 04 05 06 ")?.strip_suffix("22 23")
+
+      // Only a drag that's pulled back to its start, and then leaves the row, marks nothing.
+      is_called_off = second == "Quiet, 14:00" and last == css("#day-title")
+      expect if is_called_off {
+        marked == ""
+      } else {
+        marked is some("14 " | "12 13 14 " | "14 15 16 ")
+      }
+    }
+  }
 }
