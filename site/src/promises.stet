@@ -84,7 +84,8 @@ pub proof fn nothing_beats_the_suggestion(survey: Survey, speed: Rpm, pins: Pins
   if advise(survey).verdict is :suggest(best) { prices_agree(survey, best.pins, 96) }
 }
 
-// When the pump is called too weak, the reason that's given is true of its full speed.
+// When the pump is called too weak, the reason that's given is true of its full speed. She isn't
+// asked to give up quiet hours if that would still leave some equipment short of flow.
 pub proof fn the_reason_is_true(survey: Survey) {
   claim if advise(survey).verdict is :too_weak(reason) {
     flow = sure_flow(survey, survey.pump.top_speed)
@@ -93,12 +94,14 @@ pub proof fn the_reason_is_true(survey: Survey) {
       :too_little_flow(given, needed) => given == flow
         and flow < needed
         and any device in survey.plumbing.devices { device.least_flow == needed }
+        and every device in survey.plumbing.devices { device.least_flow <= needed }
       :too_little_water(liters) => liters == 24 * flow and liters < survey.liters
       :too_few_hours(needed, open, hours) => open
           == 4 * survey.day.quiet.count(is_quiet => not is_quiet)
         and open < needed <= 96
         and flow * (needed - 1) < 4 * survey.liters <= flow * needed
         and open + 4 * (hours - 1) < needed <= open + 4 * hours
+        and every device in survey.plumbing.devices { device.least_flow <= flow }
     }
   }
 
