@@ -9,12 +9,36 @@ pages are experimental, and this one has been tried only in Chromium.
     stet prove          # proves its rules
     stet release        # writes the site to site/dist
 
+## Open questions
+
+The spec doesn't settle these, so each is left as it is until the owner does.
+
+1. **Should weekends count?** With three periods they're all at the cheap price, but the page bills
+   30 weekdays. The example's saving of €35.49 would be about €30.30.
+2. **Should the power come from somewhere other than the chart's last point?** The motor's full power
+   is taken to be drawn there, so the bills depend on where the chart stops. Without its last point,
+   the example saves €38.46. The page could ask for a measured power at each set speed, which would
+   also mend the low speed of a two-speed motor.
+3. **Should a flow above the filter's rating be ruled out?** It's suggested, with a warning. Ruling it
+   out would leave some one-speed pumps, such as the example's, with no setting.
+4. **Should the timer's runs be limited?** Prices that differ by a tenth of a cent can give six runs,
+   and a timer may have fewer programs.
+5. **Should a negative price be allowed?** It's refused, so she has to type 0.
+6. **Should a paste with two prices on every line be refused?** The last is taken, even if it's the
+   price paid for her solar surplus.
+7. **Should wider pipes be suggested only where they'd help?** They're among the things to try even
+   when the outlet is higher than the pump can reach.
+
 ## Using it
 
 The page opens on an example. Type your own figures over it, under Pump, Plumbing, Pool and Prices,
 with a comma or a point for decimals. Under "Your day", mark your quiet hours and the hours that the
 pump runs now. The speed, the timer and the monthly saving follow as you type, and are there when you
 come back. Below them you can try any speed on the pump's chart, and compare them all in a table.
+
+A point, a pipe or a piece of equipment that you remove can be put back for ten seconds, with Undo.
+Pasted prices are refused if a line lacks its price, or if the hours that begin the lines aren't in
+order from midnight. Hours aren't checked if they follow a date, or are on a 12-hour clock.
 
 ## The rules that it keeps
 
@@ -31,7 +55,8 @@ it. Most are stated in [promises.stet](site/src/promises.stet), without the sear
   money.
 - The search always ends in a suggestion, or in a reason why the pump is too weak. It's called too
   weak only if no speed that was tried, with any timer, would keep the rules. The reason is true of
-  full speed, and so are the flow, the volume or the hours that go with it.
+  full speed, and so are the flow, the volume or the hours that go with it. Quiet hours are
+  blamed only if the equipment has its flow.
 - A bill is 30 days' cost, to the nearest cent, and the saving is the difference between two bills.
 - Today's setting is faulted if it breaks a rule, and only then. If it keeps them all, the saving is
   never negative.
@@ -60,18 +85,22 @@ These are **only tested**:
 - Keeping the form in the browser, and handing it to the reader and its survey to the search.
 - The kWh, the remedy for a pump that's too weak, the warnings, and what a variable motor would save.
   So is blaming the outlet's height when there's no flow.
+- Putting back a row that was removed, and turning clicks and drags into marked hours.
 - All that the page draws, including which figure goes in which sentence. Page tests read back its
-  figures, its dial, its charts and its table. The digits of a volume and of a time of day are
-  proved, but putting two times together as a run is only tested.
+  figures, its dial, its charts and its table. The digits of a time of day, and of a volume with one
+  decimal, are proved. Further decimals, and putting two times together as a run, are only tested.
 
 ## What it assumes
 
 - The chart's points are joined by straight lines, and scaled by the affinity laws. The pump is never
-  credited with more pressure than its first point, or more flow than its last.
+  credited with more pressure than its first point, or more flow than its last. If a flow is beyond
+  either end at the suggested speed, or at full speed when the pump is too weak, the page asks for
+  another point. It doesn't for the other speeds, or for today's.
 - Pipes are metric PVC, with Darcy-Weisbach friction and handbook losses for fittings. A clean
   filter's loss goes with the square of the flow, and what dirt adds goes with the flow.
-- Power is estimated from the motor's plate, and averaged between clean and dirty. A two-speed
-  induction motor will draw more at its low speed than this says.
+- Power is estimated from the motor's plate, which is taken to hold at the chart's last point, and is
+  averaged between clean and dirty. A two-speed induction motor will draw more at its low speed than
+  this says.
 - The pump keeps to one speed. A variable motor is tried every 50 rpm, and at its slowest, its
   fastest and today's speed.
 - The volume and each minimum flow are read to the nearest liter, and turnovers and prices to six
@@ -89,7 +118,7 @@ It's all in site/src, with each file's tests beside it.
 |-|-|
 | Water | `water`, `pump`, `plumbing`, `duty` |
 | Time and money | `day`, `timer`, `schedule`, `setting`, `shortfall`, `advice`, `saving`, `promises` |
-| The form | `form`, `field`, `problems`, `reading`, `meaning`, `tariff`, `price_list`, `example` |
+| The form | `form`, `rows`, `field`, `problems`, `reading`, `meaning`, `tariff`, `price_list`, `example` |
 | State | `pool` |
 | Views | `app`, and the rest |
 
