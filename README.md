@@ -9,26 +9,6 @@ pages are experimental, and this one has been tried only in Chromium.
     stet prove          # proves its rules
     stet release        # writes the site to site/dist
 
-## Open questions
-
-The spec doesn't settle these, so each is left as it is until the owner does.
-
-1. **Should weekends count?** With three periods they're all at the cheap price, but the page bills
-   30 weekdays. The example's saving of €35.49 would be about €30.30.
-2. **Should the power come from somewhere other than the chart's last point?** The motor's full power
-   is taken to be drawn there, so the bills depend on where the chart stops. Without its last point,
-   the example saves €38.46. The page could ask for a measured power at each set speed, which would
-   also mend the low speed of a two-speed motor.
-3. **Should a flow above the filter's rating be ruled out?** It's suggested, with a warning. Ruling it
-   out would leave some one-speed pumps, such as the example's, with no setting.
-4. **Should the timer's runs be limited?** Prices that differ by a tenth of a cent can give six runs,
-   and a timer may have fewer programs.
-5. **Should a negative price be allowed?** It's refused, so she has to type 0.
-6. **Should a paste with two prices on every line be refused?** The last is taken, even if it's the
-   price paid for her solar surplus.
-7. **Should wider pipes be suggested only where they'd help?** They're among the things to try even
-   when the outlet is higher than the pump can reach.
-
 ## Using it
 
 The page opens on an example. Type your own figures over it, under Pump, Plumbing, Pool and Prices,
@@ -99,13 +79,14 @@ These are **only tested**:
 - Pipes are metric PVC, with Darcy-Weisbach friction and handbook losses for fittings. A clean
   filter's loss goes with the square of the flow, and what dirt adds goes with the flow.
 - Power is estimated from the motor's plate, which is taken to hold at the chart's last point, and is
-  averaged between clean and dirty. A two-speed induction motor will draw more at its low speed than
-  this says.
+  averaged between clean and dirty. So the bills depend on where the chart stops. A two-speed
+  induction motor will draw more at its low speed than this says.
 - The pump keeps to one speed. A variable motor is tried every 50 rpm, and at its slowest, its
   fastest and today's speed.
 - The volume and each minimum flow are read to the nearest liter, and turnovers and prices to six
   decimal places.
-- A month is 30 days at the same prices, so cheap weekends aren't counted. A price can't be negative.
+- A month is 30 days at the same prices, so cheap weekends aren't counted.
+- A negative price is refused, whether it's typed or pasted.
 - The timer can have any number of runs. Among equal prices the page prefers to lengthen a run, but
   it never pays more to have fewer.
 - A flow above the filter's rating gets a warning, and isn't ruled out.
