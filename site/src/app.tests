@@ -63,6 +63,21 @@ test "saved text that can't be read gives the example" {
   expect suggestion(tab)[0] == "1,250 rpm"
 }
 
+// This is written out, and not made from a Form, so that it stays as an earlier page saved it.
+const saved_earlier: [u8] = embed "saved_form.json"
+
+test "a form that's already saved opens with all of its figures" {
+  text = saved_earlier.utf8_lossy().trim()
+  tab = open_tab("/")
+  tab.store(:local, "pool", text)
+  tab.reload()
+  expect tab.value("Full power") == "750" and suggestion(tab).first() == "1,450 rpm"
+
+  // A change saves the whole form again, which shows whether anything was dropped.
+  tab.type("Full power", "751")
+  expect tab.stored(:local, "pool") == text.replace(`"750"`, `"751"`)
+}
+
 test "every section fits a phone" {
   tab = open_tab("/")
   tab.resize(360, 740)
