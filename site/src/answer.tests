@@ -1,5 +1,5 @@
 import json
-import test_tabs { BrowserTab, css, open_tab }
+import test_tabs { BrowserTab, css, in_row, open_tab }
 import ./example { farmhouse }
 import ./form { Form, PointEntry }
 import ./helpers { open_section, suggestion }
@@ -120,4 +120,43 @@ test "a need is shown as she gave it, and what meets it never looks less, or mor
     expect volume == need + 1000 and volume <= moved
     expect least == need and least <= flow <= 14_181
   }
+}
+
+// Returns the saving, today's bill and the suggestion's.
+fn bills(tab: BrowserTab) -> List<Text> { tab.texts(css(".bills dt + dd")) }
+
+test "with three periods, every cost counts the weekend as Valle" {
+  tab = open_tab("/")
+  expect suggestion(tab) == ["1,250 rpm", "07:00–12:15", "14:00–18:00"]
+  expect bills(tab) == ["€30.28", "€35.14", "€4.86"]
+  expect tab.texts(css(".best .amount")) == ["€4.86"] and tab.is_visible("€4.86 a month")
+  expect tab.texts(css("[data-hour='10'] .price")) == ["22"]
+
+  tab.click("One speed")
+  expect bills(tab) == ["€23.63", "€35.14", "€11.51"]
+  expect tab.has_text(css(".tip"), "would cost €6.65 a month less")
+}
+
+test "the weekend counts in the choice of the cheapest speed" {
+  tab = open_tab("/")
+  open_section(tab, "Plumbing")
+  tab.type("Outlet height", "1")
+  expect suggestion(tab)[0] == "1,500 rpm" and tab.texts(css(".dial .total")) == ["8 h 30 min"]
+  expect bills(tab) == ["€28.83", "€34.84", "€6.01"]
+
+  // This would be the cheapest in a month of weekdays.
+  expect tab.has_text(in_row("1,700 rpm", css(".amount")), "€6.03")
+}
+
+test "the weekend changes nothing if it costs the same as a weekday" {
+  tab = open_tab("/")
+  open_section(tab, "Prices")
+  for period in ["Valle", "Llano", "Punta"] { tab.type("{period} price", "0.15") }
+  expect bills(tab)[1..] == ["€34.16", "€5.37"]
+
+  tab.type("Valle price", "0.01")
+  tab.click("One price")
+  expect bills(tab)[1..] == ["€34.16", "€5.37"]
+  tab.click("Hour by hour")
+  expect bills(tab)[1..] == ["€23.17", "€3.79"]
 }
