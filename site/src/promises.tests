@@ -4,6 +4,7 @@ import ./advice { Trial }
 import ./example { farmhouse }
 import ./form { DeviceEntry, FlowUnit, PipeEntry, PointEntry, PressureUnit }
 import ./plumbing { Fitting, PipeSize }
+import ./tariff { Period, Tariff }
 
 type Count = Int where 0 <= it <= 6
 data PlainPipe { size: PipeSize, meters: u8, extra_lines: Count, fittings: [Count; 6] }
@@ -16,8 +17,12 @@ data PlainPool {
   devices: PlainDevices,
   lift: Count,
   cubic_meters: u8,
+  tariff: Tariff,
+  flat_cents: u8,
+  period_cents: [u8; 3],
   cents: [u8; 24],
   quiet: [Bool; 24],
+  runs_today: [Bool; 24],
   flow_unit: FlowUnit,
   pressure_unit: PressureUnit,
 }
@@ -25,6 +30,8 @@ data PlainPool {
 // These are in m³/h and meters, at 3,000 rpm.
 const chart = [(3.0, 18.0), (9.0, 15.0), (15.0, 9.0), (21.0, 2.0)]
 const speeds = [600, 1700, 3000]
+
+fn in_euros(cents: u8) -> Text { "{cents / 100},{(cents % 100).zero_pad(2)}" }
 
 fn typed_in(pool: PlainPool) -> Form {
   flow_scale = if pool.flow_unit is :liters_a_minute { 1000.0 / 60.0 } else { 1.0 }
@@ -63,9 +70,12 @@ fn typed_in(pool: PlainPool) -> Form {
     filter_flow: "12",
     clean_loss: "0.2",
     dirty_loss: "0.5",
-    tariff: :hourly,
-    hourly_prices: pool.cents.map(cents => "{cents / 100},{(cents % 100).zero_pad(2)}"),
+    tariff: pool.tariff,
+    flat_price: in_euros(pool.flat_cents),
+    period_prices: Map.of(Period.all, period => (period, in_euros(pool.period_cents[Int(period)]))),
+    hourly_prices: pool.cents.map(in_euros),
     quiet_hours: pool.quiet.map(is_quiet => is_quiet),
+    habit_hours: pool.runs_today.map(is_on => is_on),
   }
 }
 
@@ -117,29 +127,47 @@ fn plain_watts(speed: Int, flow: F64) -> F64 {
   60.0 + 1140.0 * (0.6 + 0.4 * flow / (21_000.0 * ratio)) * ratio.powi(3)
 }
 
+// Adds up an hour's price from Monday to Sunday.
+fn cents_in_week(pool: PlainPool, hour: Int) -> Int {
+  weekday = "VVVVVVVVLLPPPPLLLLPPPPLL"
+  weekend = "VVVVVVVVVVVVVVVVVVVVVVVV"
+  [weekday, weekday, weekday, weekday, weekday, weekend, weekend].sum(periods => {
+    Int(match (pool.tariff, periods[hour]) {
+      (:flat, _) => pool.flat_cents
+      (:hourly, _) => pool.cents[hour]
+      (:periods, 'V') => pool.period_cents[0]
+      (:periods, 'L') => pool.period_cents[1]
+      (:periods, _) => pool.period_cents[2]
+    })
+  })
+}
+
+// `paid` has a week's cents for each quarter of an hour, and a month is 30/7 weeks.
+fn cents_a_month(watts: Int, paid: Int) -> Int { (30 * watts * paid + 14_000) / 28_000 }
+
 // Takes the cheapest quarters of an hour until the water is moved, and returns a month's cents.
 fn plain_bill(pool: PlainPool, trial: Trial) -> Int? {
   flow = trial.duty.dirty_flow
   if pool.devices.any(device => flow < 1000 + 100 * device.tenths_of_flow) { return none }
 
   var open = List<Int>()
-  for hour, cents in pool.cents {
-    if not pool.quiet[hour] { open.grow_by(4, cents) }
+  for hour, is_quiet in pool.quiet {
+    if not is_quiet { open.grow_by(4, cents_in_week(pool, hour)) }
   }
 
   var paid = 0
   for at, cents in open.sorted() {
     paid += cents
     if flow * (at + 1) >= 4 * 500 * (Int(pool.cubic_meters) + 1) {
-      return (30 * trial.duty.watts * paid + 2000) / 4000
+      return cents_a_month(trial.duty.watts, paid)
     }
   }
 
   none
 }
 
-test "the flows, the power and the bill are those of a plain model" (pool: PlainPool) {
-  :complete(survey, _) = read_form(typed_in(pool)) else panic("the form was refused")
+test "the flows, the power and the bills are those of a plain model" (pool: PlainPool) {
+  :complete(survey, habit) = read_form(typed_in(pool)) else panic("the form was refused")
   advice = advise(survey)
   expect advice.trials.map(trial => Int(trial.duty.speed)) == speeds
   for trial in advice.trials {
@@ -148,6 +176,18 @@ test "the flows, the power and the bill are those of a plain model" (pool: Plain
     expect is_crossing(pool, duty.speed, true, duty.dirty_flow)
     expect F64(duty.watts)
       .is_near(plain_watts(duty.speed, F64(duty.clean_flow + duty.dirty_flow) / 2.0), 0.500001)
+    if trial.outcome is :works(found) {
+      expect saving.monthly_cents(found, survey.day) == plain_bill(pool, trial)
+    }
+  }
+
+  if habit is some(today) {
+    var paid = 0
+    for hour, is_on in pool.runs_today {
+      if is_on { paid += 4 * cents_in_week(pool, hour) }
+    }
+
+    expect saving.monthly_cents(today, survey.day) == cents_a_month(today.duty.watts, paid)
   }
 
   cheapest = advice.trials.filter_map(trial => plain_bill(pool, trial)).min()
