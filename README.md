@@ -32,12 +32,13 @@ it. Most are stated in [promises.stet](site/src/promises.stet), without the sear
 - The timer's runs cover just the time that was counted. No two overlap, and none touches a quiet
   hour.
 - No other speed that was tried, with any timer in quarters of an hour, keeps those rules for less
-  money.
+  money over a month, weekends included.
 - The search always ends in a suggestion, or in a reason why the pump is too weak. It's called too
   weak only if no speed that was tried, with any timer, would keep the rules. The reason is true of
   full speed, and so are the flow, the volume or the hours that go with it. Quiet hours are
   blamed only if the equipment has its flow.
-- A bill is 30 days' cost, to the nearest cent, and the saving is the difference between two bills.
+- A bill is the cost of 30 days, five sevenths of them weekdays, rounded once to the nearest cent.
+  The saving is the difference between two bills.
 - Today's setting is faulted if it breaks a rule, and only then. If it keeps them all, the saving is
   never negative.
 - Each flow is in whole liters an hour, and the pump can push it, unless it's zero. The pump can't
@@ -50,6 +51,7 @@ stated in [meaning.stet](site/src/meaning.stet), without the reader's own helper
 - The day's volume is your volume times your turnovers, rounded up to a liter.
 - The minimum flow of every piece of equipment is counted, and none is made up.
 - The quiet hours are those that you marked, and each hour has its price in the tariff that you chose.
+  With three periods a weekend is Valle all day. With the other tariffs it costs what a weekday does.
 - The speeds that are tried are your motor's set speeds, or for a variable motor, every 50 rpm in
   its range, both ends and today's speed. They always include full speed and today's.
 - The saving is measured from today's speed, in the hours that you marked.
@@ -85,7 +87,9 @@ These are **only tested**:
   fastest and today's speed.
 - The volume and each minimum flow are read to the nearest liter, and turnovers and prices to six
   decimal places.
-- A month is 30 days at the same prices, so cheap weekends aren't counted.
+- A month is 30 days. With three periods, five sevenths of them are weekdays and two sevenths are
+  Valle all day. With the other tariffs they're all alike. Holidays aren't counted.
+- The speed, the timer, the quiet hours and today's hours are the same all week.
 - A negative price is refused, whether it's typed or pasted.
 - The timer can have any number of runs. Among equal prices the page prefers to lengthen a run, but
   it never pays more to have fewer.

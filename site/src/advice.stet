@@ -65,14 +65,14 @@ fn cheapest(trials: [Trial], day: Day) -> Setting? {
 
   claim every trial in trials {
     if trial.outcome is :works(other) {
-      result is some(best) and best.daily_cost(day) <= other.daily_cost(day)
+      result is some(best) and best.weekly_cost(day) <= other.weekly_cost(day)
     }
   }
 
   var found: Setting? = none
   for trial in trials {
     :works(setting) = trial.outcome else continue
-    if found is some(rival) and rival.daily_cost(day) <= setting.daily_cost(day) { continue }
+    if found is some(rival) and rival.weekly_cost(day) <= setting.weekly_cost(day) { continue }
     found = setting
   }
 

@@ -9,13 +9,13 @@ test "the page opens on the farmhouse's speed, times and saving" {
   expect tab.texts(css("#speed")) == ["1,250 rpm"]
   expect tab.texts(css("#runs li")) == ["07:00–12:15", "14:00–18:00"]
 
-  // It draws 129 W for 1 h at €0.09, 6 h at €0.14 and 2¼ h at €0.22.
-  expect tab.texts(css("#bill-suggested dd")) == ["€5.51", "36 kWh in 30 days"]
+  // It draws 129 W for 1 h at €0.09, 6 h at €0.14 and 2¼ h at €0.22. A weekend is all at €0.09.
+  expect tab.texts(css("#bill-suggested dd")) == ["€4.86", "36 kWh in 30 days"]
 
   // Today it draws 949 W for 4 h at €0.22 and 4 h at €0.14.
-  expect tab.texts(css("#bill-today dd")) == ["€41.00", "228 kWh in 30 days"]
+  expect tab.texts(css("#bill-today dd")) == ["€35.14", "228 kWh in 30 days"]
   expect tab.texts(css("#saving > *"))
-    == ["You save each month", "€35.49", "86% of the pump's bill"]
+    == ["You save each month", "€30.28", "86% of the pump's bill"]
   expect tab.texts(css(".checks li")) == [
     "Even with a dirty filter it moves 48.0 m³ a day, and the pool needs 48.0 m³.",
     "The flow is at least 5.1 m³/h, and “Salt chlorinator” needs 5.0 m³/h.",

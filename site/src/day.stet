@@ -2,6 +2,10 @@
 
 pub const hours_a_day = 24
 
+const weekdays = 5
+const weekend_days = 2
+pub const days_a_week = weekdays + weekend_days
+
 // A pool timer switches on the quarter hour, so that's the unit of time in the rules.
 pub const quarters_an_hour = 4
 pub const quarters_a_day = hours_a_day * quarters_an_hour
@@ -13,9 +17,15 @@ pub type Quarter = Int where 0 <= it < quarters_a_day
 pub const price_units_a_euro = 1_000_000
 pub type Price = Int where 0 <= it <= 5 * price_units_a_euro
 
-pub data Day { prices: List<Price>, quiet: List<Bool> }
+// `prices` are a weekday's. If there's a `weekend_price`, it takes their place for all of Saturday
+// and Sunday. The quiet hours are the same all week.
+pub data Day { prices: List<Price>, weekend_price: Price? = none, quiet: List<Bool> }
   where prices.size == hours_a_day and quiet.size == hours_a_day
 
-pub fn Day.price_at(self, quarter: Quarter) -> Price { @prices[quarter / quarters_an_hour] }
+// A timer is the same all week, so this adds up a quarter's price on each of the seven days.
+pub fn Day.week_price(self, quarter: Quarter) -> Int {
+  price = @prices[quarter / quarters_an_hour]
+  weekdays * price + weekend_days * (@weekend_price else price)
+}
 
 pub fn Day.is_quiet_at(self, quarter: Quarter) -> Bool { @quiet[quarter / quarters_an_hour] }

@@ -62,7 +62,7 @@ test "a day that's all quiet has no suggestion, and can be opened again" {
 test "the saving follows today's hours, and there's none without any" {
   tab = open_tab("/")
   tab.click("Runs today, 17:00")
-  expect tab.texts(css(".bills dt + dd")) == ["€31.50", "€37.01", "€5.51"]
+  expect tab.texts(css(".bills dt + dd")) == ["€26.70", "€31.56", "€4.86"]
   tab.drag("Runs today, 10:00", "Runs today, 16:00")
   expect tab.texts(css("#saving dd"))
     == ["Mark the hours that the pump runs today, under “Your day”."]

@@ -16,7 +16,7 @@ fn line(tab: BrowserTab, name: Str) -> Text {
 
 test "the chart opens on the suggested speed" {
   tab = open_tab("/")
-  expect readings(tab) == ["1,250 rpm", "6.6 m³/h", "5.1 m³/h", "129 W", "€5.51 a month"]
+  expect readings(tab) == ["1,250 rpm", "6.6 m³/h", "5.1 m³/h", "129 W", "€4.86 a month"]
   expect tab.texts(css("#losses li"))
     == ["Filter 1.8 m", "Pipes 0.5 m", "Fittings 0.5 m", "Equipment 0.1 m"]
 
@@ -41,7 +41,7 @@ test "each line is drawn from its own figures" {
 test "trying other speeds leaves the suggestion alone" {
   tab = open_tab("/")
   tab.type("Try a speed", "20")
-  expect readings(tab) == ["2,000 rpm", "10.8 m³/h", "9.2 m³/h", "361 W", "€7.42 a month"]
+  expect readings(tab) == ["2,000 rpm", "10.8 m³/h", "9.2 m³/h", "361 W", "€6.76 a month"]
   expect tab.is_visible("At 5 h 15 min a day")
   tab.type("Try a speed", "4")
   expect readings(tab) == ["1,200 rpm", "6.4 m³/h", "4.9 m³/h", "120 W", "Too little flow"]

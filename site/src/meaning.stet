@@ -48,10 +48,17 @@ spec fn price_box(form: Form, hour: Int) -> Text? {
 }
 
 // Each hour is quiet if she marked it, and has the price that she gave it in the tariff she chose.
+// With three periods the weekend is Valle, and otherwise it has no price of its own.
 pub spec fn is_her_day(form: Form, day: Day) -> Bool {
-  day.quiet == form.quiet_hours and every hour in 0..24 {
-    typed(price_box(form, hour) else "", 1_000_000) == day.prices[hour]
-  }
+  day.quiet == form.quiet_hours
+    and every hour in 0..24 {
+      typed(price_box(form, hour) else "", 1_000_000) == day.prices[hour]
+    }
+    and match day.weekend_price {
+      some(price) => form.tariff is :periods
+        and typed(form.period_prices.get(:cheap) else "", 1_000_000) == price
+      none => form.tariff is not :periods
+    }
 }
 
 pub spec fn typed_whole(text: Str) -> Int? {

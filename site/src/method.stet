@@ -1,4 +1,5 @@
 // What the figures rest on, for an owner who wants to know how far to trust them.
+import ./pool
 
 pub view Method() {
   <footer class="method">
@@ -13,7 +14,12 @@ pub view Method() {
       <h2>"Cost"</h2>
       <p>
         "The hours are set for a dirty filter. The power is estimated from the motor's plate, midway between clean and dirty. "
-        "A month is 30 days at the same prices."
+        if pool.entries.tariff is :periods {
+          "A month is 30 days, of which five sevenths are weekdays and two sevenths are Valle all day. "
+          "The pump runs the same way all week, and holidays aren't counted."
+        } else {
+          "A month is 30 days at the same prices."
+        }
       </p>
     </div>
     <div>

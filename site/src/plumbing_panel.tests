@@ -16,13 +16,13 @@ fn speed_and_bill(tab: BrowserTab) -> List<Text> {
 test "a narrow pipe needs more speed, and costs more" {
   tab = open_plumbing()
   tab.type("Pipe 2 outer width", "32 mm")
-  expect speed_and_bill(tab) == ["1,950 rpm", "€13.86"]
+  expect speed_and_bill(tab) == ["1,950 rpm", "€12.16"]
 }
 
 test "so does a dirtier filter" {
   tab = open_plumbing()
   tab.type("Dirty loss", "1.2")
-  expect speed_and_bill(tab) == ["1,600 rpm", "€8.13"]
+  expect speed_and_bill(tab) == ["1,600 rpm", "€7.20"]
 }
 
 test "a new pipe counts once it has a length, and so do its fittings" {
@@ -31,7 +31,7 @@ test "a new pipe counts once it has a length, and so do its fittings" {
   expect mistakes(tab) == ["Pipe 3 length needs a number from 0.1 to 500."]
   tab.type("Pipe 3 length", "30")
   tab.type("Pipe 3 check valves", "2")
-  expect speed_and_bill(tab) == ["1,400 rpm", "€6.63"]
+  expect speed_and_bill(tab) == ["1,350 rpm", "€5.82"]
 }
 
 test "a pipe that's removed can be put back in its place, and the last one has to stay" {
@@ -41,16 +41,16 @@ test "a pipe that's removed can be put back in its place, and the last one has t
   expect tab.value("Pipe 1 name") == "Filter back to pool" and tab.is_disabled("Remove pipe 1")
   tab.click("Undo")
   expect tab.value("Pipe 1 name") == "Under the terrace"
-  expect speed_and_bill(tab) == ["1,250 rpm", "€5.51"]
+  expect speed_and_bill(tab) == ["1,250 rpm", "€4.86"]
 
   tab.click("Remove pipe 2")
-  expect speed_and_bill(tab) == ["1,350 rpm", "€4.32"]
+  expect speed_and_bill(tab) == ["1,350 rpm", "€3.93"]
 }
 
 test "a fountain costs more, and one that's too high can't be reached" {
   tab = open_plumbing()
   tab.type("Outlet height", "3")
-  expect speed_and_bill(tab) == ["1,950 rpm", "€8.96"]
+  expect speed_and_bill(tab) == ["1,950 rpm", "€8.13"]
   tab.type("Outlet height", "20")
   expect suggestion(tab) == []
   expect tab.texts(css("#too-weak > *"))[..2] == [

@@ -74,3 +74,17 @@ test "a paste with a line that can't be right names that line, and changes nothi
   tab.click("Cancel")
   expect tab.value("Price at 00:00") == "0.128"
 }
+
+test "the page says how a month is counted in her tariff" {
+  tab = open_prices("Three periods")
+  expect tab.has_text(
+    css(".method"),
+    "A month is 30 days, of which five sevenths are weekdays and two sevenths are Valle all day.",
+  )
+
+  for tariff in ["One price", "Hour by hour"] {
+    tab.click(tariff)
+    expect tab.has_text(css(".method"), "A month is 30 days at the same prices.")
+    expect not tab.has_text(css(".method"), "Valle")
+  }
+}

@@ -35,13 +35,24 @@ spec fn sure_flow(survey: Survey, speed: Rpm) -> Int {
   )
 }
 
+// This is an hour's price on five weekdays and the two days of a weekend, added up.
+spec fn price_in_week(survey: Survey, hour: Int) -> Int {
+  require 0 <= hour < 24
+
+  match survey.day.weekend_price {
+    some(weekend) => 5 * survey.day.prices[hour] + 2 * weekend
+    none => 7 * survey.day.prices[hour]
+  }
+}
+
 spec fn prices_paid(survey: Survey, pins: Pins, end: Int) -> Int {
   require 0 <= end <= 96
 
-  range_list(0, end).sum(quarter => if pins[quarter] { survey.day.prices[quarter / 4] } else { 0 })
+  range_list(0, end)
+    .sum(quarter => if pins[quarter] { price_in_week(survey, quarter / 4) } else { 0 })
 }
 
-// A day's cost is the power times the price of each quarter of an hour that the pump runs in.
+// A week's cost is the power times the price of each quarter of an hour that the pump runs in.
 pub spec fn cost_of(survey: Survey, speed: Rpm, pins: Pins) -> Int {
   duty_at(survey.pump, survey.plumbing, speed).watts * prices_paid(survey, pins, 96)
 }
@@ -108,14 +119,14 @@ pub proof fn the_reason_is_true(survey: Survey) {
   four_pins_an_hour(survey, 24)
 }
 
-// A bill is 30 days' cost, to the nearest cent. A cost counts watts, millionths of a euro for a kWh
-// and quarters of an hour, so a cent is 1,000 * 10,000 * 4 of its units.
+// A bill is 30/7 of a week's cost, to the nearest cent. A cost counts watts, millionths of a euro
+// for a kWh and quarters of an hour, so a cent is 1,000 * 10,000 * 4 of its units.
 pub proof fn a_bill_is_thirty_days(survey: Survey, run_at: Setting) {
   require run_at.duty == duty_at(survey.pump, survey.plumbing, run_at.duty.speed)
-  claim -20_000_000
-    < saving.monthly_cents(run_at, survey.day) * 40_000_000
+  claim -7 * 20_000_000
+    < saving.monthly_cents(run_at, survey.day) * 7 * 40_000_000
       - 30 * cost_of(survey, run_at.duty.speed, run_at.pins)
-    <= 20_000_000
+    <= 7 * 20_000_000
 }
 
 // She's told that her own setting falls short only if it breaks a rule, and always if it does.

@@ -1,6 +1,6 @@
 // Turns the form into a survey, in the rules' own units.
 import ./advice { Survey }
-import ./day { Day, hours_a_day }
+import ./day { Day, Price, hours_a_day }
 import ./field { Field }
 import ./form { Form }
 import ./meaning {
@@ -143,12 +143,18 @@ fn read_day(form: Form) -> Day {
   claim is_her_day(form, result)
 
   Day {
-    prices: List.filled_by(
-      hours_a_day,
-      hour => price_field(form, hour).whole_in(form, scale: day.price_units_a_euro),
-    ),
+    prices: List.filled_by(hours_a_day, hour => read_price(form, price_field(form, hour))),
+    weekend_price: if form.tariff is :periods {
+      read_price(form, :period_price(:cheap))
+    } else {
+      none
+    },
     quiet: form.quiet_hours,
   }
+}
+
+fn read_price(form: Form, field: Field) -> Price {
+  field.whole_in(form, scale: day.price_units_a_euro)
 }
 
 fn read_habit(form: Form, survey: Survey) -> Setting? {

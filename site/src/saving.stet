@@ -1,5 +1,5 @@
 // What a setting comes to over a month, and what's saved by changing to another.
-import ./day { Day, quarters_an_hour }
+import ./day { Day, days_a_week, quarters_an_hour }
 import ./schedule
 import ./setting { Job, Setting, cost_units_a_euro, does_job }
 import ./timer { quarters_on }
@@ -8,8 +8,10 @@ pub const days_a_month = 30
 
 const cost_units_a_cent = cost_units_a_euro / 100
 
+// A month is 30/7 weeks. Nothing is divided until the end, so only the finished bill is rounded.
 pub fn monthly_cents(setting: Setting, day: Day) -> Int {
-  (setting.daily_cost(day) * days_a_month + cost_units_a_cent / 2) / cost_units_a_cent
+  divisor = days_a_week * cost_units_a_cent
+  (setting.weekly_cost(day) * days_a_month + divisor / 2) / divisor
 }
 
 pub fn monthly_watt_hours(setting: Setting) -> Int {

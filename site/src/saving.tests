@@ -19,6 +19,15 @@ test "a month is thirty days, rounded to the nearest cent" {
   expect monthly_watt_hours(running(1000, [11, 12])) == 60_000
 }
 
+test "two sevenths of a month are at the weekend's price, and only the bill is rounded" {
+  // The weekdays come to 857.14 cents and the weekends to 154.29.
+  expect monthly_cents(running(1000, [11, 12]), Day { ..prices, weekend_price: 90_000 }) == 1011
+
+  // These are 214.29 and 51.43, which would lose a cent if each were rounded.
+  expect monthly_cents(running(1000, [0]), Day { ..prices, weekend_price: 60_000 }) == 266
+  expect monthly_cents(running(1000, [0]), Day { ..prices, weekend_price: 0 }) == 214
+}
+
 test "a saving can be negative" {
   expect monthly_saving(running(1000, [11, 12]), running(500, [0, 1]), prices) == 900
   expect monthly_saving(running(500, [0, 1]), running(1000, [11, 12]), prices) == -900

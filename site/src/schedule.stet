@@ -18,7 +18,7 @@ pub spec fn takes_cheapest_first(day: Day, pins: Pins) -> Bool {
   every used in 0..quarters_a_day {
     every spare in 0..quarters_a_day {
       if pins[used] and not pins[spare] and not day.is_quiet_at(spare) {
-        day.price_at(used) <= day.price_at(spare)
+        day.week_price(used) <= day.week_price(spare)
       }
     }
   }
@@ -44,15 +44,15 @@ fn next_quarter(day: Day, pins: Pins, stretches: [Int]) -> Quarter? {
   claim every other in 0..quarters_a_day {
     pins[other]
       or day.is_quiet_at(other)
-      or (result is some(chosen) and day.price_at(chosen) <= day.price_at(other))
+      or (result is some(chosen) and day.week_price(chosen) <= day.week_price(other))
   }
 
   var best: Quarter? = none
   for quarter in 0..quarters_a_day {
     if pins[quarter] or day.is_quiet_at(quarter) { continue }
     if best is some(rival) {
-      if day.price_at(quarter) > day.price_at(rival) { continue }
-      is_tie = day.price_at(quarter) == day.price_at(rival)
+      if day.week_price(quarter) > day.week_price(rival) { continue }
+      is_tie = day.week_price(quarter) == day.week_price(rival)
       if is_tie and appeal(pins, stretches, quarter) <= appeal(pins, stretches, rival) { continue }
     }
 
@@ -80,13 +80,13 @@ fn stretch_from(day: Day, start: Hour) -> Int {
   hours_a_day
 }
 
-// Adds up the price of each quarter that the pump runs in.
+// Adds up the price of each quarter that the pump runs in, over a week.
 pub fn price_total(day: Day, pins: Pins) -> Int {
   claim result == price_until(day, pins, quarters_a_day)
 
   var total = 0
   for quarter in 0..quarters_a_day {
-    if pins[quarter] { total += day.price_at(quarter) }
+    if pins[quarter] { total += day.week_price(quarter) }
   }
 
   total
@@ -94,10 +94,10 @@ pub fn price_total(day: Day, pins: Pins) -> Int {
 
 pub spec fn price_until(day: Day, pins: Pins, end: Int) -> Int {
   require 0 <= end <= quarters_a_day
-  claim 0 <= result <= end * 5_000_000
+  claim 0 <= result <= end * 7 * 5_000_000
 
   if end == 0 { return 0 }
-  price_until(day, pins, end - 1) + if pins[end - 1] { day.price_at(end - 1) } else { 0 }
+  price_until(day, pins, end - 1) + if pins[end - 1] { day.week_price(end - 1) } else { 0 }
 }
 
 // No other timer that keeps the quiet hours, and runs for as long, has a lower total price.
@@ -112,13 +112,13 @@ pub proof fn nothing_is_cheaper(day: Day, ours: Pins, other: Pins) {
 spec fn dearest_until(day: Day, pins: Pins, end: Int) -> Int {
   require 0 <= end <= quarters_a_day
   claim every quarter in 0..end {
-    if pins[quarter] { day.price_at(quarter) <= result }
+    if pins[quarter] { day.week_price(quarter) <= result }
   }
 
-  claim result == 0 or any quarter in 0..end { pins[quarter] and day.price_at(quarter) == result }
+  claim result == 0 or any quarter in 0..end { pins[quarter] and day.week_price(quarter) == result }
 
   if end == 0 { return 0 }
-  max(dearest_until(day, pins, end - 1), if pins[end - 1] { day.price_at(end - 1) } else { 0 })
+  max(dearest_until(day, pins, end - 1), if pins[end - 1] { day.week_price(end - 1) } else { 0 })
 }
 
 // Each pin that only we have costs at most `limit`, and each that only the other has costs at least
@@ -127,9 +127,9 @@ proof fn compare_until(day: Day, ours: Pins, other: Pins, limit: Int, end: Int) 
   require 0 <= end <= quarters_a_day
   require every quarter in 0..quarters_a_day {
     if ours[quarter] {
-      day.price_at(quarter) <= limit
+      day.week_price(quarter) <= limit
     } else if other[quarter] {
-      day.price_at(quarter) >= limit
+      day.week_price(quarter) >= limit
     } else {
       true
     }

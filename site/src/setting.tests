@@ -29,9 +29,9 @@ test "a speed may just meet the least flow and just fill the open hours" {
   expect try_duty(Job { ..job, least_flow: 0 }, giving(0)) == :no_flow
 }
 
-test "a day's cost is the power times each hour's price" {
+test "a week's cost is the power times each hour's price" {
   // It takes 15 hours at 0.2 kW, of which 12 cost 0.10 € and 3 cost 0.30 €.
   :works(found) = try_duty(job, giving(4000)) else panic("it should work")
-  expect found.daily_cost(job.day) == cost_units_a_euro * 42 / 100
+  expect found.weekly_cost(job.day) == 7 * cost_units_a_euro * 42 / 100
   expect found.daily_liters() == 60_000
 }

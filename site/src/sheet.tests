@@ -58,7 +58,7 @@ test "a pump with one speed can only have its hours changed" {
   tab = open_tab("/")
   tab.click("One speed")
   expect suggestion(tab) == ["2,850 rpm", "07:00–10:00", "14:00–14:30"]
-  expect tab.texts(css("#bill-suggested dd")) == ["€12.53", "100 kWh in 30 days"]
+  expect tab.texts(css("#bill-suggested dd")) == ["€11.51", "100 kWh in 30 days"]
   expect cautions(tab)
     == ["When the filter is clean it gets 15.6 m³/h, which is more than it's rated for."]
 }
@@ -68,7 +68,7 @@ test "the page says what a variable motor would save, unless that's nothing" {
   expect tab.texts(css(".tip")) == []
   tab.click("One speed")
   expect tab.texts(css(".tip"))
-    == ["A variable-speed motor at 1,250 rpm would cost €7.02 a month less than this."]
+    == ["A variable-speed motor at 1,250 rpm would cost €6.65 a month less than this."]
   tab.click("Two or three")
   tab.type("Middle speed", "1250")
   expect tab.texts(css(".tip")) == []
@@ -85,7 +85,7 @@ test "a habit that's too slow for the job is cheaper, and the page says why" {
   tab = open_tab("/")
   tab.type("Speed today", "1000")
   expect tab.texts(css("#saving > *"))
-    == ["Extra cost each month", "€1.54", "Today's setting falls short. See “Your day”."]
+    == ["Extra cost each month", "€1.45", "Today's setting falls short. See “Your day”."]
   expect cautions(tab) == [
     "Today's setting moves only 30.9 m³ a day with a dirty filter.",
     "Today's setting gives your equipment only 3.8 m³/h with a dirty filter.",

@@ -21,9 +21,9 @@ test "each speed has its flows, its power, its hours and its cost" {
   expect column(tab, 3) == ["3.8 m³/h", "9.2 m³/h", "13.8 m³/h"]
   expect column(tab, 4) == ["92 W", "361 W", "949 W"]
   expect column(tab, 5) == ["–", "5 h 15 min", "3 h 30 min"]
-  expect tab.texts(css("#speeds .amount")) == ["€7.42", "€12.53"]
-  expect tab.texts(css(".best .amount")) == ["€7.42"]
-  expect tab.attribute(css(".best .track span"), "style") == "width: 59%;"
+  expect tab.texts(css("#speeds .amount")) == ["€6.76", "€11.51"]
+  expect tab.texts(css(".best .amount")) == ["€6.76"]
+  expect tab.attribute(css(".best .track span"), "style") == "width: 58%;"
   expect column(tab, 6)[0] == "Too little flow"
 }
 

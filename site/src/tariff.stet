@@ -7,7 +7,7 @@ pub table Tariff | label: Str {
   hourly         | "Hour by hour"
 }
 
-// These are the weekday periods of Spain's household tariff, 2.0TD.
+// These are the weekday periods of Spain's household tariff, 2.0TD. A weekend is all Valle.
 pub table Period | label: Str | hours: Str {
   cheap          | "Valle"    | "00–08"
   middle         | "Llano"    | "08–10, 14–18, 22–24"
