@@ -88,3 +88,28 @@ test "the page says how a month is counted in her tariff" {
     expect not tab.has_text(css(".method"), "Valle")
   }
 }
+
+fn paste(tab: BrowserTab, lines: [Text]) {
+  if tab.count(css("dialog")) == 0 { tab.click("Paste a day's prices") }
+  tab.type(css("textarea"), lines.join("\n"))
+  tab.click("Use these prices")
+}
+
+// Returns what she's told, once it has checked that none of her figures has changed.
+fn refusal_of(tab: BrowserTab, lines: [Text]) -> List<Text> {
+  before = tab.stored(:local, "pool")
+  paste(tab, lines)
+  expect tab.stored(:local, "pool") == before
+  tab.texts(css("dialog .alert"))
+}
+
+const two_digit_hours = List.filled_by(24, hour => hour.zero_pad(2))
+
+test "what her solar surplus earns isn't taken for what she pays" {
+  tab = open_prices("Hour by hour")
+  expect refusal_of(tab, two_digit_hours.map(hour => "{hour}:00;0,1{hour};0,05"))
+    == ["“00:00;0,100;0,05” seems to have more than one price. Give one price for each hour."]
+
+  paste(tab, List.filled_by(24, hour => "{hour};{hour + 1};0,{100 + hour}"))
+  expect tab.value("Price at 00:00") == "0,100" and tab.value("Price at 23:00") == "0,123"
+}
