@@ -3,7 +3,12 @@ import ./day { hours_a_day }
 import ./field { Field, read_number }
 import ./form { HourlyEntries }
 
-pub type Refusal = wrong_count(Int) | out_of_range(Text) | odd_line(Text) | out_of_order(Text)
+pub type Refusal =
+  | wrong_count(Int)
+  | out_of_range(Text)
+  | several_prices(Text)
+  | odd_line(Text)
+  | out_of_order(Text)
 
 // `hour` is the one that the line seems to begin with.
 data Line { text: Text, hour: Int?, numbers: List<Text> }

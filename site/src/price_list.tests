@@ -85,13 +85,18 @@ fn label(labels: Labels, hour: Int) -> Text {
   }
 }
 
+// Each is what goes between two columns, and the decimal mark that's used with it.
+const styles = [("\t", ","), (";", ","), (" ", "."), (",", "."), (",\"", ",")]
+
+fn in_euros(cents: u8, mark: Str) -> Text { "{cents / 100}{mark}{(cents % 100).zero_pad(2)}" }
+
 test "a table gives each hour the price that's written beside it, or is refused" (
   cents: [u8; 24],
   labels: Labels,
   flaw: Flaw,
 ) {
-  (gap, mark) = each(("\t", ","), (";", ","), (" ", "."), (",", "."), (",\"", ","))
-  written: List<Text> = cents.map(cent => "{cent / 100}{mark}{(cent % 100).zero_pad(2)}")
+  (gap, mark) = each(styles)
+  written: List<Text> = cents.map(cent => in_euros(cent, mark))
   in_order = List.filled_by(24, hour => "{label(labels, hour)}{gap}{written[hour]}")
   var lines = copy in_order
   match flaw {
@@ -108,4 +113,31 @@ test "a table gives each hour the price that's written beside it, or is refused"
   }
 
   expect found == written
+}
+
+test "whichever hours have a second price, the first of their lines is refused" (
+  paid: [u8; 24],
+  earned: [u8?; 24],
+  usually_earned: u8?,
+  labels: Labels?,
+) {
+  (gap, mark) = each(styles)
+  var lines = List<Text>(), doubled = List<Text>()
+  for hour, cents in paid {
+    var line = if labels is some(kind) { "{label(kind, hour)}{gap}" } else { "" }
+    line.add(in_euros(cents, mark))
+    if (earned[hour] else usually_earned) is some(second) {
+      line.add(if second == 0 { "{gap}0" } else { "{gap}{in_euros(second, mark)}" })
+      doubled.push(line)
+    }
+
+    lines.push(line)
+  }
+
+  found = read_prices(lines.join("\n")) catch refusal {
+    expect refusal is :several_prices(line) and doubled.first() == line
+    return
+  }
+
+  expect doubled.is_empty() and found == paid.map(cents => in_euros(cents, mark))
 }

@@ -58,6 +58,8 @@ view PasteDialog(on.close) {
         :wrong_count(count) =>
           "That has {count.with_noun("number", "numbers")}, and a day needs 24 prices."
         :out_of_range(price) => "{price} isn't a price from 0 to 5 euros for a kWh."
+        :several_prices(line) =>
+          "“{line}” seems to have more than one price. Give one price for each hour."
         :odd_line(line) =>
           "“{line}” doesn't have as many numbers as the other lines. Check its price."
         :out_of_order(line) =>
