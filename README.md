@@ -17,8 +17,12 @@ pump runs now. The speed, the timer and the monthly saving follow as you type, a
 come back. Below them you can try any speed on the pump's chart, and compare them all in a table.
 
 A point, a pipe or a piece of equipment that you remove can be put back for ten seconds, with Undo.
+
 Pasted prices are refused if a line lacks its price, or if the hours that begin the lines aren't in
-order from midnight. Hours aren't checked if they follow a date, or are on a 12-hour clock.
+order from midnight. So are 24 lines in which a number before a line's last has decimals, since that
+may be a second price. A paste that's refused changes none of your prices.
+
+Hours aren't checked if they follow a date, or are on a 12-hour clock.
 
 ## The rules that it keeps
 

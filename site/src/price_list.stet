@@ -17,6 +17,7 @@ data Line { text: Text, hour: Int?, numbers: List<Text> }
 pub fn read_prices(text: Str) -> HourlyEntries {
   lines = text.lines().map(read_line).filter(line => not line.numbers.is_empty())
   prices = if lines.size == hours_a_day {
+    check_one_price(lines)
     check_alike(lines)
     lines.filter_map(line => line.numbers.last())
   } else {
@@ -32,6 +33,21 @@ pub fn read_prices(text: Str) -> HourlyEntries {
   }
 
   prices
+}
+
+// An hour has no decimals, so such a number is another price, and there's no telling which she
+// pays.
+fn check_one_price(lines: [Line]) {
+  for line in lines {
+    if line.numbers[..line.numbers.size - 1].any(has_decimals) {
+      fail Refusal.several_prices(line.text)
+    }
+  }
+}
+
+// 0,00 has decimals, but the "7." of a numbered list doesn't.
+fn has_decimals(number: Str) -> Bool {
+  number.replace(",", ".").cut('.') is (_, some(decimals)) and not decimals.is_empty()
 }
 
 // Where a price is missing, the last number on its line is the hour.

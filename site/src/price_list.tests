@@ -66,6 +66,10 @@ test "dates, a 12-hour clock and several prices to a line aren't taken for disor
   expect read_prices(text).all(price => price == "0,1")
 }
 
+test "the point after an hour in a numbered list doesn't make it a price" {
+  expect read_prices(numbered(". ", "0,1").join("\n")).all(price => price == "0,1")
+}
+
 type Labels = from_zero | from_one | clock | span | spoken
 
 type Flaw =
