@@ -113,3 +113,18 @@ test "what her solar surplus earns isn't taken for what she pays" {
   paste(tab, List.filled_by(24, hour => "{hour};{hour + 1};0,{100 + hour}"))
   expect tab.value("Price at 00:00") == "0,100" and tab.value("Price at 23:00") == "0,123"
 }
+
+test "a dated paste is refused if it's backward, and accepted from midnight on" {
+  lines = each(
+    two_digit_hours.map(hour => "08/01/2027 {hour}:00 0,1{hour}"),
+    two_digit_hours.map(hour => "2027-01-08T{hour}:00:00;0.1{hour}"),
+  )
+
+  tab = open_prices("Hour by hour")
+  expect refusal_of(tab, lines.reversed())
+    == ["“{lines[23]}” is out of order. Give the hours in one column, from midnight on."]
+
+  paste(tab, lines)
+  expect tab.value("Price at 00:00").replace(",", ".") == "0.100"
+  expect tab.value("Price at 23:00").replace(",", ".") == "0.123"
+}
