@@ -70,7 +70,22 @@ test "the point after an hour in a numbered list doesn't make it a price" {
   expect read_prices(numbered(". ", "0,1").join("\n")).all(price => price == "0,1")
 }
 
-type Labels = from_zero | from_one | clock | span | spoken
+// The hour goes between `before` and `after`.
+table Stamp | before: Str            | after: Str         | digits: Size {
+  slashes   | "08/01/2027 "          | ":00"              | 2
+  short     | "8/1/27\t"             | ":00"              | 1
+  no_year   | "08/01 "               | ":00h"             | 2
+  points    | "28.01.2027;"          | ":00"              | 2
+  dashes    | "08-01-2027 - "        | ":00"              | 2
+  iso       | "2027-01-08T"          | ":00:00"           | 2
+  zoned     | "2027-01-08T"          | ":00:00.000+01:00" | 2
+  packed    | "20270108 "            | ":00"              | 2
+  weekday   | "Vie, 08/01/2027: "    | ":00"              | 1
+  spanish   | "8 de enero de 2027, " | ":00"              | 1
+  english   | "Jan 8 "               | ":00"              | 2
+}
+
+type Labels = from_zero | from_one | clock | span | spoken | dated(Stamp)
 
 type Flaw =
   | sound
@@ -86,6 +101,7 @@ fn label(labels: Labels, hour: Int) -> Text {
     :clock => "{hour.zero_pad(2)}:00"
     :span => "{hour}-{hour + 1}"
     :spoken => "De {hour}h a {hour + 1}h"
+    :dated(stamp) => "{stamp.before}{hour.zero_pad(stamp.digits)}{stamp.after}"
   }
 }
 
