@@ -22,7 +22,9 @@ Pasted prices are refused if a line lacks its price, or if the hours that begin 
 order from midnight. So are 24 lines in which a number before a line's last has decimals, since that
 may be a second price. A paste that's refused changes none of your prices.
 
-Hours aren't checked if they follow a date, or are on a 12-hour clock.
+Where a line begins with a date, such as 08/01/2027, 2027-01-08 or 8 de enero, its hour is the first
+time after it that's written like 23:00. The order is only checked if every line has a different
+hour. So it isn't checked on a 12-hour clock, or for a bare hour after a date, as in "08/01/2027 23".
 
 ## The rules that it keeps
 

@@ -10,7 +10,7 @@ pub type Refusal =
   | odd_line(Text)
   | out_of_order(Text)
 
-// `hour` is the one that the line seems to begin with.
+// `hour` is the one that the line seems to begin with, after any date.
 data Line { text: Text, hour: Int?, numbers: List<Text> }
 
 // If each hour has a line, its price is the last number there, so the line may begin with the hour.
@@ -58,7 +58,7 @@ fn check_alike(lines: [Line]) {
   }
 }
 
-// The lines begin with hours only if no two are the same, unlike a date. Those count from 0 or 1.
+// Hours are checked only if no two are the same, unlike a 12-hour clock's. They count from 0 or 1.
 fn check_order(lines: [Line]) {
   hours = lines.filter_map(line => line.hour)
   if lines.size == 1 or Set.of(hours).size < lines.size { return }
@@ -74,13 +74,45 @@ fn read_line(text: Str) -> Line {
   words = words_in(text)
   Line {
     text: text.trim(),
-    hour: if words.first_where(word => word[0].is_digit()) is some(word) {
-      hour_in(word)
-    } else {
-      none
-    },
+    hour: hour_of(text, words),
     numbers: words.filter(word => read_number(word) is not none),
   }
+}
+
+// After a date, only a time counts as the hour.
+fn hour_of(line: Str, words: [Text]) -> Int? {
+  first = try words.first_where(word => word[0].is_digit())
+  if first_time(line) is some((before, hour)) and (is_date(first) or has_month(before)) {
+    return hour
+  }
+
+  if is_date(first) { none } else { hour_in(first) }
+}
+
+// A date in figures has three parts, unlike the hours 7-8, or else begins with its year.
+fn is_date(word: Str) -> Bool {
+  "/-.".bytes.any(mark => word.bytes.count(byte => byte == mark) >= 2)
+    or (word.size >= 4 and word.bytes[..4].all(byte => byte.is_digit()))
+}
+
+// These begin the months' names, in Spanish and in English.
+const months = "ene jan feb mar abr apr may jun jul ago aug sep oct nov dic dec"
+
+// This finds the month of 08/01 or 8 de enero.
+fn has_month(text: Str) -> Bool {
+  text.has('/') or months.words().list().any(month => text.lower_ascii().contains(month))
+}
+
+// Finds the first time that's written like 23:00 or 7:00. Returns what's before it, and its hour.
+fn first_time(line: Str) -> (Str, Int)? {
+  for colon in 1..line.size - 1 {
+    if line[colon] == ':' and line[colon - 1].is_digit() and line[colon + 1].is_digit() {
+      start = if colon >= 2 and line[colon - 2].is_digit() { colon - 2 } else { colon - 1 }
+      return (line[..start], try line[start..colon].to_int())
+    }
+  }
+
+  none
 }
 
 // Each of 7, 07:00, 7h and 7-8 gives 7, but a number with decimals isn't an hour.

@@ -66,6 +66,28 @@ test "dates, a 12-hour clock and several prices to a line aren't taken for disor
   expect read_prices(text).all(price => price == "0,1")
 }
 
+test "after a date, a 12-hour clock and a bare hour aren't checked" {
+  lines = each(
+    List.filled_by(24, hour => "08/01/2027 {(hour + 11) % 12 + 1}:00 0,{100 + hour}"),
+    List.filled_by(24, hour => "08/01/2027 {hour} 0,{100 + hour}"),
+  )
+
+  expect read_prices(lines.join("\n")) == prices_with(",")
+  expect read_prices(lines.reversed().join("\n")) == prices_with(",").reversed()
+}
+
+test "dated hours may run to 24:00, but not to the next day's 00:00" {
+  lines = List.filled_by(23, at => "08/01/2027 {at + 1}:00 0,1\n").join("")
+  expect read_prices(lines + "08/01/2027 24:00 0,1") succeeds
+  expect read_prices(lines + "09/01/2027 0:00 0,1") fails :out_of_order("08/01/2027 1:00 0,1")
+}
+
+test "a date on the first line alone isn't taken for an hour" {
+  var lines = numbered(":00 ", "0,1")
+  lines[0] = each("2027-01-08 0:00 0,1", "2027-01-08 0,1")
+  expect read_prices(lines.join("\n")) succeeds
+}
+
 test "the point after an hour in a numbered list doesn't make it a price" {
   expect read_prices(numbered(". ", "0,1").join("\n")).all(price => price == "0,1")
 }
