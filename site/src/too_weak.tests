@@ -3,6 +3,11 @@ import ./helpers { open_section, suggestion }
 
 with test_tabs
 
+const try_pipes = "A clean filter wouldn't be enough. Check the units of your chart, or try wider pipes or a stronger pump."
+
+const try_a_pump =
+  "A clean filter wouldn't be enough. Check the units of your chart, or try a stronger pump."
+
 fn report(tab: BrowserTab) -> List<Text> { tab.texts(css("#too-weak > *")) }
 
 // At full speed the farmhouse's pump gives 15.552 m³/h when it's clean, and 13.848 when it's dirty.
@@ -104,4 +109,18 @@ test "a clean filter isn't ruled out by a chart that stops before its flow" {
   expect report(tab)[2..] == [
     "The flow runs off the end of your chart, so only that much is counted. Add a point with more flow.",
   ]
+}
+
+test "wider pipes aren't named for an outlet that's out of reach" {
+  tab = open_tab("/")
+  open_section(tab, "Plumbing")
+  tab.type("Outlet height", "20")
+  expect report(tab).last() == try_a_pump
+}
+
+// At 90 mm the dirty flow is 17,458 liters an hour, which moves 261.87 m³ in the 15 open hours.
+test "wider pipes are named only up to the volume that they'd move" {
+  (volume, advice) =
+    each(("260", try_pipes), ("261.87", try_pipes), ("261.871", try_a_pump), ("270", try_a_pump))
+  expect report(with_pool_field("Volume", volume)).last() == advice
 }
