@@ -1,5 +1,9 @@
+import json
 import test_tabs { BrowserTab, css, open_tab }
+import ./example { farmhouse }
+import ./form { DeviceEntry, Form, PipeEntry }
 import ./helpers { open_section, suggestion }
+import ./plumbing { PipeSize }
 
 with test_tabs
 
@@ -123,4 +127,36 @@ test "wider pipes are named only up to the volume that they'd move" {
   (volume, advice) =
     each(("260", try_pipes), ("261.87", try_pipes), ("261.871", try_a_pump), ("270", try_a_pump))
   expect report(with_pool_field("Volume", volume)).last() == advice
+}
+
+fn with_pipes(form: Form, sizes: [PipeSize]) -> Form {
+  Form {
+    ..form,
+    pipes: List.filled_by(sizes.size, at => PipeEntry { ..form.pipes[at], size: sizes[at] }),
+  }
+}
+
+test "whatever she's short of, wider pipes are named just when fitting them gets a suggestion" {
+  set_time_limit(120s)
+  sizes: [PipeSize; 2] = each([:mm32, :mm32], [:mm32, :mm90], [:mm90, :mm40])
+  tab = open_tab("/")
+  var answers = Set<Bool>()
+  for volume in ["48", "250", "400"] {
+    for lift in ["", "12", "20"] {
+      for least_flow in ["5", "17", "20"] {
+        devices: List<DeviceEntry> = [DeviceEntry { least_flow }]
+        hers = with_pipes(Form { ..farmhouse(), motor: :stepped, volume, lift, devices }, sizes)
+        tab.store(:local, "pool", json.encode(hers))
+        if not tab.has_text(css(".verdict"), "A clean filter wouldn't be enough.") { continue }
+
+        told = report(tab).last() else panic("there should be a report")
+        tab.store(:local, "pool", json.encode(with_pipes(hers, [:mm90, :mm90])))
+        did_help = not suggestion(tab).is_empty()
+        expect told == if did_help { try_pipes } else { try_a_pump }
+        answers.add(did_help)
+      }
+    }
+  }
+
+  expect answers.size == 2
 }
