@@ -99,6 +99,7 @@ These are **only tested**:
 - A negative price is refused, whether it's typed or pasted.
 - The timer can have any number of runs. Among equal prices the page prefers to lengthen a run, but
   it never pays more to have fewer.
+- Wider pipes are named as a remedy only if every pipe at 90 mm would get a suggestion.
 - A flow above the filter's rating gets a warning, and isn't ruled out.
 
 ## The code

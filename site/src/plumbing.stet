@@ -69,6 +69,10 @@ pub fn Plumbing.least_flow(self) -> Flow {
   least
 }
 
+pub fn Plumbing.with_widest_pipes(self) -> Plumbing {
+  Plumbing { ..self, pipes: @pipes.map(pipe => Pipe { ..pipe, size: :mm90 }) }
+}
+
 // Returns the water's speed in meters a second.
 fn Pipe.velocity(self, flow: Flow) -> F64 {
   cubic_meters_a_second = F64(flow) / F64(water.liters_a_cubic_meter) / 3600.0 / F64(@lines)

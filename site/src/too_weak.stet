@@ -1,6 +1,6 @@
 // What's shown in place of a suggestion when no speed will do the job.
 import icons { Icon }
-import ./advice { Survey }
+import ./advice { Survey, advise }
 import ./duty { Duty }
 import ./setting { try_duty }
 import ./shortfall { Shortfall }
@@ -56,10 +56,12 @@ view Title(children: view()) {
   <h2><Icon name={icons.triangle_alert}/>children()</h2>
 }
 
-fn remedy(survey: Survey, flat_out: Duty) -> Str {
+fn remedy(survey: Survey, flat_out: Duty) -> Text {
   if try_duty(survey.job(), Duty { ..flat_out, dirty_flow: flat_out.clean_flow }) is :works(_) {
     "It would manage with a clean filter, so washing that more often may be enough."
   } else {
-    "A clean filter wouldn't be enough. Check the units of your chart, or try wider pipes or a stronger pump."
+    widened = Survey { ..survey, plumbing: survey.plumbing.with_widest_pipes() }
+    pipes = if advise(widened).verdict is :suggest(_) { "wider pipes or " } else { "" }
+    "A clean filter wouldn't be enough. Check the units of your chart, or try {pipes}a stronger pump."
   }
 }

@@ -28,7 +28,7 @@ test "a pool that's too large gets no suggestion" {
   expect report(tab) == [
     "This pump is too weak for the job",
     "At full speed all day and night, it moves 332.3 m³ through a dirty filter. The pool needs 400.0 m³.",
-    "A clean filter wouldn't be enough. Check the units of your chart, or try wider pipes or a stronger pump.",
+    try_a_pump,
   ]
 }
 
