@@ -2,7 +2,7 @@ import json
 import test_tabs { BrowserTab, css, in_row, open_tab }
 import ./example { farmhouse }
 import ./form { Form, PointEntry }
-import ./helpers { open_section, suggestion }
+import ./helpers { cautions, open_section, suggestion }
 import ./reading { read_form }
 
 with test_tabs
@@ -159,4 +159,20 @@ test "the weekend changes nothing if it costs the same as a weekday" {
   expect bills(tab)[1..] == ["€34.16", "€5.37"]
   tab.click("Hour by hour")
   expect bills(tab)[1..] == ["€23.17", "€3.79"]
+}
+
+test "a chart that stops short of today's flow is pointed out, while today's hours are marked" {
+  tab = open_tab("/")
+  tab.click("Remove point 5")
+  tab.type("Point 4 flow", "14")
+  tab.type("Point 4 pressure", "13.5")
+  open_section(tab, "Plumbing")
+  tab.type("Outlet height", "3")
+  expect suggestion(tab)[0] == "1,950 rpm" and bills(tab)[1..] == ["€39.95", "€9.19"]
+  expect tab.texts(css(".checks .caution")) == [
+    "At today's speed, the flow runs off the end of your chart, so only that much is counted. Add a point with more flow. This affects today's bill.",
+  ]
+
+  for hour in 10..18 { tab.click("Runs today, {hour}:00") }
+  expect suggestion(tab)[0] == "1,950 rpm" and cautions(tab) == []
 }
