@@ -59,11 +59,12 @@ test "a motor that's slower than the usual variable one still gets an answer" {
   expect suggestion(tab) == ["900 rpm", "07:00–10:00", "14:00–14:30"]
 }
 
+const points = [
+  ("0", "18.5"), ("6", "17.5"), ("12", "15"), ("14.2", "13.35"), ("18", "10.5"), ("23", "5"),
+].map(((flow, pressure)) => PointEntry { flow, pressure })
+
 test "if leaving points off her chart changes a flow, she's asked for one at that end" {
   set_time_limit(120s)
-  points = [
-    ("0", "18.5"), ("6", "17.5"), ("12", "15"), ("14.2", "13.35"), ("18", "10.5"), ("23", "5"),
-  ].map(((flow, pressure)) => PointEntry { flow, pressure })
   whole = Form {
     ..farmhouse(),
     points,
@@ -175,4 +176,39 @@ test "a chart that stops short of today's flow is pointed out, while today's hou
 
   for hour in 10..18 { tab.click("Runs today, {hour}:00") }
   expect suggestion(tab)[0] == "1,950 rpm" and cautions(tab) == []
+}
+
+test "each end of a chart that leaves out a flow of today's is asked for once, for today's bill" {
+  set_time_limit(120s)
+  whole = Form {
+    ..farmhouse(),
+    points,
+    motor: :stepped,
+    middle_speed: "1400",
+    habit_speed: each("1000", "1400", "2850"),
+    volume: each("48", "150"),
+  }
+
+  :complete(_, some(today)) = read_form(whole) else panic("the form has problems")
+  on_chart = [today.duty.clean_flow, today.duty.dirty_flow].map(
+    flow => F64(flow) * 2.85 / F64(today.duty.speed)
+  )
+  charted = points.map(point => point.flow.to_float() else panic("that isn't a flow"))
+
+  tab = open_tab("/")
+  for start in 0..points.size {
+    for end in start + 2..=points.size {
+      tab.store(:local, "pool", json.encode(Form { ..whole, points: points[start..end] }))
+      if bills(tab).is_empty() { continue }
+
+      for (request, is_left_out) in [
+        ("Add a point with less flow.", on_chart.any(flow => flow < charted[start])),
+        ("Add a point with more flow.", on_chart.any(flow => flow > charted[end - 1])),
+      ] {
+        asked = cautions(tab).filter(caution => caution.contains(request))
+        expect asked.size <= 1
+        expect asked.any(caution => caution.contains("affects today's bill")) == is_left_out
+      }
+    }
+  }
 }
