@@ -83,7 +83,8 @@ These are **only tested**:
 - The chart's points are joined by straight lines, and scaled by the affinity laws. The pump is never
   credited with more pressure than its first point, or more flow than its last. If a flow is beyond
   either end at the suggested speed, or at full speed when the pump is too weak, the page asks for
-  another point. It doesn't for the other speeds, or for today's.
+  another point. Beside a suggestion it does the same for today's speed, if today's hours are marked,
+  and says that today's bill is affected. It asks once for each end, and never for the other speeds.
 - Pipes are metric PVC, with Darcy-Weisbach friction and handbook losses for fittings. A clean
   filter's loss goes with the square of the flow, and what dirt adds goes with the flow.
 - Power is estimated from the motor's plate, which is taken to hold at the chart's last point, and is

@@ -22,6 +22,7 @@ pub view Suggestion(survey: Survey, best: Setting, habit: Setting?, if_variable:
     <Bills survey={survey} best={best} habit={habit}/>
     <ul class="checks">
       <Checks survey={survey} best={best}/>
+      <MissingPoints survey={survey} best={best} habit={habit}/>
       if if_variable is some(better) { <Upgrade survey={survey} best={best} better={better}/> }
     </ul>
   </section>
@@ -83,8 +84,24 @@ view Checks(survey: Survey, best: Setting) {
       "When the filter is clean it gets {words.flow(words.rounded_up(best.duty.clean_flow))}, which is more than it's rated for."
     </Caution>
   }
-  for gap in best.duty.chart_gaps(survey.pump) key gap {
-    <Caution>{words.missing_point(gap)}</Caution>
+}
+
+// An end of the chart that's too short for both settings is asked for only once.
+view MissingPoints(survey: Survey, best: Setting, habit: Setting?) {
+  suggested = best.duty.chart_gaps(survey.pump)
+  todays = habit?.duty.chart_gaps(survey.pump) else []
+
+  for gap in suggested key gap {
+    <Caution>
+      {words.missing_point(gap)}
+      if todays.has(gap) { " This affects today's bill too." }
+    </Caution>
+  }
+  for gap in todays if not suggested.has(gap) key gap {
+    <Caution>
+      {words.missing_point(gap, subject: "At today's speed, the flow")}
+      " This affects today's bill."
+    </Caution>
   }
 }
 

@@ -111,7 +111,7 @@ test "a chart that stops short is pointed out, and keeps two points" {
   for _ in 0..3 { tab.click("Remove point 3") }
   expect tab.is_disabled("Remove point 1")
   expect cautions(tab) == [
-    "The flow runs off the end of your chart, so only that much is counted. Add a point with more flow.",
+    "The flow runs off the end of your chart, so only that much is counted. Add a point with more flow. This affects today's bill too.",
   ]
 
   tab.click("Add a point")

@@ -81,9 +81,11 @@ pub fn objection(outcome: Outcome) -> Text {
   }
 }
 
-pub table missing_point(gap: ChartGap) -> Str {
-  :before_start => "The flow is below the first point of your chart, so only that point's pressure is counted. Add a point with less flow."
-  :past_end     => "The flow runs off the end of your chart, so only that much is counted. Add a point with more flow."
+pub fn missing_point(gap: ChartGap, subject: Str = "The flow") -> Text {
+  match gap {
+    :before_start => "{subject} is below the first point of your chart, so only that point's pressure is counted. Add a point with less flow."
+    :past_end => "{subject} runs off the end of your chart, so only that much is counted. Add a point with more flow."
+  }
 }
 
 expect flow(4999) == "4.9 m³/h" and volume(rounded_up(1_200_001)) == "1,200.1 m³"
