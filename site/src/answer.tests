@@ -212,3 +212,13 @@ test "each end of a chart that leaves out a flow of today's is asked for once, f
     }
   }
 }
+
+test "on a phone, the two bills are side by side under the saving" {
+  tab = open_tab("/")
+  tab.resize(390, 800)
+  saved = tab.bounding_box(css("#saving"))
+  today = tab.bounding_box(css("#bill-today"))
+  suggested = tab.bounding_box(css("#bill-suggested"))
+  expect today.y == suggested.y and today.x < suggested.x
+  expect today.y >= saved.y + saved.height
+}
