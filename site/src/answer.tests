@@ -222,3 +222,15 @@ test "on a phone, the two bills are side by side under the saving" {
   expect today.y == suggested.y and today.x < suggested.x
   expect today.y >= saved.y + saved.height
 }
+
+test "at any width, the two bills share a row and fit their places" {
+  set_time_limit(120s)
+  tab = open_tab("/")
+  tab.type("Full power", each("1100", "20000"))
+  for width in 320..=1280 by 32 {
+    tab.resize(width, 800)
+    expect tab.bounding_box(css("#bill-today")).y == tab.bounding_box(css("#bill-suggested")).y
+    expect not tab.overflows_horizontally(css("#bill-today"))
+    expect not tab.overflows_horizontally(css(".bills"))
+  }
+}
