@@ -46,6 +46,12 @@
 .caution :global(svg) { color: var(--dirty); }
 .tip :global(svg) { color: var(--pump); }
 
+@media (max-width: 40rem) {
+  .bills { display: grid; grid-template-columns: 1fr 1fr; }
+  .bills > #saving { grid-column: 1 / -1; }
+  .bills > :not(#saving) dt + dd { font-size: min(2rem, 7vw); }
+}
+
 @media print {
   .water, .orders h2, .orders p, .orders strong { color: black; background: none; }
   .orders li { border: 1px solid; }
