@@ -1,7 +1,7 @@
 import json
 import test_tabs { BrowserTab, css, open_tab }
 import ./example { farmhouse }
-import ./helpers { cautions, suggestion }
+import ./helpers { cautions, open_section, suggestion }
 
 with test_tabs
 
@@ -17,6 +17,20 @@ test "the bars show each hour's price, and the quarters that the pump runs in" {
     == [0, 0, 0, 0, 0, 0, 0, 4, 4, 4, 4, 4, 1, 0, 4, 4, 4, 4, 0, 0, 0, 0, 0, 0]
   expect tab.attribute(css("[data-hour='8'] .bar"), "style") == "height: 63%;"
   expect tab.count(css(".slot.quiet")) == 9 and tab.count(css("[data-hour='22'].quiet")) == 1
+}
+
+test "the key says that every bar is a price, and a weekday's if the weekend differs" {
+  tab = open_tab("/")
+  expect tab.texts(css("#day-title + .legend li")) == ["Suggested hours", "Other hours"]
+  expect tab.texts(css(".scale")) == [
+    "Every bar is that hour's price on a weekday, in cents for a kWh. Saturday and Sunday are Valle all day, and make up two sevenths of a month's 30 days.",
+  ]
+
+  open_section(tab, "Prices")
+  for tariff in ["One price", "Hour by hour"] {
+    tab.click(tariff)
+    expect tab.texts(css(".scale")) == ["Every bar is that hour's price, in cents for a kWh."]
+  }
 }
 
 test "a siesta moves the pump out of the afternoon" {
