@@ -1,3 +1,4 @@
+.scale { margin: 0 0 0.6rem; font-size: 0.85rem; color: var(--muted-foreground); }
 .bars { display: grid; grid-template: minmax(0, 1fr) / repeat(24, minmax(0, 1fr)); height: 8.5rem; print-color-adjust: exact; }
 .slot { display: flex; flex-direction: column; justify-content: end; padding: 1.5rem 1px 0; }
 .slot.quiet { background: color-mix(in srgb, var(--night) 13%, transparent); }

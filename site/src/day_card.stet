@@ -14,11 +14,19 @@ pub view DayCard() {
       <h2 id="day-title">"Your day"</h2>
       <ul class="legend">
         <li class="sun">"Suggested hours"</li>
-        <li class="spare">"Cents for a kWh"</li>
+        <li class="spare">"Other hours"</li>
       </ul>
     </header>
     if pool.charted is some(report) {
       <div inert={pool.report is none}>
+        <p class="scale">
+          if report.survey.day.weekend_price is none {
+            "Every bar is that hour's price, in cents for a kWh."
+          } else {
+            "Every bar is that hour's price on a weekday, in cents for a kWh. "
+            "Saturday and Sunday are Valle all day, and make up two sevenths of a month's 30 days."
+          }
+        </p>
         <PriceBars prices={report.survey.day} pins={report.advice.best()?.pins}/>
       </div>
     }
