@@ -16,6 +16,16 @@ with a comma or a point for decimals. Under "Your day", mark your quiet hours an
 pump runs now. The speed, the timer and the monthly saving follow as you type, and are there when you
 come back. Below them you can try any speed on the pump's chart, and compare them all in a table.
 
+A piece of equipment may have "Hours a day", from 0.25 to 24, which are rounded up to a quarter of an
+hour. It then needs its minimum flow for that long, in any number of pieces, and may go without
+otherwise. With none, it needs that flow whenever the pump runs. The pump runs longer than the volume
+needs if the hours call for it, and today's setting is faulted for each piece that gets too few.
+
+Tick "My timer can change speed", and the suggestion may use any two of the speeds that are tried.
+Both have to move water. The page then gives each run its speed, the time at each speed, and how much
+more the best single speed would cost. The table and "Try a speed" still price each speed alone. The
+tip about a variable motor follows the box, which is hidden and counts as off with "One speed".
+
 A point, a pipe or a piece of equipment that you remove can be put back for ten seconds, with Undo.
 
 Pasted prices are refused if a line lacks its price, or if the hours that begin the lines aren't in
@@ -90,8 +100,13 @@ These are **only tested**:
 - Power is estimated from the motor's plate, which is taken to hold at the chart's last point, and is
   averaged between clean and dirty. So the bills depend on where the chart stops. A two-speed
   induction motor will draw more at its low speed than this says.
-- The pump keeps to one speed. A variable motor is tried every 50 rpm, and at its slowest, its
-  fastest and today's speed.
+- The pump keeps to one speed, or to two if the timer can change speed. Today's setting has one. A
+  variable motor is tried every 50 rpm, and at its slowest, its fastest and today's speed.
+- The cheapest month is chosen before rounding. An exact tie goes to one speed over two, then to the
+  lower fast speed, the lower slow speed, and the least time at the fast one. So one speed may be said
+  to cost €0.00 more.
+- A quarter of an hour counts for every piece whose flow it meets. A piece's head loss always applies.
+- If today's flow is too low for a piece with hours, it's faulted for giving that piece 0 h.
 - The volume and each minimum flow are read to the nearest liter, and turnovers and prices to six
   decimal places.
 - A month is 30 days. With three periods, five sevenths of them are weekdays and two sevenths are
@@ -99,7 +114,9 @@ These are **only tested**:
 - The speed, the timer, the quiet hours and today's hours are the same all week.
 - A negative price is refused, whether it's typed or pasted.
 - The timer can have any number of runs. Among equal prices the page prefers to lengthen a run, but
-  it never pays more to have fewer.
+  it never pays more to have fewer. A change of speed starts a new run.
+- Each piece that needs more hours than are open is named, whichever reason is given for having no
+  setting. No filter, pipes or pump is advised then, since none would be enough.
 - Wider pipes are named as a remedy only if every pipe at 90 mm would get a suggestion.
 - A flow above the filter's rating gets a warning, and isn't ruled out.
 
