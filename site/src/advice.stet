@@ -25,7 +25,7 @@ pub fn Advice.best(self) -> read Setting? {
 }
 
 pub fn Survey.job(self) -> Job {
-  Job { liters: @liters, least_flow: @plumbing.least_flow(), day: @day }
+  Job { liters: @liters, devices: @plumbing.devices, day: @day }
 }
 
 pub fn Survey.duty_at(self, speed: Rpm) -> Duty { duty_at(@pump, @plumbing, speed) }

@@ -62,14 +62,21 @@ view Bill(title: Str, setting: Setting, survey: Survey) {
 
 view Checks(survey: Survey, best: Setting) {
   moved = words.volume_beside(best.daily_liters(), survey.liters)
+  always_on = survey.plumbing.devices.filter(device => device.quarters is none)
 
   <Check>
     "Even with a dirty filter it moves {moved} a day, and the pool needs {words.exact_volume(survey.liters)}."
   </Check>
-  if survey.plumbing.devices.max_by(device => device.least_flow) is some(device) {
+  if always_on.max_by(device => device.least_flow) is some(device) {
     given = words.volume_beside(best.duty.sure_flow(), device.least_flow)
     <Check>
       "The flow is at least {given}/h, and “{device.name}” needs {words.exact_volume(device.least_flow)}/h."
+    </Check>
+  }
+  for at, device in survey.plumbing.devices key at {
+    needed = device.quarters else continue
+    <Check>
+      "“{device.name}” gets its {words.exact_volume(device.least_flow)}/h for {words.duration(best.quarters_feeding(device))} a day, and needs {words.duration(needed)}."
     </Check>
   }
   <Check>

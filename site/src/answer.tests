@@ -2,7 +2,7 @@ import json
 import test_tabs { BrowserTab, css, in_row, open_tab }
 import ./example { farmhouse }
 import ./form { Form, PointEntry }
-import ./helpers { cautions, open_section, suggestion }
+import ./helpers { add_heat_pump, cautions, mistakes, open_section, suggestion }
 import ./reading { read_form }
 
 with test_tabs
@@ -233,4 +233,52 @@ test "at any width, the two bills share a row and fit their places" {
     expect not tab.overflows_horizontally(css("#bill-today"))
     expect not tab.overflows_horizontally(css(".bills"))
   }
+}
+
+fn time_a_day(tab: BrowserTab) -> List<Text> { tab.texts(css(".dial .total")) }
+
+test "the pump runs on for the chlorinator's hours, and today's are faulted if they're too few" {
+  tab = open_tab("/")
+  open_section(tab, "Pool")
+  tab.type("Equipment 1 hours a day", "11,1")
+  expect suggestion(tab)[0] == "1,250 rpm" and time_a_day(tab) == ["11 h 15 min"]
+  expect bills(tab)[2] == "€6.27"
+  expect checks(tab)[1..] == [
+    "“Salt chlorinator” gets its 5.0 m³/h for 11 h 15 min a day, and needs 11 h 15 min.",
+    "It's off in all of your quiet hours.",
+  ]
+  expect cautions(tab) == [
+    "Today's setting gives “Salt chlorinator” its flow for 8 h a day, and it needs 11 h 15 min.",
+  ]
+
+  tab.type("Equipment 1 hours a day", "4")
+  expect time_a_day(tab) == ["9 h 15 min"] and bills(tab)[2] == "€4.86" and cautions(tab) == []
+  expect checks(tab)[1]
+    == "“Salt chlorinator” gets its 5.0 m³/h for 9 h 15 min a day, and needs 4 h."
+  expect tab.has_text(in_row("1,200 rpm", css("td:last-child")), "Too little flow")
+
+  for hours in ["0", "25", "abc"] {
+    tab.type("Equipment 1 hours a day", hours)
+    expect mistakes(tab) == ["Equipment 1 hours a day needs a number from 0.25 to 24."]
+  }
+}
+
+test "one speed is the heat pump's, for as long as the water or the chlorinator needs" {
+  tab = open_tab("/")
+  add_heat_pump(tab, "3")
+  expect suggestion(tab)[0] == "2,250 rpm"
+    and time_a_day(tab) == ["5 h"]
+    and bills(tab)[2] == "€8.63"
+  tab.type("Equipment 1 hours a day", "10")
+  expect suggestion(tab)[0] == "2,250 rpm"
+    and time_a_day(tab) == ["10 h"]
+    and bills(tab)[2] == "€20.27"
+}
+
+test "a speed today that's too slow for the heat pump gives it no hours" {
+  tab = open_tab("/")
+  tab.type("Speed today", "2000")
+  add_heat_pump(tab, "3")
+  expect cautions(tab)
+    == ["Today's setting gives “Heat pump” its flow for 0 h a day, and it needs 3 h."]
 }

@@ -75,7 +75,8 @@ test "a form that's already saved opens with all of its figures" {
 
   // A change saves the whole form again, which shows whether anything was dropped.
   tab.type("Full power", "751")
-  expect tab.stored(:local, "pool") == text.replace(`"750"`, `"751"`)
+  expect tab.stored(:local, "pool")
+    == text.replace(`"750"`, `"751"`).replace(`"head":"0.2"`, `"head":"0.2","hours":""`)
 }
 
 test "every section fits a phone" {

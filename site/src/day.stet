@@ -12,6 +12,7 @@ pub const quarters_a_day = hours_a_day * quarters_an_hour
 
 pub type Hour = Int where 0 <= it < hours_a_day
 pub type Quarter = Int where 0 <= it < quarters_a_day
+pub type DailyQuarters = Int where 1 <= it <= quarters_a_day
 
 // A price is in millionths of a euro for each kWh, since Spanish bills give six decimal places.
 pub const price_units_a_euro = 1_000_000

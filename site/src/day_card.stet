@@ -4,7 +4,7 @@ import ./day { Day, Hour, price_units_a_euro, quarters_an_hour }
 import ./hour_picker { HourPicker }
 import ./pool
 import ./saving { Fault }
-import ./setting { Setting }
+import ./setting { Job, Setting }
 import ./timer { Pins }
 import ./words
 
@@ -51,18 +51,24 @@ pub view DayCard() {
       on.mark={pool.change(saved => saved.habit_hours = value.applied_to(saved.habit_hours))}
     />
     if pool.report is some(report) and report.habit is some(today) {
-      for fault in saving.faults(today, report.survey.job()) key fault {
-        <p class="caution"><Icon name={icons.triangle_alert}/>{describe(fault, today)}</p>
+      job = report.survey.job()
+      for fault in saving.faults(today, job) key fault {
+        <p class="caution"><Icon name={icons.triangle_alert}/>{describe(fault, today, job)}</p>
       }
     }
   </section>
 }
 
-fn describe(fault: Fault, today: Setting) -> Text {
+fn describe(fault: Fault, today: Setting, job: Job) -> Text {
   match fault {
     :too_little_water =>
       "Today's setting moves only {words.volume(today.daily_liters())} a day with a dirty filter."
     :too_little_flow => "Today's setting gives your equipment only {words.flow(today.duty.sure_flow())} with a dirty filter."
+    :too_few_hours(at) => {
+      device = job.devices[at]
+      needed = device.quarters else panic("only equipment with hours can get too few")
+      "Today's setting gives “{device.name}” its flow for {words.duration(today.quarters_feeding(device))} a day, and it needs {words.duration(needed)}."
+    }
     :breaks_quiet => "Today's setting runs in your quiet hours."
   }
 }

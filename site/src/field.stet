@@ -18,6 +18,7 @@ pub table Field | section: Section | unit: Str | low: F64 | high: F64 | is_whole
   turnovers                             | :pool     | "a day" | 0.1   | 12.0     | false | false
   device_flow(row: Size)                | :pool     | "m³/h"  | 0.1   | 120.0    | false | false
   device_head(row: Size)                | :pool     | "m"     | 0.0   | 20.0     | false | true
+  device_hours(row: Size)               | :pool     | "h"     | 0.25  | 24.0     | false | true
   top_speed                             | :pump     | "rpm"   | 500.0 | 6000.0   | true  | false
   middle_speed                          | :pump     | "rpm"   | 100.0 | 6000.0   | true  | true
   low_speed                             | :pump     | "rpm"   | 100.0 | 6000.0   | true  | false
@@ -43,6 +44,7 @@ pub fn Field.label(self) -> Text {
     :turnovers => "Turnovers"
     :device_flow(row) => "Equipment {row + 1} minimum flow"
     :device_head(row) => "Equipment {row + 1} head loss"
+    :device_hours(row) => "Equipment {row + 1} hours a day"
     :top_speed => "Full speed"
     :middle_speed => "Middle speed"
     :low_speed => "Slowest speed"
@@ -70,6 +72,7 @@ fn place(form: Form, field: Field) -> edit Text? {
     :turnovers => form.turnovers
     :device_flow(row) => (try form.devices.get(row)).least_flow
     :device_head(row) => (try form.devices.get(row)).head
+    :device_hours(row) => (try form.devices.get(row)).hours
     :top_speed => form.top_speed
     :middle_speed => form.middle_speed
     :low_speed => form.low_speed

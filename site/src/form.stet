@@ -34,7 +34,7 @@ pub data PipeEntry {
   fittings: Map<Fitting, Text> = Map(),
 }
 
-pub data DeviceEntry { name: Text = "", least_flow: Text = "", head: Text = "" }
+pub data DeviceEntry { name: Text = "", least_flow: Text = "", head: Text = "", hours: Text = "" }
 
 pub type ChosenHours = List<Bool> where it.size == hours_a_day
 pub type HourlyEntries = List<Text> where it.size == hours_a_day
@@ -70,5 +70,5 @@ pub Form is Json
 pub fn PointEntry.is_blank(self) -> Bool { @flow.is_blank() and @pressure.is_blank() }
 
 pub fn DeviceEntry.is_blank(self) -> Bool {
-  @name.is_blank() and @least_flow.is_blank() and @head.is_blank()
+  @name.is_blank() and @least_flow.is_blank() and @head.is_blank() and @hours.is_blank()
 }

@@ -1,4 +1,7 @@
 import test_tabs { BrowserTab, css }
+import ./day { DailyQuarters }
+import ./plumbing { Device }
+import ./water { Flow }
 
 pub fn open_section(tab: BrowserTab, section: Str) { tab.click(css("[role=tab]", text: section)) }
 
@@ -8,3 +11,17 @@ pub fn suggestion(tab: BrowserTab) -> List<Text> { tab.texts(css("#speed, #runs 
 pub fn mistakes(tab: BrowserTab) -> List<Text> { tab.texts(css("#mistakes li")) }
 
 pub fn cautions(tab: BrowserTab) -> List<Text> { tab.texts(css(".caution")) }
+
+pub fn needing(least_flow: Flow, quarters: DailyQuarters? = none) -> Device {
+  Device { name: "Heater", least_flow, head: 0.0, quarters }
+}
+
+// Opens the Pool section, and adds a heat pump to the example's chlorinator.
+pub fn add_heat_pump(tab: BrowserTab, hours: Str) {
+  open_section(tab, "Pool")
+  tab.click("Add equipment")
+  tab.type("Equipment 2 name", "Heat pump")
+  tab.type("Equipment 2 minimum flow", "10")
+  tab.type("Equipment 2 head loss", "1")
+  tab.type("Equipment 2 hours a day", hours)
+}

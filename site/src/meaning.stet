@@ -6,7 +6,7 @@ import ./advice { Survey }
 import ./day { Day }
 import ./duty { duty_at }
 import ./field { read_number }
-import ./form { Form }
+import ./form { DeviceEntry, Form }
 import ./plumbing { Device }
 import ./pump { Rpm }
 import ./setting { Setting }
@@ -24,14 +24,27 @@ pub spec fn is_her_water(form: Form, liters: Int) -> Bool {
     and (liters - 1) * 1_000_000 < volume * millionths <= liters * 1_000_000
 }
 
-// No minimum flow is left out, and none is made up.
+// It has her minimum flow, and her hours rounded up to a quarter, or none if she left them blank.
+pub spec fn is_her_device(entry: DeviceEntry, device: Device) -> Bool {
+  typed(entry.least_flow, 1000) == device.least_flow and match device.quarters {
+    some(quarters) => not entry.hours.is_blank()
+      and read_number(entry.hours) is some(hours)
+      and quarters == (hours * 4.0).ceil().to_int_clamped()
+    none => entry.hours.is_blank()
+  }
+}
+
+// No piece of equipment is left out, and none is made up.
 pub spec fn is_her_equipment(form: Form, devices: [Device]) -> Bool {
   every entry in form.devices {
-    (entry.name.is_blank() and entry.least_flow.is_blank() and entry.head.is_blank())
-      or any device in devices { typed(entry.least_flow, 1000) == device.least_flow }
+    (entry.name.is_blank()
+        and entry.least_flow.is_blank()
+        and entry.head.is_blank()
+        and entry.hours.is_blank())
+      or any device in devices { is_her_device(entry, device) }
   }
     and every device in devices {
-      any entry in form.devices { typed(entry.least_flow, 1000) == device.least_flow }
+      any entry in form.devices { is_her_device(entry, device) }
     }
 }
 

@@ -1,4 +1,5 @@
 // How much head it takes to push a flow through the pipes, the filter and the equipment.
+import ./day { DailyQuarters }
 import ./water { Flow }
 
 // Metric PVC pipe is sold by its outer diameter. The bores are those of PN10, in meters.
@@ -32,7 +33,9 @@ pub data Filter { rated_flow: Flow, clean_head: F64, dirty_head: F64 } where rat
 pub type FilterState = clean | dirty
 
 // Something that the water passes through, such as a heater. `head` is lost at its least flow.
-pub data Device { name: Text, least_flow: Flow, head: F64 } where least_flow > 0
+// It needs that flow for `quarters` of an hour each day, or if that's none, whenever the pump runs.
+pub data Device { name: Text, least_flow: Flow, head: F64, quarters: DailyQuarters? = none }
+  where least_flow > 0
 
 // `lift` is how far above the pool's surface the water comes out.
 pub data Plumbing { pipes: List<Pipe>, filter: Filter, devices: List<Device>, lift: F64 }
@@ -59,13 +62,25 @@ pub fn Plumbing.losses(self, state: FilterState, flow: Flow) -> Losses {
   }
 }
 
+pub fn Plumbing.least_flow(self) -> Flow { least_flow_for(@devices) }
+
 // Returns the least flow at which all of the equipment works.
-pub fn Plumbing.least_flow(self) -> Flow {
-  claim every device in @devices { device.least_flow <= result }
-  claim result == 0 or any device in @devices { device.least_flow == result }
+pub fn least_flow_for(devices: [Device]) -> Flow {
+  claim every device in devices { device.least_flow <= result }
+  claim result == 0 or any device in devices { device.least_flow == result }
 
   var least: Flow = 0
-  for device in @devices { least = max(least, device.least_flow) }
+  for device in devices { least = max(least, device.least_flow) }
+  least
+}
+
+// Returns the quarters of an hour in which all of the equipment can have its hours.
+pub fn least_quarters_for(devices: [Device]) -> Int {
+  claim every device in devices { (device.quarters else 0) <= result }
+  claim result == 0 or any device in devices { device.quarters == result }
+
+  var least = 0
+  for device in devices { least = max(least, device.quarters else 0) }
   least
 }
 

@@ -12,7 +12,7 @@ pub view PoolPanel() {
   </Group>
   <Group
     title="Equipment"
-    help="A heater or a chlorinator stops working below a minimum flow. Its manual gives that, and the head that it loses there."
+    help="A heater or a chlorinator stops working below a minimum flow. Its manual gives that, and the head that it loses there. If it needs that flow for only some hours a day, or for at least so many, give those too."
   >
     for row, device in pool.entries.devices key row { <DeviceCard row={row} device={device}/> }
     <AddButton label="Add equipment" on.add={add_device()}/>
@@ -35,6 +35,7 @@ view DeviceCard(row: Size, device: DeviceEntry) {
       <Entry field={:device_flow(row)} caption="Minimum flow"/>
       <Entry field={:device_head(row)} caption="Head loss" placeholder="0"/>
     </div>
+    <Entry field={:device_hours(row)} caption="Hours a day" placeholder="Whenever the pump runs"/>
   </div>
 }
 

@@ -22,7 +22,9 @@ pub fn problems_in(form: Form) -> List<Problem> {
 fn fields_in_use(form: Form) -> List<Field> {
   var fields: List<Field> = [:volume, :turnovers]
   for row, device in form.devices {
-    if not device.is_blank() { fields.extend([:device_flow(row), :device_head(row)]) }
+    if not device.is_blank() {
+      fields.extend([:device_flow(row), :device_head(row), :device_hours(row)])
+    }
   }
 
   fields.extend([:top_speed, :watts])

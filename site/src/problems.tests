@@ -75,3 +75,11 @@ test "dirt can't make a filter easier" {
   expect messages(Form { ..farmhouse(), dirty_loss: "0.2" })
     == ["A dirty filter can't lose less pressure than a clean one."]
 }
+
+test "equipment's hours are from a quarter to a whole day, and need a flow" {
+  hours = each("0", "0.24", "24.01", "25", "abc", "-1", "3:30")
+  expect messages(Form { ..farmhouse(), devices: [DeviceEntry { least_flow: "5", hours }] })
+    == ["Equipment 1 hours a day needs a number from 0.25 to 24."]
+  expect messages(Form { ..farmhouse(), devices: [DeviceEntry { hours: "3" }] })
+    == ["Equipment 1 minimum flow needs a number from 0.1 to 120."]
+}

@@ -18,7 +18,9 @@ import ./timer { Pins, runs }
 spec fn serves_pool(survey: Survey, speed: Rpm, pins: Pins, state: FilterState) -> Bool {
   flow = crossing(survey.pump, survey.plumbing, speed, state)
   flow * pins.count(is_set => is_set) >= 4 * survey.liters
-    and every device in survey.plumbing.devices { flow >= device.least_flow }
+    and every device in survey.plumbing.devices {
+      flow >= device.least_flow and pins.count(is_set => is_set) >= (device.quarters else 0)
+    }
 }
 
 // This speed and timer keep all of the brief's rules.
@@ -95,6 +97,11 @@ pub proof fn nothing_beats_the_suggestion(survey: Survey, speed: Rpm, pins: Pins
   if advise(survey).verdict is :suggest(best) { prices_agree(survey, best.pins, 96) }
 }
 
+spec fn is_long_enough(survey: Survey, flow: Int, quarters: Int) -> Bool {
+  flow * quarters >= 4 * survey.liters
+    and every device in survey.plumbing.devices { quarters >= (device.quarters else 0) }
+}
+
 // When the pump is called too weak, the reason that's given is true of its full speed. She isn't
 // asked to give up quiet hours if that would still leave some equipment short of flow.
 pub proof fn the_reason_is_true(survey: Survey) {
@@ -110,7 +117,8 @@ pub proof fn the_reason_is_true(survey: Survey) {
       :too_few_hours(needed, open, hours) => open
           == 4 * survey.day.quiet.count(is_quiet => not is_quiet)
         and open < needed <= 96
-        and flow * (needed - 1) < 4 * survey.liters <= flow * needed
+        and is_long_enough(survey, flow, needed)
+        and not is_long_enough(survey, flow, needed - 1)
         and open + 4 * (hours - 1) < needed <= open + 4 * hours
         and every device in survey.plumbing.devices { device.least_flow <= flow }
     }

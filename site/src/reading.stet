@@ -1,11 +1,11 @@
 // Turns the form into a survey, in the rules' own units.
 import ./advice { Survey }
-import ./day { Day, Price, hours_a_day }
+import ./day { Day, Price, hours_a_day, quarters_an_hour }
 import ./field { Field }
 import ./form { Form }
 import ./meaning {
-  are_her_speeds, is_her_day, is_her_equipment, is_her_habit, is_her_water, motor_offers, typed,
-  todays_speed, typed_whole,
+  are_her_speeds, is_her_day, is_her_device, is_her_equipment, is_her_habit, is_her_water,
+  motor_offers, todays_speed, typed_whole,
 }
 import ./plumbing { Device, Filter, Fitting, Pipe, Plumbing }
 import ./problems { Problem, chart_rows, habit_speed, point_flow, price_field, problems_in }
@@ -129,14 +129,20 @@ fn read_pipe(form: Form, row: Size) -> Pipe {
 }
 
 fn read_device(form: Form, row: Size) -> Device {
-  claim row < form.devices.size and typed(form.devices[row].least_flow, 1000) == result.least_flow
+  claim row < form.devices.size and is_her_device(form.devices[row], result)
 
   name = form.devices[row].name.trim()
   Device {
     name: if name.is_empty() { "Equipment {row + 1}" } else { name },
     least_flow: Field.device_flow(row).whole_in(form, scale: liters_a_cubic_meter),
     head: Field.device_head(row).checked_in(form),
+    quarters: read_quarters(form, :device_hours(row)),
   }
+}
+
+fn read_quarters(form: Form, field: Field) -> Int? {
+  if field.text_in(form).is_blank() { return none }
+  (field.checked_in(form) * F64(quarters_an_hour)).ceil().to_int_clamped()
 }
 
 fn read_day(form: Form) -> Day {

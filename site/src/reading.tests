@@ -38,14 +38,25 @@ test "the three periods fall on Spain's hours" {
 
 test "the hungriest equipment sets the least flow" {
   devices = [DeviceEntry { least_flow: "3" }, DeviceEntry {}, DeviceEntry { least_flow: "6.5" }]
-  expect survey_of(Form { ..farmhouse(), devices }).job().least_flow == 6500
+  expect survey_of(Form { ..farmhouse(), devices }).plumbing.least_flow() == 6500
+}
+
+test "equipment's hours are rounded up to a quarter, and a blank is none" {
+  devices = [" ", "0,25", "0.2500001", "3", "11,1", "23.76", "24"].map(hours => DeviceEntry {
+    least_flow: "3",
+    hours,
+  })
+
+  expect survey_of(Form { ..farmhouse(), devices }).plumbing.devices.map(device => device.quarters)
+    == [none, 1, 2, 12, 45, 96, 96]
 }
 
 // These are all of the example's boxes, whether or not they're in use.
 fn every_field() -> List<Field> {
   var fields: List<Field> = [
-    :volume, :turnovers, :device_flow(0), :device_head(0), :top_speed, :middle_speed, :low_speed,
-    :habit_speed, :watts, :lift, :filter_flow, :clean_loss, :dirty_loss, :flat_price,
+    :volume, :turnovers, :device_flow(0), :device_head(0), :device_hours(0), :top_speed,
+    :middle_speed, :low_speed, :habit_speed, :watts, :lift, :filter_flow, :clean_loss, :dirty_loss,
+    :flat_price,
   ]
 
   for row in 0..5 { fields.extend([:point_flow(row), :point_pressure(row)]) }

@@ -25,21 +25,39 @@ pub fn monthly_saving(before: Setting, after: Setting, day: Day) -> Int {
   monthly_cents(before, day) - monthly_cents(after, day)
 }
 
-pub type Fault = too_little_water | too_little_flow | breaks_quiet
+// `too_little_flow` is for equipment that has no hours. `too_few_hours` has a device's position.
+pub type Fault = too_little_water | too_little_flow | too_few_hours(at: Size) | breaks_quiet
 
 // Returns the rules that the owner's own setting breaks, which may be why it costs less than ours.
 pub fn faults(setting: Setting, job: Job) -> List<Fault> {
+  spec flow = min(setting.duty.clean_flow, setting.duty.dirty_flow)
   claim result.is_empty() == does_job(job, setting.duty, setting.pins)
   claim result.has(:too_little_flow)
-    == (min(setting.duty.clean_flow, setting.duty.dirty_flow) < job.least_flow)
-  claim result.has(:too_little_water)
-    == (min(setting.duty.clean_flow, setting.duty.dirty_flow) * quarters_on(setting.pins)
-      < 4 * job.liters)
+    == any device in job.devices { device.quarters is none and flow < device.least_flow }
+  claim every at: Size {
+    result.has(:too_few_hours(at))
+      == (at < job.devices.size
+        and job.devices[at].quarters is some(needed)
+        and (flow < job.devices[at].least_flow or quarters_on(setting.pins) < needed))
+  }
+
+  claim result.has(:too_little_water) == (flow * quarters_on(setting.pins) < 4 * job.liters)
   claim result.has(:breaks_quiet) == not schedule.keeps_quiet(job.day, setting.pins)
 
   var found = List<Fault>()
   if setting.daily_liters() < job.liters { found.push(:too_little_water) }
-  if setting.duty.sure_flow() < job.least_flow { found.push(:too_little_flow) }
+  if job.devices.any(
+    device => device.quarters is none and setting.duty.sure_flow() < device.least_flow
+  ) {
+    found.push(:too_little_flow)
+  }
+
+  for at, device in job.devices {
+    if setting.quarters_feeding(device) < (device.quarters else 0) {
+      found.push(:too_few_hours(at))
+    }
+  }
+
   if any quarter in 0..day.quarters_a_day {
     setting.pins[quarter] and job.day.is_quiet_at(quarter)
   } {

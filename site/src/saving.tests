@@ -1,4 +1,5 @@
 import ./duty { Duty }
+import ./helpers { needing }
 
 // The morning costs 0.10 €, the afternoon 0.30 €, and the last hour is quiet.
 const prices = Day {
@@ -34,8 +35,14 @@ test "a saving can be negative" {
 }
 
 test "each rule that a setting breaks is found" {
-  job = Job { liters: 14_000, least_flow: 7000, day: prices }
+  job = Job { liters: 14_000, devices: [needing(7000)], day: prices }
   expect faults(running(500, [3, 4]), job) == []
-  expect faults(running(500, [23]), Job { ..job, least_flow: 7001 })
+  expect faults(running(500, [23]), Job { ..job, devices: [needing(7001)] })
     == [:too_little_water, :too_little_flow, :breaks_quiet]
+}
+
+test "a piece with hours gets too few if the time or the flow falls short" {
+  devices = [needing(7000, quarters: 8), needing(7000, quarters: 9), needing(7001, quarters: 1)]
+  expect faults(running(500, [3, 4]), Job { liters: 14_000, devices, day: prices })
+    == [:too_few_hours(1), :too_few_hours(2)]
 }

@@ -1,6 +1,7 @@
 // Finds the cheapest timer that does the job at one speed.
 import ./day { Day, quarters_an_hour }
 import ./duty { Duty }
+import ./plumbing { Device, least_flow_for, least_quarters_for }
 import ./schedule
 import ./timer { Pins, quarters_on }
 import ./water { Flow }
@@ -8,7 +9,13 @@ import ./water { Flow }
 pub type DailyLiters = Int where 1 <= it <= 100_000_000
 
 // What the pump has to do each day.
-pub data Job { liters: DailyLiters, least_flow: Flow, day: Day }
+pub data Job { liters: DailyLiters, devices: List<Device>, day: Day }
+
+pub fn Job.quarters_to_move(self, flow: Flow) -> Int {
+  require flow > 0
+
+  (@liters * quarters_an_hour).ceil_div(flow)
+}
 
 pub data Setting { duty: Duty, pins: Pins }
 
@@ -25,11 +32,20 @@ pub fn Setting.daily_liters(self) -> Int {
   @duty.sure_flow() * quarters_on(@pins) / quarters_an_hour
 }
 
+// Returns the quarters of an hour in which the device has its flow, whatever state the filter is
+// in.
+pub fn Setting.quarters_feeding(self, device: Device) -> Int {
+  if @duty.sure_flow() >= device.least_flow { quarters_on(@pins) } else { 0 }
+}
+
 // These are the rules that a suggestion has to keep, with a clean filter and with a dirty one.
 pub spec fn does_job(job: Job, duty: Duty, pins: Pins) -> Bool {
   schedule.keeps_quiet(job.day, pins)
-    and duty.clean_flow >= job.least_flow
-    and duty.dirty_flow >= job.least_flow
+    and every device in job.devices {
+      duty.clean_flow >= device.least_flow
+        and duty.dirty_flow >= device.least_flow
+        and quarters_on(pins) >= (device.quarters else 0)
+    }
     and duty.clean_flow * quarters_on(pins) >= job.liters * 4
     and duty.dirty_flow * quarters_on(pins) >= job.liters * 4
 }
@@ -40,9 +56,9 @@ pub fn try_duty(job: Job, duty: Duty) -> Outcome {
 
   flow = duty.sure_flow()
   if flow == 0 { return :no_flow }
-  if flow < job.least_flow { return :too_little_flow }
+  if flow < least_flow_for(job.devices) { return :too_little_flow }
 
-  quarters = (job.liters * quarters_an_hour).ceil_div(flow)
+  quarters = max(job.quarters_to_move(flow), least_quarters_for(job.devices))
   pins = schedule.cheapest_pins(job.day, quarters) else return :too_long(quarters)
   :works(Setting { duty, pins })
 }

@@ -1,13 +1,15 @@
 // Says by how much a speed falls short of the job.
 import ./day { hours_a_day, quarters_a_day, quarters_an_hour }
 import ./duty { Duty }
+import ./plumbing { least_flow_for }
 import ./schedule
 import ./setting { Job, try_duty }
 import ./timer
 import ./water { Flow }
 
 // `too_little_water` has what it would move if it never stopped. `too_few_hours` has the quarters
-// of an hour that it would take, those that aren't quiet, and the quiet hours that have to go.
+// of an hour that the water and the equipment would take, those that aren't quiet, and the quiet
+// hours that have to go.
 pub type Shortfall =
   | no_flow
   | too_little_flow(flow: Flow, needed: Flow)
@@ -21,7 +23,7 @@ pub fn shortfall_of(job: Job, duty: Duty) -> Shortfall? {
 
   match try_duty(job, duty) {
     :no_flow => :no_flow
-    :too_little_flow => :too_little_flow(duty.sure_flow(), job.least_flow)
+    :too_little_flow => :too_little_flow(duty.sure_flow(), least_flow_for(job.devices))
     :too_long(needed) if needed <= quarters_a_day => {
       open = timer.quarters_on(schedule.open_pins(job.day))
       :too_few_hours(needed, open, (needed - open).ceil_div(quarters_an_hour))

@@ -1,9 +1,10 @@
 import ./day { Day }
+import ./helpers { needing }
 
 // It needs 60 m³ a day at 2 m³/h or more, and the eight hours before midnight are quiet.
 const job = Job {
   liters: 60_000,
-  least_flow: 2000,
+  devices: [needing(2000)],
   day: Day { prices: List.filled(24, 100_000), quiet: List.filled_by(24, hour => hour >= 16) },
 }
 
