@@ -1,7 +1,7 @@
 // Says by how much a speed falls short of the job.
 import ./day { hours_a_day, quarters_a_day, quarters_an_hour }
 import ./duty { Duty }
-import ./plumbing { least_flow_for }
+import ./plumbing { Device, least_flow_for }
 import ./schedule
 import ./setting { Job, try_duty }
 import ./timer
@@ -31,4 +31,10 @@ pub fn shortfall_of(job: Job, duty: Duty) -> Shortfall? {
     :too_long(_) => :too_little_water(duty.sure_flow() * hours_a_day)
     :works(_) => none
   }
+}
+
+// Returns the equipment that needs more hours than are open, which no pump could make up for.
+pub fn crowded_out(job: Job) -> List<Device> {
+  open = timer.quarters_on(schedule.open_pins(job.day))
+  job.devices.filter(device => (device.quarters else 0) > open)
 }

@@ -2,7 +2,7 @@ import json
 import test_tabs { BrowserTab, css, open_tab }
 import ./example { farmhouse }
 import ./form { DeviceEntry, Form, PipeEntry }
-import ./helpers { open_section, suggestion }
+import ./helpers { add_heat_pump, open_section, suggestion }
 import ./plumbing { PipeSize }
 
 with test_tabs
@@ -159,4 +159,51 @@ test "whatever she's short of, wider pipes are named just when fitting them gets
   }
 
   expect answers.size == 2
+}
+
+test "equipment that needs more hours than are open is named, and the pump isn't blamed" {
+  tab = with_pool_field("Equipment 1 hours a day", "15")
+  expect suggestion(tab) == ["1,250 rpm", "07:00–22:00"]
+  expect tab.texts(css("#bill-suggested dt + dd")) == ["€8.93"]
+
+  tab.type("Equipment 1 hours a day", "16")
+  expect report(tab) == [
+    "Your quiet hours leave too little time for your equipment",
+    "“Salt chlorinator” needs its flow for 16 h a day. Your quiet hours leave 15 h, so give up at least 1 of them.",
+  ]
+
+  tab.type("Volume", "260")
+  expect report(tab) == [
+    "This pump is too weak for the hours that it's allowed",
+    "Even at full speed, it takes 19 h to move 260.0 m³ through a dirty filter. “Salt chlorinator” needs its flow for 16 h a day. Your quiet hours leave 15 h, so give up at least 4 of them.",
+  ]
+
+  // The water's time is still its own when the equipment needs longer.
+  tab.type("Equipment 1 hours a day", "21")
+  expect report(tab)[1]
+    == "Even at full speed, it takes 19 h to move 260.0 m³ through a dirty filter. “Salt chlorinator” needs its flow for 21 h a day. Your quiet hours leave 15 h, so give up at least 6 of them."
+
+  tab.type("Equipment 1 hours a day", "15")
+  expect report(tab).last() == try_pipes and not tab.has_text(css("#too-weak"), "chlorinator")
+}
+
+test "an earlier reason comes first, and each piece that's short of hours is still named" {
+  tab = with_pool_field("Equipment 1 hours a day", "16")
+  add_heat_pump(tab, "24")
+  tab.type("Volume", "400")
+  expect report(tab)[0] == "This pump is too weak for the job"
+  expect report(tab)[2..] == [
+    "“Salt chlorinator” needs its flow for 16 h a day, which is more than your quiet hours leave.",
+    "“Heat pump” needs its flow for 24 h a day, which is more than your quiet hours leave.",
+  ]
+}
+
+test "a flow that full speed can't give makes the pump too weak, even for two hours" {
+  tab = open_tab("/")
+  add_heat_pump(tab, "2")
+  tab.type("Equipment 2 minimum flow", "14")
+  expect report(tab)[..2] == [
+    "This pump is too weak for your equipment",
+    "At full speed, it gives 13.4 m³/h through a dirty filter. Your equipment needs 14.0 m³/h.",
+  ]
 }
