@@ -1,6 +1,6 @@
 // Chooses the cheapest quarters of an hour to run in, outside the quiet hours.
-import ./day { Day, Hour, Quarter, hours_a_day, quarters_a_day, quarters_an_hour }
-import ./timer { Pins, quarters_on }
+import ./day { Day, Quarter, quarters_a_day }
+import ./timer { Pins, are_apart, joined, no_pins, quarters_on }
 
 // Returns the most that the pump may run.
 pub fn open_pins(day: Day) -> Pins {
@@ -31,29 +31,47 @@ pub fn cheapest_pins(day: Day, wanted: Size) -> Pins? {
     quarters_on(pins) == wanted and keeps_quiet(day, pins) and takes_cheapest_first(day, pins)
   }
 
-  stretches = List.filled_by(hours_a_day, hour => stretch_from(day, hour))
-  var pins: Pins = List.filled(quarters_a_day, false)
-  for _ in 0..wanted { pins[try next_quarter(day, pins, stretches)] = true }
+  cheapest_beside(day, no_pins(), wanted)
+}
+
+// Does the same for a second speed, once the first has `taken` the cheapest quarters.
+pub fn cheapest_beside(day: Day, taken: Pins, wanted: Size) -> Pins? {
+  proved require keeps_quiet(day, taken) and takes_cheapest_first(day, taken)
+  claim (result is none) == (quarters_on(taken) + wanted > quarters_on(open_pins(day)))
+  claim if result is some(pins) {
+    quarters_on(pins) == wanted
+      and are_apart(taken, pins)
+      and keeps_quiet(day, pins)
+      and takes_cheapest_first(day, joined(taken, pins))
+  }
+
+  starts = List.filled_by(quarters_a_day, quarter => start_appeal(day, taken, wanted, quarter))
+  var pins: Pins = no_pins(), used: Pins = taken
+  for _ in 0..wanted {
+    chosen = try next_quarter(day, used, pins, starts)
+    pins[chosen] = true
+    used[chosen] = true
+  }
 
   pins
 }
 
-// Returns the cheapest quarter that's still free, and of those the one that suits a timer best.
-fn next_quarter(day: Day, pins: Pins, stretches: [Int]) -> Quarter? {
-  claim if result is some(chosen) { not pins[chosen] and not day.is_quiet_at(chosen) }
+// Returns the cheapest quarter that's not yet used, and of those the one that suits `pins` best.
+fn next_quarter(day: Day, used: Pins, pins: Pins, starts: [Int]) -> Quarter? {
+  claim if result is some(chosen) { not used[chosen] and not day.is_quiet_at(chosen) }
   claim every other in 0..quarters_a_day {
-    pins[other]
+    used[other]
       or day.is_quiet_at(other)
       or (result is some(chosen) and day.week_price(chosen) <= day.week_price(other))
   }
 
   var best: Quarter? = none
   for quarter in 0..quarters_a_day {
-    if pins[quarter] or day.is_quiet_at(quarter) { continue }
+    if used[quarter] or day.is_quiet_at(quarter) { continue }
     if best is some(rival) {
       if day.week_price(quarter) > day.week_price(rival) { continue }
       is_tie = day.week_price(quarter) == day.week_price(rival)
-      if is_tie and appeal(pins, stretches, quarter) <= appeal(pins, stretches, rival) { continue }
+      if is_tie and appeal(pins, starts, quarter) <= appeal(pins, starts, rival) { continue }
     }
 
     best = quarter
@@ -62,22 +80,49 @@ fn next_quarter(day: Day, pins: Pins, stretches: [Int]) -> Quarter? {
   best
 }
 
-// A timer has only a few programs, so it's best to lengthen a run that's already there. Failing
-// that, a new run should start where it has the most room to grow.
-fn appeal(pins: Pins, stretches: [Int], quarter: Quarter) -> Int {
-  before = (quarter + quarters_a_day - 1) % quarters_a_day
-  after = (quarter + 1) % quarters_a_day
-  if pins[before] or pins[after] { hours_a_day + 1 } else { stretches[quarter / quarters_an_hour] }
+// A timer has only a few programs, so it's best to lengthen a run that's already at this speed.
+fn appeal(pins: Pins, starts: [Int], quarter: Quarter) -> Int {
+  if pins[moved(quarter, -1)] or pins[moved(quarter, 1)] {
+    quarters_a_day + 2
+  } else {
+    starts[quarter]
+  }
 }
 
-// Counts the hours from `start` on that are open and have its price.
-fn stretch_from(day: Day, start: Hour) -> Int {
-  for length in 0..hours_a_day {
-    hour = (start + length) % hours_a_day
-    if day.quiet[hour] or day.prices[hour] != day.prices[start] { return length }
+// Failing that, a new run should go against one of the other speed's if all of it fits there, so
+// that the pump needn't stop between them. Or else it should start where it has most room to grow.
+fn start_appeal(day: Day, taken: Pins, wanted: Size, quarter: Quarter) -> Int {
+  (before, after) = (moved(quarter, -1), moved(quarter, 1))
+  if (taken[before] and room_from(day, taken, quarter, 1) >= wanted)
+      or (taken[after] and room_from(day, taken, quarter, -1) >= wanted) {
+    return quarters_a_day + 1
   }
 
-  hours_a_day
+  // The quarter before may have more room, and then there's no need to measure this one's.
+  if is_room(day, taken, before, quarter) { 0 } else { room_from(day, taken, quarter, 1) }
+}
+
+type Direction = Int where -1 <= it <= 1
+
+// Counts the quarters from `start` that are free and have its price.
+fn room_from(day: Day, taken: Pins, start: Quarter, direction: Direction) -> Int {
+  var quarter = start
+  for length in 0..quarters_a_day {
+    if not is_room(day, taken, quarter, start) { return length }
+    quarter = moved(quarter, direction)
+  }
+
+  quarters_a_day
+}
+
+fn is_room(day: Day, taken: Pins, quarter: Quarter, like: Quarter) -> Bool {
+  not taken[quarter]
+    and not day.is_quiet_at(quarter)
+    and day.week_price(quarter) == day.week_price(like)
+}
+
+fn moved(quarter: Quarter, direction: Direction) -> Quarter {
+  (quarter + quarters_a_day + direction) % quarters_a_day
 }
 
 // Adds up the price of each quarter that the pump runs in, over a week.

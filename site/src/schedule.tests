@@ -51,3 +51,40 @@ test "the price is that of the lowest quarters, once they're sorted" (
   expected = if count <= open.size { some(7 * open.sorted()[..count].sum()) } else { none }
   expect cheapest_pins(day, count).map(pins => price_total(day, pins)) == expected
 }
+
+// Returns the second speed's runs, once the first speed has had its pick.
+fn second_times(day: Day, first: Size, second: Size) -> List<(Int, Int)>? {
+  runs(try cheapest_beside(day, try cheapest_pins(day, first), second))
+    .map(run => (Int(run.start), run.stop))
+}
+
+test "a second speed can have every quarter that the first has left, and no more" {
+  day = day_with(three_periods, night)
+  expect second_times(day, 16, 44) == [(32, 56), (72, 92)]
+  expect second_times(day, 16, 45) is none
+}
+
+test "a second speed lengthens its own run, before it starts one beside the first's" {
+  day = day_with(
+    List.filled_by(24, hour => if hour == 10 { 1 } else if hour == 20 { 2 } else { 3 }),
+    night,
+  )
+  expect second_times(day, 4, 8) == [(76, 84)]
+}
+
+test "a second speed starts against the first's run if it fits there, on either side" {
+  day = day_with(List.filled_by(24, hour => if hour == 8 { 1 } else { three_periods[hour] }), night)
+  expect second_times(day, 4, 4) == [(36, 40)]
+  expect second_times(day, 4, 5) == [(56, 61)]
+
+  falling = day_with(
+    List.filled_by(24, hour => if hour < 15 { 2 } else if hour == 15 { 1 } else { 3 }),
+    night,
+  )
+  expect second_times(falling, 4, 6) == [(54, 60)]
+}
+
+test "at one price, the second speed follows the first, even across midnight" {
+  expect second_times(day_with([7; 24], [14, 15, 16]), 13, 27) == [(81, 12)]
+  expect second_times(day_with([7; 24], []), 13, 27) == [(13, 40)]
+}

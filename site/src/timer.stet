@@ -4,6 +4,8 @@ import ./day { Quarter, hours_a_day, quarters_a_day, quarters_an_hour }
 // There's a pin for each quarter of an hour from midnight, and the pump runs where one is set.
 pub type Pins = List<Bool> where it.size == quarters_a_day
 
+pub fn no_pins() -> Pins { List.filled(quarters_a_day, false) }
+
 pub fn pins_for_hours(hours: [Bool]) -> Pins {
   require hours.size == hours_a_day
 
@@ -11,6 +13,16 @@ pub fn pins_for_hours(hours: [Bool]) -> Pins {
 }
 
 pub fn quarters_on(pins: [Bool]) -> Int { pins.count(is_set => is_set) }
+
+pub spec fn are_apart(first: Pins, second: Pins) -> Bool {
+  every quarter in 0..quarters_a_day { not (first[quarter] and second[quarter]) }
+}
+
+pub fn joined(first: Pins, second: Pins) -> Pins {
+  claim every quarter in 0..quarters_a_day { result[quarter] == (first[quarter] or second[quarter]) }
+
+  List.filled_by(quarters_a_day, quarter => first[quarter] or second[quarter])
+}
 
 pub proof fn fewer_pins(part: [Bool], whole: [Bool]) {
   require part.size == whole.size
