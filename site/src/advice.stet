@@ -1,6 +1,7 @@
 // Tries every speed, and suggests the cheapest setting that does the job.
 import ./day { Day }
 import ./duty { Duty, duty_at }
+import ./plan { Plan }
 import ./plumbing { Plumbing }
 import ./pump { Pump, Rpm }
 import ./schedule
@@ -15,12 +16,12 @@ pub data Survey { pump: Pump, speeds: List<Rpm>, plumbing: Plumbing, liters: Dai
 pub data Trial { duty: Duty, outcome: Outcome }
 
 // A pump that's too weak has the shortfall of its full speed, since that has the best chance.
-pub type Verdict = suggest(Setting) | too_weak(Shortfall)
+pub type Verdict = suggest(Plan) | too_weak(Shortfall)
 
 // There's a trial for each speed.
 pub data Advice { trials: List<Trial>, verdict: Verdict }
 
-pub fn Advice.best(self) -> read Setting? {
+pub fn Advice.best(self) -> read Plan? {
   if @verdict is :suggest(best) { some(best) } else { none }
 }
 
@@ -49,7 +50,7 @@ pub fn advise(survey: Survey) -> Advice {
 
   trials = survey.try_every_speed()
   if cheapest(trials, survey.day) is some(best) {
-    return Advice { trials, verdict: :suggest(best) }
+    return Advice { trials, verdict: :suggest(Plan(best)) }
   }
 
   // Full speed was among those that were tried, so it does fall short.

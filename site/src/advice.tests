@@ -25,7 +25,7 @@ fn survey_for(liters: DailyLiters, price_from_six: day.Price, least_flow: Int = 
   }
 }
 
-fn best_speed(survey: Survey) -> Rpm? { advise(survey).best()?.duty.speed }
+fn best_speed(survey: Survey) -> Rpm? { advise(survey).best()?.fast.duty.speed }
 
 test "at one price, the slowest speed that does the job is the cheapest" {
   expect best_speed(survey_for(50_000, 10_000)) == 1500

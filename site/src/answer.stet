@@ -2,22 +2,24 @@
 import icons { Icon }
 import ./advice { Survey }
 import ./dial { Dial }
+import ./plan { Plan }
 import ./saving { days_a_month, monthly_cents, monthly_saving, monthly_watt_hours }
 import ./setting { Setting }
-import ./timer
 import ./words
 
-pub view Suggestion(survey: Survey, best: Setting, habit: Setting?, if_variable: Setting?) {
+pub view Suggestion(survey: Survey, best: Plan, habit: Setting?, if_variable: Plan?) {
   <section class="answer" aria-label="Suggested setting">
     <div class="water">
       <div class="orders">
-        <h2>"Run the pump at " <strong id="speed">{words.rpm(best.duty.speed)}</strong></h2>
+        <h2>"Run the pump at " <strong id="speed">{words.rpm(best.fast.duty.speed)}</strong></h2>
         <p>"with the timer set to"</p>
         <ol id="runs">
-          for run in timer.runs(best.pins) key run.start { <li>{words.times(run)}</li> }
+          for program in best.programs() key program.run.start {
+            <li>{words.times(program.run)}</li>
+          }
         </ol>
       </div>
-      <div class="timer"><Dial pins={best.pins} prices={survey.day}/></div>
+      <div class="timer"><Dial pins={best.fast.pins} prices={survey.day}/></div>
     </div>
     <Bills survey={survey} best={best} habit={habit}/>
     <ul class="checks">
@@ -28,9 +30,10 @@ pub view Suggestion(survey: Survey, best: Setting, habit: Setting?, if_variable:
   </section>
 }
 
-view Bills(survey: Survey, best: Setting, habit: Setting?) {
+view Bills(survey: Survey, best: Plan, habit: Setting?) {
   <dl class="bills">
-    if habit is some(today) {
+    if habit is some(setting) {
+      today = Plan(setting)
       saved = monthly_saving(today, best, survey.day)
       <div id="saving" class.gain={saved > 0}>
         <dt>
@@ -43,24 +46,24 @@ view Bills(survey: Survey, best: Setting, habit: Setting?) {
           <dd>"Today's setting falls short. See “Your day”."</dd>
         }
       </div>
-      <div id="bill-today"><Bill title="As it runs today" setting={today} survey={survey}/></div>
+      <div id="bill-today"><Bill title="As it runs today" plan={today} survey={survey}/></div>
     } else {
       <div id="saving" class="unknown">
         <dt>"Your saving"</dt>
         <dd>"Mark the hours that the pump runs today, under “Your day”."</dd>
       </div>
     }
-    <div id="bill-suggested"><Bill title="With this setting" setting={best} survey={survey}/></div>
+    <div id="bill-suggested"><Bill title="With this setting" plan={best} survey={survey}/></div>
   </dl>
 }
 
-view Bill(title: Str, setting: Setting, survey: Survey) {
+view Bill(title: Str, plan: Plan, survey: Survey) {
   <dt>{title}</dt>
-  <dd>{words.euros(monthly_cents(setting, survey.day))}</dd>
-  <dd>"{words.kilowatt_hours(monthly_watt_hours(setting))} in {days_a_month} days"</dd>
+  <dd>{words.euros(monthly_cents(plan, survey.day))}</dd>
+  <dd>"{words.kilowatt_hours(monthly_watt_hours(plan))} in {days_a_month} days"</dd>
 }
 
-view Checks(survey: Survey, best: Setting) {
+view Checks(survey: Survey, best: Plan) {
   moved = words.volume_beside(best.daily_liters(), survey.liters)
   always_on = survey.plumbing.devices.filter(device => device.quarters is none)
 
@@ -68,7 +71,7 @@ view Checks(survey: Survey, best: Setting) {
     "Even with a dirty filter it moves {moved} a day, and the pool needs {words.exact_volume(survey.liters)}."
   </Check>
   if always_on.max_by(device => device.least_flow) is some(device) {
-    given = words.volume_beside(best.duty.sure_flow(), device.least_flow)
+    given = words.volume_beside(best.sure_flow(), device.least_flow)
     <Check>
       "The flow is at least {given}/h, and “{device.name}” needs {words.exact_volume(device.least_flow)}/h."
     </Check>
@@ -86,16 +89,16 @@ view Checks(survey: Survey, best: Setting) {
       "You have no quiet hours, so it may run at any time."
     }
   </Check>
-  if best.duty.clean_flow > survey.plumbing.filter.rated_flow {
+  if best.peak_flow() > survey.plumbing.filter.rated_flow {
     <Caution>
-      "When the filter is clean it gets {words.flow(words.rounded_up(best.duty.clean_flow))}, which is more than it's rated for."
+      "When the filter is clean it gets {words.flow(words.rounded_up(best.peak_flow()))}, which is more than it's rated for."
     </Caution>
   }
 }
 
 // An end of the chart that's too short for both settings is asked for only once.
-view MissingPoints(survey: Survey, best: Setting, habit: Setting?) {
-  suggested = best.duty.chart_gaps(survey.pump)
+view MissingPoints(survey: Survey, best: Plan, habit: Setting?) {
+  suggested = best.chart_gaps(survey.pump)
   todays = habit?.duty.chart_gaps(survey.pump) else []
 
   for gap in suggested key gap {
@@ -112,13 +115,13 @@ view MissingPoints(survey: Survey, best: Setting, habit: Setting?) {
   }
 }
 
-view Upgrade(survey: Survey, best: Setting, better: Setting) {
+view Upgrade(survey: Survey, best: Plan, better: Plan) {
   further = monthly_saving(best, better, survey.day)
 
   if further > 0 {
     <li class="tip">
       <Icon name={icons.lightbulb}/>
-      "A variable-speed motor at {words.rpm(better.duty.speed)} would cost {words.euros(further)} a month less than this."
+      "A variable-speed motor at {words.rpm(better.fast.duty.speed)} would cost {words.euros(further)} a month less than this."
     </li>
   }
 }

@@ -27,7 +27,7 @@ pub view DayCard() {
             "Saturday and Sunday are Valle all day, and make up two sevenths of a month's 30 days."
           }
         </p>
-        <PriceBars prices={report.survey.day} pins={report.advice.best()?.pins}/>
+        <PriceBars prices={report.survey.day} pins={report.advice.best()?.fast.pins}/>
       </div>
     }
     <h3>

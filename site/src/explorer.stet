@@ -2,6 +2,7 @@
 import ./advice { Survey, Trial }
 import ./curves { Curves }
 import ./duty { Duty }
+import ./plan { Plan }
 import ./pool { Report }
 import ./pump { Rpm }
 import ./saving
@@ -18,7 +19,7 @@ pub fn show_speed(speed: Rpm) {
 
 pub view Explorer(report: Report) {
   trials = report.advice.trials
-  suggested = report.advice.best()?.duty.speed
+  suggested = report.advice.best()?.fast.duty.speed
   position = trials.find_where(trial => @tried_speed == trial.duty.speed)
     else trials.find_where(trial => suggested == trial.duty.speed)
     else trials.size - 1
@@ -70,7 +71,7 @@ view Readings(survey: Survey, trial: Trial) {
     <div>
       if trial.outcome is :works(setting) {
         <dt>"At {words.duration(timer.quarters_on(setting.pins))} a day"</dt>
-        <dd>"{words.euros(saving.monthly_cents(setting, survey.day))} a month"</dd>
+        <dd>"{words.euros(saving.monthly_cents(Plan(setting), survey.day))} a month"</dd>
       } else {
         <dt>"Ruled out"</dt>
         <dd>{words.objection(trial.outcome)}</dd>

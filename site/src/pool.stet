@@ -5,13 +5,14 @@ import ./advice { Advice, Survey, advise }
 import ./example
 import ./field { Field }
 import ./form { Form }
+import ./plan { Plan }
 import ./problems { Problem }
 import ./reading { read_form, speeds_between }
 import ./rows { RowKind }
 import ./setting { Setting }
 
 // `if_variable` is the best that the same pump could do with a variable motor, if it hasn't one.
-pub data Report { survey: Survey, advice: Advice, habit: Setting?, if_variable: Setting? }
+pub data Report { survey: Survey, advice: Advice, habit: Setting?, if_variable: Plan? }
 
 const usual_slowest_speed = 1000
 
@@ -44,7 +45,7 @@ task remember_report {
   if @report is not none { @last_report = @report }
 }
 
-fn best_if_variable(survey: Survey) -> Setting? {
+fn best_if_variable(survey: Survey) -> Plan? {
   speeds = speeds_between(min(usual_slowest_speed, survey.speeds[0]), survey.pump.top_speed)
   advise(Survey { ..survey, speeds }).best()
 }

@@ -6,6 +6,7 @@
 import ./advice { Survey, advise }
 import ./duty { crossing, duty_at }
 import ./form { Form }
+import ./plan { Plan }
 import ./plumbing { FilterState }
 import ./pump { Rpm }
 import ./reading { read_form }
@@ -62,7 +63,8 @@ pub spec fn cost_of(survey: Survey, speed: Rpm, pins: Pins) -> Int {
 // The speed is one that the motor has, and with its timer it keeps every rule.
 pub proof fn suggestion_does_the_job(survey: Survey) {
   claim if advise(survey).verdict is :suggest(best) {
-    survey.speeds.has(best.duty.speed) and would_do(survey, best.duty.speed, best.pins)
+    survey.speeds.has(best.fast.duty.speed)
+      and would_do(survey, best.fast.duty.speed, best.fast.pins)
   }
 }
 
@@ -71,9 +73,9 @@ pub proof fn suggestion_does_the_job(survey: Survey) {
 pub proof fn the_volume_shown_is_true(survey: Survey) {
   claim if advise(survey).verdict is :suggest(best) {
     best.daily_liters()
-        == sure_flow(survey, best.duty.speed) * best.pins.count(is_set => is_set) / 4
+        == sure_flow(survey, best.fast.duty.speed) * best.fast.pins.count(is_set => is_set) / 4
       and best.daily_liters() >= survey.liters
-      and best.duty.sure_flow() == sure_flow(survey, best.duty.speed)
+      and best.fast.duty.sure_flow() == sure_flow(survey, best.fast.duty.speed)
   }
 }
 
@@ -81,7 +83,7 @@ pub proof fn the_volume_shown_is_true(survey: Survey) {
 pub proof fn suggestion_keeps_quiet(survey: Survey, quarter: Int) {
   require 0 <= quarter < 96 and survey.day.quiet[quarter / 4]
   claim if advise(survey).verdict is :suggest(best) {
-    every run in runs(best.pins) { not run.covers(quarter) }
+    every run in runs(best.fast.pins) { not run.covers(quarter) }
   }
 }
 
@@ -90,11 +92,11 @@ pub proof fn suggestion_keeps_quiet(survey: Survey, quarter: Int) {
 pub proof fn nothing_beats_the_suggestion(survey: Survey, speed: Rpm, pins: Pins) {
   require survey.speeds.has(speed) and would_do(survey, speed, pins)
   claim advise(survey).verdict is :suggest(best)
-    and cost_of(survey, best.duty.speed, best.pins) <= cost_of(survey, speed, pins)
+    and cost_of(survey, best.fast.duty.speed, best.fast.pins) <= cost_of(survey, speed, pins)
 
   setting.no_timer_is_cheaper(survey.job(), survey.duty_at(speed), pins)
   prices_agree(survey, pins, 96)
-  if advise(survey).verdict is :suggest(best) { prices_agree(survey, best.pins, 96) }
+  if advise(survey).verdict is :suggest(best) { prices_agree(survey, best.fast.pins, 96) }
 }
 
 spec fn is_long_enough(survey: Survey, flow: Int, quarters: Int) -> Bool {
@@ -132,7 +134,7 @@ pub proof fn the_reason_is_true(survey: Survey) {
 pub proof fn a_bill_is_thirty_days(survey: Survey, run_at: Setting) {
   require run_at.duty == duty_at(survey.pump, survey.plumbing, run_at.duty.speed)
   claim -7 * 20_000_000
-    < saving.monthly_cents(run_at, survey.day) * 7 * 40_000_000
+    < saving.monthly_cents(Plan(run_at), survey.day) * 7 * 40_000_000
       - 30 * cost_of(survey, run_at.duty.speed, run_at.pins)
     <= 7 * 20_000_000
 }
@@ -149,7 +151,7 @@ pub proof fn a_sound_habit_never_loses(survey: Survey, habit: Setting) {
   require survey.speeds.has(habit.duty.speed) and habit.duty == survey.duty_at(habit.duty.speed)
   require would_do(survey, habit.duty.speed, habit.pins)
   claim advise(survey).verdict is :suggest(best)
-    and saving.monthly_saving(habit, best, survey.day) >= 0
+    and saving.monthly_saving(Plan(habit), best, survey.day) >= 0
 
   setting.no_timer_is_cheaper(survey.job(), habit.duty, habit.pins)
 }
@@ -159,7 +161,7 @@ pub proof fn no_form_loses_by_the_advice(form: Form) {
   claim if read_form(form) returns :complete(survey, some(habit)) {
     if would_do(survey, habit.duty.speed, habit.pins) {
       advise(survey).verdict is :suggest(best)
-        and saving.monthly_saving(habit, best, survey.day) >= 0
+        and saving.monthly_saving(Plan(habit), best, survey.day) >= 0
     }
   }
 

@@ -177,7 +177,7 @@ test "the flows, the power and the bills are those of a plain model" (pool: Plai
     expect F64(duty.watts)
       .is_near(plain_watts(duty.speed, F64(duty.clean_flow + duty.dirty_flow) / 2.0), 0.500001)
     if trial.outcome is :works(found) {
-      expect saving.monthly_cents(found, survey.day) == plain_bill(pool, trial)
+      expect saving.monthly_cents(Plan(found), survey.day) == plain_bill(pool, trial)
     }
   }
 
@@ -187,7 +187,7 @@ test "the flows, the power and the bills are those of a plain model" (pool: Plai
       if is_on { paid += 4 * cents_in_week(pool, hour) }
     }
 
-    expect saving.monthly_cents(today, survey.day) == cents_a_month(today.duty.watts, paid)
+    expect saving.monthly_cents(Plan(today), survey.day) == cents_a_month(today.duty.watts, paid)
   }
 
   cheapest = advice.trials.filter_map(trial => plain_bill(pool, trial)).min()

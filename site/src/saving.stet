@@ -1,5 +1,6 @@
 // What a setting comes to over a month, and what's saved by changing to another.
 import ./day { Day, days_a_week, quarters_an_hour }
+import ./plan { Plan }
 import ./schedule
 import ./setting { Job, Setting, cost_units_a_euro, does_job }
 import ./timer { quarters_on }
@@ -9,17 +10,18 @@ pub const days_a_month = 30
 const cost_units_a_cent = cost_units_a_euro / 100
 
 // A month is 30/7 weeks. Nothing is divided until the end, so only the finished bill is rounded.
-pub fn monthly_cents(setting: Setting, day: Day) -> Int {
+pub fn monthly_cents(plan: Plan, day: Day) -> Int {
   divisor = days_a_week * cost_units_a_cent
-  (setting.weekly_cost(day) * days_a_month + divisor / 2) / divisor
+  (plan.weekly_cost(day) * days_a_month + divisor / 2) / divisor
 }
 
-pub fn monthly_watt_hours(setting: Setting) -> Int {
-  setting.duty.watts * quarters_on(setting.pins) * days_a_month / quarters_an_hour
+pub fn monthly_watt_hours(plan: Plan) -> Int {
+  plan.settings().sum(setting => setting.duty.watts * quarters_on(setting.pins)) * days_a_month
+    / quarters_an_hour
 }
 
 // Each bill is rounded first, so that the three figures on the page add up.
-pub fn monthly_saving(before: Setting, after: Setting, day: Day) -> Int {
+pub fn monthly_saving(before: Plan, after: Plan, day: Day) -> Int {
   claim monthly_cents(after, day) + result == monthly_cents(before, day)
 
   monthly_cents(before, day) - monthly_cents(after, day)

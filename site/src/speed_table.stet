@@ -3,6 +3,7 @@ import fields
 import extra/data_table
 import ./advice { Trial }
 import ./explorer
+import ./plan { Plan }
 import ./pool { Report }
 import ./pump { Rpm }
 import ./saving
@@ -30,7 +31,7 @@ fn row_for(trial: Trial, report: Report) -> SpeedRow {
     dirty: trial.duty.dirty_flow,
     watts: trial.duty.watts,
     quarters: setting.map(found => timer.quarters_on(found.pins)),
-    cents: setting.map(found => saving.monthly_cents(found, report.survey.day)),
+    cents: setting.map(found => saving.monthly_cents(Plan(found), report.survey.day)),
     objection: words.objection(trial.outcome),
   }
 }
@@ -79,7 +80,7 @@ pub view SpeedTable(report: Report) {
           else => <Cost
             row={row}
             dearest={@dearest}
-            is_best={report.advice.best()?.duty.speed == row.speed}
+            is_best={report.advice.best()?.uses(row.speed) else false}
           />
         }
       }

@@ -19,7 +19,9 @@ pub spec fn are_apart(first: Pins, second: Pins) -> Bool {
 }
 
 pub fn joined(first: Pins, second: Pins) -> Pins {
-  claim every quarter in 0..quarters_a_day { result[quarter] == (first[quarter] or second[quarter]) }
+  claim every quarter in 0..quarters_a_day {
+    result[quarter] == (first[quarter] or second[quarter])
+  }
 
   List.filled_by(quarters_a_day, quarter => first[quarter] or second[quarter])
 }

@@ -1,0 +1,64 @@
+// A whole day's timer, at one speed or at two.
+import ./day { Day, quarters_an_hour }
+import ./duty { ChartGap }
+import ./plumbing { Device }
+import ./pump { Pump, Rpm }
+import ./setting { Setting }
+import ./timer { Run, quarters_on }
+
+// If there's no `slow`, then `fast` is the only speed.
+pub data Plan { fast: Setting, slow: Setting? = none }
+
+pub fn Plan.new(only: Setting) -> Plan { Plan { fast: only } }
+
+pub fn Plan.settings(self) -> List<Setting> {
+  if @slow is some(slow) { [@fast, slow] } else { [@fast] }
+}
+
+pub fn Plan.uses(self, speed: Rpm) -> Bool {
+  @fast.duty.speed == speed or @slow?.duty.speed == speed
+}
+
+pub fn Plan.weekly_cost(self, day: Day) -> Int {
+  @fast.weekly_cost(day) + (@slow?.weekly_cost(day) else 0)
+}
+
+// Returns the least that it moves in a day. The speeds are added up before that's rounded down.
+pub fn Plan.daily_liters(self) -> Int {
+  @settings().sum(setting => setting.duty.sure_flow() * quarters_on(setting.pins))
+    / quarters_an_hour
+}
+
+pub fn Plan.quarters_feeding(self, device: Device) -> Int {
+  @fast.quarters_feeding(device) + (@slow?.quarters_feeding(device) else 0)
+}
+
+// Returns the flow that can be counted on whenever the pump runs.
+pub fn Plan.sure_flow(self) -> Int {
+  if @slow is some(slow) {
+    min(@fast.duty.sure_flow(), slow.duty.sure_flow())
+  } else {
+    @fast.duty.sure_flow()
+  }
+}
+
+// Returns the most that goes through a clean filter.
+pub fn Plan.peak_flow(self) -> Int { max(@fast.duty.clean_flow, @slow?.duty.clean_flow else 0) }
+
+// An end of the chart that's too short for both speeds is listed once.
+pub fn Plan.chart_gaps(self, pump: Pump) -> List<ChartGap> {
+  ChartGap.all.filter(gap => @settings().any(setting => setting.duty.chart_gaps(pump).has(gap)))
+}
+
+pub data Program { run: Run, speed: Rpm }
+
+// Returns what to give the timer, in order of starting. A change of speed starts a new run.
+pub fn Plan.programs(self) -> List<Program> {
+  var found = programs_for(@fast)
+  if @slow is some(slow) { found.extend(programs_for(slow)) }
+  found.sorted_by(program => program.run.start)
+}
+
+fn programs_for(setting: Setting) -> List<Program> {
+  timer.runs(setting.pins).map(run => Program { run, speed: setting.duty.speed })
+}
