@@ -1,6 +1,7 @@
 // Tries every speed, and suggests the cheapest setting that does the job.
 import ./day { Day }
 import ./duty { Duty, duty_at }
+import ./pairing
 import ./plan { Plan }
 import ./plumbing { Plumbing }
 import ./pump { Pump, Rpm }
@@ -9,17 +10,24 @@ import ./setting { DailyLiters, Job, Outcome, Setting, does_job, try_duty }
 import ./shortfall { Shortfall, shortfall_of }
 import ./timer { Pins }
 
-// Everything that's known about the pool. `speeds` are those that the motor can be set to.
-pub data Survey { pump: Pump, speeds: List<Rpm>, plumbing: Plumbing, liters: DailyLiters, day: Day }
-  where speeds.has(pump.top_speed)
+// Everything that's known about the pool. `speeds` are those that the motor can be set to, from
+// the slowest. If the timer `can_change_speed`, a day may have two of them.
+pub data Survey {
+  pump: Pump,
+  speeds: List<Rpm>,
+  can_change_speed: Bool = false,
+  plumbing: Plumbing,
+  liters: DailyLiters,
+  day: Day,
+} where speeds.has(pump.top_speed)
 
 pub data Trial { duty: Duty, outcome: Outcome }
 
 // A pump that's too weak has the shortfall of its full speed, since that has the best chance.
 pub type Verdict = suggest(Plan) | too_weak(Shortfall)
 
-// There's a trial for each speed.
-pub data Advice { trials: List<Trial>, verdict: Verdict }
+// There's a trial for each speed by itself, and `best_alone` is the cheapest of those.
+pub data Advice { trials: List<Trial>, best_alone: Setting?, verdict: Verdict }
 
 pub fn Advice.best(self) -> read Plan? {
   if @verdict is :suggest(best) { some(best) } else { none }
@@ -49,13 +57,26 @@ pub fn advise(survey: Survey) -> Advice {
   claim terminates
 
   trials = survey.try_every_speed()
-  if cheapest(trials, survey.day) is some(best) {
-    return Advice { trials, verdict: :suggest(Plan(best)) }
+  best_alone = cheapest(trials, survey.day)
+  pair = if survey.can_change_speed {
+    pairing.cheapest_pair(survey.job(), trials.map(trial => trial.duty))
+  } else {
+    none
+  }
+
+  if cheaper_of(best_alone, pair, survey.day) is some(best) {
+    return Advice { trials, best_alone, verdict: :suggest(best) }
   }
 
   // Full speed was among those that were tried, so it does fall short.
   shortfall = shortfall_of(survey.job(), survey.duty_at(survey.pump.top_speed)) else never
-  Advice { trials, verdict: :too_weak(shortfall) }
+  Advice { trials, best_alone, verdict: :too_weak(shortfall) }
+}
+
+// A second speed has to save something, however little.
+fn cheaper_of(alone: Setting?, pair: Plan?, day: Day) -> Plan? {
+  one = alone else return pair
+  if pair is some(two) and two.weekly_cost(day) < one.weekly_cost(day) { two } else { Plan(one) }
 }
 
 // Of two that cost the same, this takes the earlier, which is the slower and the quieter.

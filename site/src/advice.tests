@@ -43,3 +43,20 @@ test "a pump that's too weak gets no suggestion" {
   expect best_speed(survey_for(216_145, 10_000)) is none
   expect best_speed(survey_for(50_000, 10_000, least_flow: 9007)) is none
 }
+
+fn best_speeds(survey: Survey) -> List<Rpm>? {
+  advise(survey).best()?.settings().map(setting => setting.duty.speed)
+}
+
+test "a second speed is used only if the timer can change speed" {
+  survey = survey_for(100_000, 10_000)
+  expect best_speeds(survey) == [2000]
+  expect best_speeds(Survey { ..survey, can_change_speed: true }) == [2000, 1500]
+  expect advise(Survey { ..survey, can_change_speed: true }).best_alone?.duty.speed == 2000
+}
+
+test "one speed wins a tie with two" {
+  free = Day { prices: List.filled(24, 0), quiet: List.filled(24, false) }
+  survey = Survey { ..survey_for(100_000, 0), can_change_speed: true, day: free }
+  expect best_speeds(survey) == [2000]
+}

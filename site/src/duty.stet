@@ -1,5 +1,5 @@
 // Finds where the pump's curve crosses the plumbing's.
-import ./plumbing { FilterState, Plumbing }
+import ./plumbing { Device, FilterState, Plumbing }
 import ./pump { Pump, Rpm, Watts }
 import ./water { Flow }
 
@@ -9,6 +9,8 @@ pub data Duty { speed: Rpm, clean_flow: Flow, dirty_flow: Flow, watts: Watts }
 
 // Returns the flow that can be counted on, whatever state the filter is in.
 pub fn Duty.sure_flow(self) -> Flow { min(@clean_flow, @dirty_flow) }
+
+pub fn Duty.feeds(self, device: Device) -> Bool { @sure_flow() >= device.least_flow }
 
 pub fn duty_at(pump: Pump, plumbing: Plumbing, speed: Rpm) -> Duty {
   claim result.speed == speed

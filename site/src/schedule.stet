@@ -56,6 +56,24 @@ pub fn cheapest_beside(day: Day, taken: Pins, wanted: Size) -> Pins? {
   pins
 }
 
+// Returns the lowest `price_total` for each number of pins, from none to all that may be set.
+pub fn lowest_totals(day: Day) -> List<Int> {
+  claim result.size == quarters_on(open_pins(day)) + 1
+  claim every count, total in result {
+    cheapest_pins(day, count) is some(pins) and total == price_total(day, pins)
+  }
+
+  // It makes no difference to a total which of two equal prices is taken.
+  starts = [0; quarters_a_day]
+  var totals: List<Int> = [0], used: Pins = no_pins()
+  while next_quarter(day, used, used, starts) is some(chosen) {
+    used[chosen] = true
+    totals.push(price_total(day, used))
+  }
+
+  totals
+}
+
 // Returns the cheapest quarter that's not yet used, and of those the one that suits `pins` best.
 fn next_quarter(day: Day, used: Pins, pins: Pins, starts: [Int]) -> Quarter? {
   claim if result is some(chosen) { not used[chosen] and not day.is_quiet_at(chosen) }

@@ -50,6 +50,7 @@ test "the price is that of the lowest quarters, once they're sorted" (
   count = Int(wanted) % 100
   expected = if count <= open.size { some(7 * open.sorted()[..count].sum()) } else { none }
   expect cheapest_pins(day, count).map(pins => price_total(day, pins)) == expected
+  expect lowest_totals(day).get(count) == expected
 }
 
 // Returns the second speed's runs, once the first speed has had its pick.

@@ -35,7 +35,7 @@ pub fn Setting.daily_liters(self) -> Int {
 // Returns the quarters of an hour in which the device has its flow, whatever state the filter is
 // in.
 pub fn Setting.quarters_feeding(self, device: Device) -> Int {
-  if @duty.sure_flow() >= device.least_flow { quarters_on(@pins) } else { 0 }
+  if @duty.feeds(device) { quarters_on(@pins) } else { 0 }
 }
 
 // These are the rules that a suggestion has to keep, with a clean filter and with a dirty one.
