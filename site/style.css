@@ -7,6 +7,7 @@
   --font-heading: "Iowan Old Style", "Palatino Linotype", Palatino, Georgia, serif;
   --wall: light-dark(#f7f1e6, #161513);
   --sun: #ffc857;
+  --slow: #9be8dc;
   --good: light-dark(#2f7040, #7fcb92);
   --clean: light-dark(#0f7f78, #58cfc4);
   --dirty: light-dark(#b3501f, #f0966a);
@@ -84,7 +85,7 @@ main .sheet { padding-top: 0.5rem; }
 .group h3 + p { margin-top: -0.6rem; }
 .group .segmented { display: flex; width: 100%; }
 .group .segmented button { flex: auto; padding-inline: 0.4rem; }
-.group input, .group select { width: 100%; min-width: 0; }
+.group input:not([type=checkbox]), .group select { width: 100%; min-width: 0; }
 .input { min-width: 0; white-space: nowrap; }
 .input.wrong { border-color: var(--destructive); }
 .add { justify-self: start; color: var(--primary-text); }

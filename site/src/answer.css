@@ -17,6 +17,9 @@
 .orders { flex: 1 1 15rem; }
 .orders h2, .orders p { margin: 0; font: 400 1.15rem var(--font-sans); color: #d5eef7; }
 .orders strong { display: block; margin-bottom: 0.9rem; font: 600 clamp(2.8rem, 4.6vw, 4.2rem) / 1.1 var(--font-heading); color: white; }
+.orders .two { font-size: clamp(2.2rem, 3.4vw, 3rem); }
+.orders .two small { font: 400 1.15rem var(--font-sans); color: #d5eef7; }
+.stint { display: inline-block; }
 .orders ol { display: flex; flex-wrap: wrap; gap: 0.5rem; margin: 0.6rem 0 0; padding: 0; list-style: none; }
 
 .orders li {
@@ -29,6 +32,9 @@
   color: #33230a;
   background: var(--sun);
 }
+
+.orders li.slow { background: var(--slow); }
+.orders li small { font-size: 0.9rem; font-weight: 400; color: inherit; }
 
 .timer { flex: 1 1 12rem; max-width: 16rem; line-height: 0; }
 
@@ -53,6 +59,6 @@
 }
 
 @media print {
-  .water, .orders h2, .orders p, .orders strong { color: black; background: none; }
+  .water, .orders h2, .orders p, .orders strong, .orders .two small { color: black; background: none; }
   .orders li { border: 1px solid; }
 }

@@ -5,29 +5,66 @@ import ./dial { Dial }
 import ./plan { Plan }
 import ./saving { days_a_month, monthly_cents, monthly_saving, monthly_watt_hours }
 import ./setting { Setting }
+import ./timer
 import ./words
 
-pub view Suggestion(survey: Survey, best: Plan, habit: Setting?, if_variable: Plan?) {
+pub view Suggestion(
+  survey: Survey,
+  best: Plan,
+  best_alone: Setting?,
+  habit: Setting?,
+  if_variable: Plan?,
+) {
   <section class="answer" aria-label="Suggested setting">
     <div class="water">
-      <div class="orders">
-        <h2>"Run the pump at " <strong id="speed">{words.rpm(best.fast.duty.speed)}</strong></h2>
-        <p>"with the timer set to"</p>
-        <ol id="runs">
-          for program in best.programs() key program.run.start {
-            <li>{words.times(program.run)}</li>
-          }
-        </ol>
-      </div>
+      <Orders best={best}/>
       <div class="timer"><Dial pins={best.fast.pins} prices={survey.day}/></div>
     </div>
     <Bills survey={survey} best={best} habit={habit}/>
     <ul class="checks">
       <Checks survey={survey} best={best}/>
       <MissingPoints survey={survey} best={best} habit={habit}/>
+      if best.slow is not none and best_alone is some(alone) {
+        <OneSpeed survey={survey} best={best} alone={alone}/>
+      }
       if if_variable is some(better) { <Upgrade survey={survey} best={best} better={better}/> }
     </ul>
   </section>
+}
+
+view Orders(best: Plan) {
+  has_two = best.slow is not none
+
+  <div class="orders">
+    <h2>
+      "Run the pump at "
+      <strong id="speed" class.two={has_two}>
+        if best.slow is some(slow) {
+          <Stint setting={best.fast}/>
+          <small>" and "</small>
+          <Stint setting={slow}/>
+        } else {
+          {words.rpm(best.fast.duty.speed)}
+        }
+      </strong>
+    </h2>
+    <p>"with the timer set to"</p>
+    <ol id="runs">
+      for program in best.programs() key program.run.start {
+        <li class.slow={program.speed != best.fast.duty.speed}>
+          {words.times(program.run)}
+          if has_two { " " <small>"at {words.rpm(program.speed)}"</small> }
+        </li>
+      }
+    </ol>
+  </div>
+}
+
+view Stint(setting: Setting) {
+  <span class="stint">
+    "{words.rpm(setting.duty.speed)} "
+    <small>"for {words.duration(timer.quarters_on(setting.pins))}"</small>
+  </span>
 }
 
 view Bills(survey: Survey, best: Plan, habit: Setting?) {
@@ -115,13 +152,23 @@ view MissingPoints(survey: Survey, best: Plan, habit: Setting?) {
   }
 }
 
+view OneSpeed(survey: Survey, best: Plan, alone: Setting) {
+  extra = monthly_saving(Plan(alone), best, survey.day)
+
+  <li id="one-speed">
+    <Icon name={icons.gauge}/>
+    "The best single speed, {words.rpm(alone.duty.speed)}, would cost {words.euros(extra)} a month more."
+  </li>
+}
+
 view Upgrade(survey: Survey, best: Plan, better: Plan) {
   further = monthly_saving(best, better, survey.day)
+  speeds = better.settings().map(setting => words.rpm(setting.duty.speed)).join(" and ")
 
   if further > 0 {
     <li class="tip">
       <Icon name={icons.lightbulb}/>
-      "A variable-speed motor at {words.rpm(better.fast.duty.speed)} would cost {words.euros(further)} a month less than this."
+      "A variable-speed motor at {speeds} would cost {words.euros(further)} a month less than this."
     </li>
   }
 }

@@ -2,7 +2,9 @@ import json
 import test_tabs { BrowserTab, css, in_row, open_tab }
 import ./example { farmhouse }
 import ./form { Form, PointEntry }
-import ./helpers { add_heat_pump, cautions, mistakes, open_section, suggestion }
+import ./helpers {
+  add_heat_pump, bills, cautions, flip_timer_box, mistakes, open_section, suggestion,
+}
 import ./reading { read_form }
 
 with test_tabs
@@ -122,9 +124,6 @@ test "a need is shown as she gave it, and what meets it never looks less, or mor
     expect least == need and least <= flow <= 14_181
   }
 }
-
-// Returns the saving, today's bill and the suggestion's.
-fn bills(tab: BrowserTab) -> List<Text> { tab.texts(css(".bills dt + dd")) }
 
 test "with three periods, every cost counts the weekend as Valle" {
   tab = open_tab("/")
@@ -281,4 +280,119 @@ test "a speed today that's too slow for the heat pump gives it no hours" {
   add_heat_pump(tab, "3")
   expect cautions(tab)
     == ["Today's setting gives “Heat pump” its flow for 0 h a day, and it needs 3 h."]
+}
+
+fn one_speed(tab: BrowserTab) -> List<Text> { tab.texts(css("#one-speed")) }
+
+test "a timer that can change speed saves a little in the cheap hour, and nothing at one price" {
+  tab = open_tab("/")
+  expect not tab.is_checked("My timer can change speed") and one_speed(tab) == []
+  flip_timer_box(tab)
+  tab.reload()
+  expect suggestion(tab) == [
+    "1,600 rpm for 1 h and 1,300 rpm for 7 h 30 min",
+    "07:00–08:00 at 1,600 rpm",
+    "08:00–11:30 at 1,300 rpm",
+    "14:00–18:00 at 1,300 rpm",
+  ]
+  expect bills(tab)[2] == "€4.83"
+  expect one_speed(tab) == ["The best single speed, 1,250 rpm, would cost €0.03 a month more."]
+  expect checks(tab)[1] == "The flow is at least 5.4 m³/h, and “Salt chlorinator” needs 5.0 m³/h."
+
+  open_section(tab, "Prices")
+  tab.click("One price")
+  expect suggestion(tab) == ["1,250 rpm", "07:00–16:15"]
+  expect bills(tab)[2] == "€5.37" and one_speed(tab) == []
+}
+
+test "the heat pump has the fast speed for its hours, and the slow one moves the rest" {
+  tab = open_tab("/")
+  flip_timer_box(tab)
+  add_heat_pump(tab, "3")
+  expect suggestion(tab) == [
+    "2,250 rpm for 3 h and 1,300 rpm for 3 h 30 min",
+    "07:00–10:00 at 2,250 rpm",
+    "14:00–17:30 at 1,300 rpm",
+  ]
+  expect bills(tab) == ["€27.80", "€34.58", "€6.78"]
+  expect tab.texts(css("#bill-suggested dd"))[1] == "58 kWh in 30 days"
+  expect checks(tab)[0]
+    == "Even with a dirty filter it moves 48.3 m³ a day, and the pool needs 48.0 m³."
+  expect one_speed(tab) == ["The best single speed, 2,250 rpm, would cost €1.85 a month more."]
+  expect tab.has_text(in_row("2,250 rpm", css(".amount")), "€8.63")
+
+  tab.type("Equipment 1 hours a day", "10")
+  expect suggestion(tab) == [
+    "2,250 rpm for 3 h and 1,300 rpm for 7 h",
+    "07:00–10:00 at 2,250 rpm",
+    "11:00–18:00 at 1,300 rpm",
+  ]
+  expect bills(tab)[2] == "€9.29"
+  expect checks(tab)[1..3] == [
+    "“Salt chlorinator” gets its 5.0 m³/h for 10 h a day, and needs 10 h.",
+    "“Heat pump” gets its 10.0 m³/h for 3 h a day, and needs 3 h.",
+  ]
+}
+
+test "hour by hour, the fast speed has the cheapest hours, in the middle of the slow one's" {
+  tab = open_tab("/")
+  flip_timer_box(tab)
+  add_heat_pump(tab, "2")
+  open_section(tab, "Prices")
+  tab.click("Hour by hour")
+  expect suggestion(tab)[1..] == [
+    "09:00–10:00 at 1,300 rpm",
+    "11:30–15:00 at 1,300 rpm",
+    "15:00–17:00 at 2,250 rpm",
+    "17:00–18:00 at 1,300 rpm",
+  ]
+  expect bills(tab)[1..] == ["€22.81", "€4.22"]
+}
+
+test "a speed that's too slow for the chlorinator is used only if it has hours, and that pays" {
+  tab = open_tab("/")
+  tab.click("Two or three")
+  flip_timer_box(tab)
+  expect suggestion(tab)[0] == "2,850 rpm" and bills(tab)[2] == "€11.51"
+
+  open_section(tab, "Pool")
+  tab.type("Equipment 1 hours a day", "2")
+  expect suggestion(tab)[0] == "2,850 rpm for 2 h and 1,000 rpm for 5 h 15 min"
+  expect bills(tab)[2] == "€8.00"
+  expect cautions(tab)
+    == ["When the filter is clean it gets 15.6 m³/h, which is more than it's rated for."]
+
+  tab.type("Equipment 1 hours a day", "4")
+  expect suggestion(tab)[0] == "2,850 rpm"
+    and time_a_day(tab) == ["4 h"]
+    and bills(tab)[2] == "€13.30"
+}
+
+test "the tip follows the box, which is hidden and counts as off with one speed" {
+  tab = open_tab("/")
+  tab.click("Two or three")
+  flip_timer_box(tab)
+  expect tab.texts(css(".tip")) == [
+    "A variable-speed motor at 1,600 rpm and 1,300 rpm would cost €6.68 a month less than this.",
+  ]
+
+  tab.click("One speed")
+  expect not tab.is_visible("My timer can change speed")
+  expect tab.texts(css(".tip"))
+    == ["A variable-speed motor at 1,250 rpm would cost €6.65 a month less than this."]
+
+  tab.click("Variable speed")
+  expect tab.is_checked("My timer can change speed")
+}
+
+// On the chart for full speed, the dirty flows are 13.8 m³/h at 2,850 rpm and 11.0 at 1,000.
+test "a point is asked for if only the slow speed's flow is off the chart" {
+  tab = open_tab("/")
+  tab.click("Two or three")
+  flip_timer_box(tab)
+  for _ in 0..2 { tab.click("Remove point 1") }
+  open_section(tab, "Pool")
+  tab.type("Equipment 1 hours a day", "2")
+  expect suggestion(tab)[0].contains("1,000 rpm")
+  expect cautions(tab)[1..] == [words.missing_point(:before_start)]
 }

@@ -61,6 +61,7 @@ view Verdict() {
       :suggest(best) => <Suggestion
         survey={report.survey}
         best={best}
+        best_alone={report.advice.best_alone}
         habit={report.habit}
         if_variable={report.if_variable}
       />

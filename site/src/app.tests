@@ -72,11 +72,15 @@ test "a form that's already saved opens with all of its figures" {
   tab.store(:local, "pool", text)
   tab.reload()
   expect tab.value("Full power") == "750" and suggestion(tab).first() == "1,450 rpm"
+  expect not tab.is_checked("My timer can change speed")
 
   // A change saves the whole form again, which shows whether anything was dropped.
   tab.type("Full power", "751")
   expect tab.stored(:local, "pool")
-    == text.replace(`"750"`, `"751"`).replace(`"head":"0.2"`, `"head":"0.2","hours":""`)
+    == text
+      .replace(`"750"`, `"751"`)
+      .replace(`"head":"0.2"`, `"head":"0.2","hours":""`)
+      .replace(`"motor":"stepped"`, `"motor":"stepped","can_change_speed":false`)
 }
 
 test "every section fits a phone" {

@@ -44,6 +44,7 @@ pub data Form {
   turnovers: Text,
   devices: List<DeviceEntry>,
   motor: Motor,
+  can_change_speed: Bool = false,
   top_speed: Text,
   middle_speed: Text,
   low_speed: Text,

@@ -25,3 +25,12 @@ pub fn add_heat_pump(tab: BrowserTab, hours: Str) {
   tab.type("Equipment 2 head loss", "1")
   tab.type("Equipment 2 hours a day", hours)
 }
+
+// Opens the Pump section, and ticks the box or clears it.
+pub fn flip_timer_box(tab: BrowserTab) {
+  open_section(tab, "Pump")
+  tab.click("My timer can change speed")
+}
+
+// Returns the saving, today's bill and the suggestion's.
+pub fn bills(tab: BrowserTab) -> List<Text> { tab.texts(css(".bills dt + dd")) }

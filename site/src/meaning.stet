@@ -113,6 +113,11 @@ pub spec fn are_her_speeds(form: Form, survey: Survey) -> Bool {
     and every speed: Rpm { survey.speeds.has(speed) == motor_offers(form, speed) }
 }
 
+// Two speeds are allowed if she ticked the box, unless "One speed" has hidden it.
+pub spec fn is_her_timer(form: Form, survey: Survey) -> Bool {
+  survey.can_change_speed == (form.can_change_speed and form.motor is :variable | :stepped)
+}
+
 // The saving is measured from today's speed, in just the hours that she marked.
 pub spec fn is_her_habit(form: Form, survey: Survey, habit: Setting?) -> Bool {
   today = habit else return not form.habit_hours.has(true)

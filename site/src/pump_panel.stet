@@ -24,6 +24,16 @@ pub view PumpPanel() {
         <Entry field={:habit_speed} placeholder="Full speed"/>
       }
     </div>
+    if pool.entries.motor is not :single {
+      <label>
+        <input
+          type="checkbox"
+          checked={pool.entries.can_change_speed}
+          on.change={pool.change(saved => saved.can_change_speed = checked)}
+        />
+        "My timer can change speed"
+      </label>
+    }
   </Group>
   <Group
     title="Its chart"

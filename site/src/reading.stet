@@ -4,8 +4,8 @@ import ./day { Day, Price, hours_a_day, quarters_an_hour }
 import ./field { Field }
 import ./form { Form }
 import ./meaning {
-  are_her_speeds, is_her_day, is_her_device, is_her_equipment, is_her_habit, is_her_water,
-  motor_offers, todays_speed, typed_whole,
+  are_her_speeds, is_her_day, is_her_device, is_her_equipment, is_her_habit, is_her_timer,
+  is_her_water, motor_offers, todays_speed, typed_whole,
 }
 import ./plumbing { Device, Filter, Fitting, Pipe, Plumbing }
 import ./problems { Problem, chart_rows, habit_speed, point_flow, price_field, problems_in }
@@ -26,6 +26,7 @@ pub fn read_form(form: Form) -> Reading {
       and is_her_equipment(form, survey.plumbing.devices)
       and is_her_day(form, survey.day)
       and are_her_speeds(form, survey)
+      and is_her_timer(form, survey)
       and is_her_habit(form, survey, habit)
   }
 
@@ -35,6 +36,7 @@ pub fn read_form(form: Form) -> Reading {
   survey = Survey {
     pump: read_pump(form),
     speeds: read_speeds(form),
+    can_change_speed: form.can_change_speed and form.motor is not :single,
     plumbing: read_plumbing(form),
     liters: read_daily_liters(form),
     day: read_day(form),

@@ -130,3 +130,9 @@ test "whatever a field accepts can be advised on" (
   survey = survey_of(form)
   expect advice.advise(survey).trials.size == survey.speeds.size
 }
+
+test "full speed gives a heat pump that needs 14 m³/h only 13,460 liters an hour" {
+  devices = farmhouse().devices + [DeviceEntry { least_flow: "14", head: "1", hours: "2" }]
+  survey = survey_of(Form { ..farmhouse(), devices, can_change_speed: each(false, true) })
+  expect advice.advise(survey).verdict == :too_weak(:too_little_flow(13_460, 14_000))
+}

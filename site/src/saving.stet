@@ -48,9 +48,7 @@ pub fn faults(setting: Setting, job: Job) -> List<Fault> {
 
   var found = List<Fault>()
   if setting.daily_liters() < job.liters { found.push(:too_little_water) }
-  if job.devices.any(
-    device => device.quarters is none and not setting.duty.feeds(device)
-  ) {
+  if job.devices.any(device => device.quarters is none and not setting.duty.feeds(device)) {
     found.push(:too_little_flow)
   }
 

@@ -2,7 +2,7 @@ import json
 import test_tabs { BrowserTab, css, open_tab }
 import ./example { farmhouse }
 import ./form { DeviceEntry, Form, PipeEntry }
-import ./helpers { add_heat_pump, open_section, suggestion }
+import ./helpers { add_heat_pump, flip_timer_box, open_section, suggestion }
 import ./plumbing { PipeSize }
 
 with test_tabs
@@ -166,6 +166,8 @@ test "equipment that needs more hours than are open is named, and the pump isn't
   expect suggestion(tab) == ["1,250 rpm", "07:00–22:00"]
   expect tab.texts(css("#bill-suggested dt + dd")) == ["€8.93"]
 
+  if each(false, true) { flip_timer_box(tab) }
+  open_section(tab, "Pool")
   tab.type("Equipment 1 hours a day", "16")
   expect report(tab) == [
     "Your quiet hours leave too little time for your equipment",
@@ -200,6 +202,7 @@ test "an earlier reason comes first, and each piece that's short of hours is sti
 
 test "a flow that full speed can't give makes the pump too weak, even for two hours" {
   tab = open_tab("/")
+  if each(false, true) { flip_timer_box(tab) }
   add_heat_pump(tab, "2")
   tab.type("Equipment 2 minimum flow", "14")
   expect report(tab)[..2] == [
