@@ -8,6 +8,7 @@
   --wall: light-dark(#f7f1e6, #161513);
   --sun: #ffc857;
   --slow: #9be8dc;
+  --stripe: #0b5c63;
   --good: light-dark(#2f7040, #7fcb92);
   --clean: light-dark(#0f7f78, #58cfc4);
   --dirty: light-dark(#b3501f, #f0966a);
@@ -57,6 +58,8 @@ main { display: grid; grid-template-columns: minmax(0, 1fr); gap: 1.25rem; align
 .legend li { margin: 0; }
 .legend li::before { content: ""; display: inline-block; width: 0.7rem; height: 0.7rem; margin-right: 0.35rem; border-radius: 0.2rem; background: var(--ink); print-color-adjust: exact; }
 .sun { --ink: var(--sun); }
+/* The slower of two speeds is striped, so that it's told apart without color too. */
+.striped { --ink: repeating-linear-gradient(var(--slow) 0 3px, var(--stripe) 0 5px); }
 .spare { --ink: var(--spare); }
 .pump { --ink: var(--pump); }
 .clean { --ink: var(--clean); }

@@ -18,7 +18,7 @@ pub view Suggestion(
   <section class="answer" aria-label="Suggested setting">
     <div class="water">
       <Orders best={best}/>
-      <div class="timer"><Dial pins={best.fast.pins} prices={survey.day}/></div>
+      <div class="timer"><Dial plan={best} prices={survey.day}/></div>
     </div>
     <Bills survey={survey} best={best} habit={habit}/>
     <ul class="checks">

@@ -1,6 +1,6 @@
 // The figures in the page tests were worked out apart from this code, with the same formulas.
 import test_tabs { css, open_tab }
-import ./helpers { open_section, suggestion }
+import ./helpers { add_heat_pump, flip_timer_box, open_section, suggestion }
 
 with test_tabs
 
@@ -34,6 +34,23 @@ test "the dial has a pin out for each quarter of an hour that the pump runs" {
 
   // The pin for noon to a quarter past is just beyond the bottom.
   expect tab.attribute(css(".dial rect:nth-of-type(49)"), "transform") == "rotate(181.875)"
+}
+
+test "the dial tells two speeds apart, and has a key only then" {
+  tab = open_tab("/")
+  flip_timer_box(tab)
+  add_heat_pump(tab, "3")
+  expect tab.texts(css(".dial .total")) == ["6 h 30 min"]
+  for quarter in 0..96 {
+    pin = ".dial rect:nth-of-type({quarter + 1})"
+    expect (tab.count(css("{pin}.set")) == 1) == (quarter is 28..=39 | 56..=69)
+    expect (tab.count(css("{pin}.slow")) == 1) == (quarter is 56..=69)
+  }
+
+  expect tab.texts(css(".timer .sun")) == ["2,250 rpm"]
+  expect tab.texts(css(".timer .striped")) == ["1,300 rpm"]
+  flip_timer_box(tab)
+  expect tab.count(css(".timer .legend, .dial .slow")) == 0
 }
 
 test "her figures are only erased once she agrees" {
@@ -86,6 +103,7 @@ test "a form that's already saved opens with all of its figures" {
 test "every section fits a phone" {
   tab = open_tab("/")
   tab.resize(360, 740)
+  if each(false, true) { flip_timer_box(tab) }
   for section in ["Pump", "Plumbing", "Pool", "Prices"] {
     open_section(tab, section)
     expect not tab.overflows_horizontally(css("html"))

@@ -6,6 +6,7 @@
 .bar { display: flex; flex: none; min-height: 5px; overflow: hidden; border-radius: 0.25rem 0.25rem 0 0; background: var(--spare); transition: height 0.2s; }
 .bar span { flex: 1; }
 .bar .on { background: var(--sun); }
+.bar .striped { background: var(--ink); }
 .axis { display: grid; grid-template-columns: repeat(8, minmax(0, 1fr)); font-size: 0.7rem; color: var(--muted-foreground); }
 .axis span { padding: 0.15rem 0.2rem 0; border-left: 1px solid var(--border); }
 

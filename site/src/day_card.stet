@@ -2,10 +2,10 @@
 import icons { Icon }
 import ./day { Day, Hour, price_units_a_euro, quarters_an_hour }
 import ./hour_picker { HourPicker }
+import ./plan { Plan }
 import ./pool
 import ./saving { Fault }
 import ./setting { Job, Setting }
-import ./timer { Pins }
 import ./words
 
 pub view DayCard() {
@@ -13,7 +13,12 @@ pub view DayCard() {
     <header class="titled">
       <h2 id="day-title">"Your day"</h2>
       <ul class="legend">
-        <li class="sun">"Suggested hours"</li>
+        if pool.charted?.advice.best() is some(best) and best.slow is some(slow) {
+          <li class="sun">"Suggested at {words.rpm(best.fast.duty.speed)}"</li>
+          <li class="striped">"Suggested at {words.rpm(slow.duty.speed)}"</li>
+        } else {
+          <li class="sun">"Suggested hours"</li>
+        }
         <li class="spare">"Other hours"</li>
       </ul>
     </header>
@@ -27,7 +32,7 @@ pub view DayCard() {
             "Saturday and Sunday are Valle all day, and make up two sevenths of a month's 30 days."
           }
         </p>
-        <PriceBars prices={report.survey.day} pins={report.advice.best()?.fast.pins}/>
+        <PriceBars prices={report.survey.day} plan={report.advice.best()}/>
       </div>
     }
     <h3>
@@ -73,14 +78,14 @@ fn describe(fault: Fault, today: Setting, job: Job) -> Text {
   }
 }
 
-view PriceBars(prices: Day, pins: read Pins?) {
+view PriceBars(prices: Day, plan: read Plan?) {
   dearest = max(prices.prices.max() else 0, 1)
 
   <div class="bars" role="img" aria-label="The price of each hour, with the suggested hours lit up">
     for hour, price in prices.prices key hour {
       <div class="slot" class.quiet={prices.quiet[hour]} data-hour={hour}>
         <span class="price">"{(price * 100 + price_units_a_euro / 2) / price_units_a_euro}"</span>
-        <Bar hour={hour} percent={price * 100 / dearest} pins={pins}/>
+        <Bar hour={hour} percent={price * 100 / dearest} plan={plan}/>
       </div>
     }
   </div>
@@ -89,10 +94,13 @@ view PriceBars(prices: Day, pins: read Pins?) {
   </div>
 }
 
-view Bar(hour: Hour, percent: Int, pins: read Pins?) {
+view Bar(hour: Hour, percent: Int, plan: read Plan?) {
   <div class="bar" style.height="{percent}%">
     for quarter in hour * quarters_an_hour..(hour + 1) * quarters_an_hour {
-      <span class.on={pins is some(set) and set[quarter]}></span>
+      <span
+        class.on={plan?.is_on_at(quarter) == true}
+        class.striped={plan?.is_slow_at(quarter) == true}
+      ></span>
     }
   </div>
 }

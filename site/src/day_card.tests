@@ -1,7 +1,7 @@
 import json
 import test_tabs { BrowserTab, css, open_tab }
 import ./example { farmhouse }
-import ./helpers { cautions, open_section, suggestion }
+import ./helpers { add_heat_pump, cautions, flip_timer_box, open_section, suggestion }
 
 with test_tabs
 
@@ -132,4 +132,17 @@ test "wherever the pointer wanders, one press marks one stretch of hours, from t
       }
     }
   }
+}
+
+test "the bars tell two speeds apart, and the key names them" {
+  tab = open_tab("/")
+  flip_timer_box(tab)
+  add_heat_pump(tab, "2.5")
+  expect List.filled_by(24, hour => tab.count(css("[data-hour='{hour}'] .on:not(.striped)")))
+    == [0, 0, 0, 0, 0, 0, 0, 4, 4, 2, 0, 0, 0, 0, 0, 0, 0, 0, 0, 0, 0, 0, 0, 0]
+  expect List.filled_by(24, hour => tab.count(css("[data-hour='{hour}'] .striped")))
+    == [0, 0, 0, 0, 0, 0, 0, 0, 0, 2, 0, 0, 0, 0, 4, 4, 4, 4, 0, 0, 0, 0, 0, 0]
+  expect tab.texts(css("#day-title + .legend li"))
+    == ["Suggested at 2,250 rpm", "Suggested at 1,300 rpm", "Other hours"]
+  expect tab.texts(css("#day-title + .legend .striped")) == ["Suggested at 1,300 rpm"]
 }

@@ -1,13 +1,14 @@
 // The timer, drawn as the dial of a mechanical one. Midnight is at the top.
 import ./day { Day, quarters_a_day }
-import ./timer { Pins }
+import ./plan { Plan }
+import ./timer
 import ./words
 
 const degrees_a_quarter = 360.0 / F64(quarters_a_day)
 const label_radius = 66.0
 
-pub view Dial(pins: Pins, prices: Day) {
-  time = words.duration(timer.quarters_on(pins))
+pub view Dial(plan: Plan, prices: Day) {
+  time = words.duration(plan.settings().sum(setting => timer.quarters_on(setting.pins)))
 
   <svg
     class="dial"
@@ -15,11 +16,17 @@ pub view Dial(pins: Pins, prices: Day) {
     role="img"
     aria-label="A timer's dial, set to run for {time} a day"
   >
+    <pattern id="slow-pin" width="4.5" height="4.5" patternUnits="userSpaceOnUse">
+      <path class="ground" d="M0 0h4.5v4.5H0z"/>
+      <path class="stripe" d="M0 0h4.5v1.5H0z"/>
+    </pattern>
     <circle class="face" r="80"/>
-    for quarter, is_set in pins key quarter {
+    for quarter in 0..quarters_a_day {
+      is_set = plan.is_on_at(quarter)
       <rect
         class="pin"
         class.set={is_set}
+        class.slow={plan.is_slow_at(quarter)}
         class.quiet={prices.is_quiet_at(quarter)}
         x="-2.1"
         y={if is_set { -107 } else { -94 }}
@@ -46,4 +53,10 @@ pub view Dial(pins: Pins, prices: Day) {
     <text class="total" y="-4">{time}</text>
     <text class="caption" y="15">"a day"</text>
   </svg>
+  if plan.slow is some(slow) {
+    <ul class="legend" aria-label="The dial's key">
+      <li class="sun">{words.rpm(plan.fast.duty.speed)}</li>
+      <li class="striped">{words.rpm(slow.duty.speed)}</li>
+    </ul>
+  }
 }

@@ -1,5 +1,5 @@
 // A whole day's timer, at one speed or at two.
-import ./day { Day, quarters_an_hour }
+import ./day { Day, Quarter, quarters_an_hour }
 import ./duty { ChartGap }
 import ./plumbing { Device }
 import ./pump { Pump, Rpm }
@@ -18,6 +18,10 @@ pub fn Plan.settings(self) -> List<Setting> {
 pub fn Plan.uses(self, speed: Rpm) -> Bool {
   @fast.duty.speed == speed or @slow?.duty.speed == speed
 }
+
+pub fn Plan.is_slow_at(self, quarter: Quarter) -> Bool { @slow is some(slow) and slow.pins[quarter] }
+
+pub fn Plan.is_on_at(self, quarter: Quarter) -> Bool { @fast.pins[quarter] or @is_slow_at(quarter) }
 
 pub fn Plan.weekly_cost(self, day: Day) -> Int {
   @fast.weekly_cost(day) + (@slow?.weekly_cost(day) else 0)

@@ -41,6 +41,7 @@ pub view SpeedTable(report: Report) {
   var query = data_table.Query { page_size: 200 }
   live rows = report.advice.trials.map(trial => row_for(trial, report))
   live dearest = max(@rows.filter_map(row => row.cents).max() else 0, 1)
+  live has_two = report.advice.best()?.slow is not none
   live columns = [
     data_table.column("speed", "Speed"),
     data_table.column("clean", "Clean"),
@@ -61,7 +62,13 @@ pub view SpeedTable(report: Report) {
   <section id="speeds" aria-labelledby="speeds-title">
     <header class="titled">
       <h2 id="speeds-title">"Every speed"</h2>
-      <span class="muted">"Each is given its own cheapest hours."</span>
+      <span class="muted">
+        if @has_two {
+          "Each is priced alone. The two that are suggested together are marked."
+        } else {
+          "Each is given its own cheapest hours."
+        }
+      </span>
     </header>
     <data_table.Table table={@table} label="Every speed" cards={false} class="speeds pin-first">
       view cell(row, field) {
@@ -81,6 +88,7 @@ pub view SpeedTable(report: Report) {
             row={row}
             dearest={@dearest}
             is_best={report.advice.best()?.uses(row.speed) else false}
+            mark={if @has_two { "Suggested" } else { "Cheapest" }}
           />
         }
       }
@@ -88,14 +96,18 @@ pub view SpeedTable(report: Report) {
   </section>
 }
 
-view Cost(row: SpeedRow, dearest: Int, is_best: Bool) {
+// The slower of two suggested speeds is marked even if it wouldn't do by itself.
+view Cost(row: SpeedRow, dearest: Int, is_best: Bool, mark: Str) {
   if row.cents is some(cents) {
     <span class="cost" class.best={is_best}>
       <span class="track"><span style.width="{cents * 100 / dearest}%"></span></span>
-      if is_best { <span class="sr-only">"Cheapest: "</span> }
+      if is_best { <span class="sr-only">"{mark}: "</span> }
       <span class="amount">{words.euros(cents)}</span>
     </span>
   } else {
-    <span class="muted">{row.objection}</span>
+    <span class="muted" class.best={is_best}>
+      if is_best { <span class="sr-only">"{mark}: "</span> }
+      {row.objection}
+    </span>
   }
 }
