@@ -39,6 +39,20 @@ pub fn Survey.job(self) -> Job {
 
 pub fn Survey.duty_at(self, speed: Rpm) -> Duty { duty_at(@pump, @plumbing, speed) }
 
+pub spec fn Survey.duties(self) -> [Duty] { @speeds.map(speed => @duty_at(speed)) }
+
+// The plan has the flows and the power of speeds that she can set, and does the job with them.
+pub spec fn is_found_for(survey: Survey, plan: Plan) -> Bool {
+  every setting in plan.settings() {
+    survey.speeds.has(setting.duty.speed) and setting.duty == survey.duty_at(setting.duty.speed)
+  }
+    and if plan.slow is none {
+      does_job(survey.job(), plan.fast.duty, plan.fast.pins)
+    } else {
+      survey.can_change_speed and pairing.pair_does_job(survey.job(), survey.duties(), plan)
+    }
+}
+
 fn Survey.try_speed(self, speed: Rpm) -> Trial {
   duty = @duty_at(speed)
   Trial { duty, outcome: try_duty(@job(), duty) }
@@ -46,6 +60,7 @@ fn Survey.try_speed(self, speed: Rpm) -> Trial {
 
 fn Survey.try_every_speed(self) -> List<Trial> {
   claim any trial in result { trial.outcome == try_duty(@job(), @duty_at(@pump.top_speed)) }
+  claim result.map(trial => trial.duty) == @duties()
   claim never panics
 
   @speeds.map(speed => @try_speed(speed))
@@ -55,6 +70,8 @@ pub fn advise(survey: Survey) -> Advice {
   // Every survey gets a suggestion, or else a reason.
   claim never panics
   claim terminates
+  claim if result.verdict is :suggest(best) { is_found_for(survey, best) }
+  claim if result.best_alone is some(alone) { is_found_for(survey, Plan(alone)) }
 
   trials = survey.try_every_speed()
   best_alone = cheapest(trials, survey.day)

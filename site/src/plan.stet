@@ -19,7 +19,9 @@ pub fn Plan.uses(self, speed: Rpm) -> Bool {
   @fast.duty.speed == speed or @slow?.duty.speed == speed
 }
 
-pub fn Plan.is_slow_at(self, quarter: Quarter) -> Bool { @slow is some(slow) and slow.pins[quarter] }
+pub fn Plan.is_slow_at(self, quarter: Quarter) -> Bool {
+  @slow is some(slow) and slow.pins[quarter]
+}
 
 pub fn Plan.is_on_at(self, quarter: Quarter) -> Bool { @fast.pins[quarter] or @is_slow_at(quarter) }
 
@@ -58,11 +60,32 @@ pub data Program { run: Run, speed: Rpm }
 
 // Returns what to give the timer, in order of starting. A change of speed starts a new run.
 pub fn Plan.programs(self) -> List<Program> {
+  claim every at in 1..result.size { result[at - 1].run.start <= result[at].run.start }
+
+  // A quarter is in one run at a speed if its pin for that speed is set, and otherwise in none.
+  claim every quarter in 0..96 {
+    result.count(program => program.run.covers(quarter))
+      == Int(@fast.pins[quarter]) + Int(@is_slow_at(quarter))
+  }
+
+  claim every program in result {
+    every quarter in 0..96 {
+      if program.run.covers(quarter) {
+        (@fast.pins[quarter] and program.speed == @fast.duty.speed)
+          or (@slow is some(slow) and slow.pins[quarter] and program.speed == slow.duty.speed)
+      }
+    }
+  }
+
   var found = programs_for(@fast)
   if @slow is some(slow) { found.extend(programs_for(slow)) }
   found.sorted_by(program => program.run.start)
 }
 
 fn programs_for(setting: Setting) -> List<Program> {
+  claim every quarter in 0..96 {
+    result.count(program => program.run.covers(quarter)) == Int(setting.pins[quarter])
+  }
+
   timer.runs(setting.pins).map(run => Program { run, speed: setting.duty.speed })
 }

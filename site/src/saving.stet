@@ -53,6 +53,13 @@ pub fn faults(setting: Setting, job: Job) -> List<Fault> {
   }
 
   for at, device in job.devices {
+    invariant found.is_empty()
+      == (setting.daily_liters() >= job.liters
+        and every other in job.devices { other.quarters is not none or flow >= other.least_flow }
+        and every other in job.devices[..at] {
+          setting.quarters_feeding(other) >= (other.quarters else 0)
+        })
+
     if setting.quarters_feeding(device) < (device.quarters else 0) {
       found.push(:too_few_hours(at))
     }

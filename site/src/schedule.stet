@@ -47,30 +47,58 @@ pub fn cheapest_beside(day: Day, taken: Pins, wanted: Size) -> Pins? {
 
   starts = List.filled_by(quarters_a_day, quarter => start_appeal(day, taken, wanted, quarter))
   var pins: Pins = no_pins(), used: Pins = taken
-  for _ in 0..wanted {
+  for done in 0..wanted {
+    invariant every quarter in 0..quarters_a_day {
+      used[quarter] == (taken[quarter] or pins[quarter])
+    }
+
+    invariant are_apart(taken, pins) and keeps_quiet(day, used) and takes_cheapest_first(day, used)
+    invariant quarters_on(pins) == done and quarters_on(used) == quarters_on(taken) + done
+
+    proof room_is_left(day, used)
+
     chosen = try next_quarter(day, used, pins, starts)
     pins[chosen] = true
     used[chosen] = true
   }
 
+  proof room_is_left(day, used)
   pins
 }
 
+pub type PriceTotal = Int where 0 <= it <= quarters_a_day * 7 * 5_000_000
+
+pub spec fn lowest_total(day: Day, count: Size) -> Int {
+  if cheapest_pins(day, count) is some(pins) { price_total(day, pins) } else { 0 }
+}
+
+pub spec fn are_lowest_totals(day: Day, totals: [PriceTotal]) -> Bool {
+  totals.size == quarters_on(open_pins(day)) + 1
+    and every count, total in totals { total == lowest_total(day, count) }
+}
+
 // Returns the lowest `price_total` for each number of pins, from none to all that may be set.
-pub fn lowest_totals(day: Day) -> List<Int> {
-  claim result.size == quarters_on(open_pins(day)) + 1
-  claim every count, total in result {
-    cheapest_pins(day, count) is some(pins) and total == price_total(day, pins)
-  }
+pub fn lowest_totals(day: Day) -> List<PriceTotal> {
+  claim are_lowest_totals(day, result)
+  claim never panics
+  claim terminates
 
   // It makes no difference to a total which of two equal prices is taken.
   starts = [0; quarters_a_day]
-  var totals: List<Int> = [0], used: Pins = no_pins()
+  var totals: List<PriceTotal> = [0], used: Pins = no_pins()
+  proof total_is_lowest(day, used)
   while next_quarter(day, used, used, starts) is some(chosen) {
+    invariant keeps_quiet(day, used) and takes_cheapest_first(day, used)
+    invariant totals.size == quarters_on(used) + 1
+    invariant every count, total in totals { total == lowest_total(day, count) }
+    decreases quarters_a_day - quarters_on(used)
+
     used[chosen] = true
+    proof total_is_lowest(day, used)
     totals.push(price_total(day, used))
   }
 
+  proof room_is_left(day, used)
   totals
 }
 
@@ -163,6 +191,14 @@ pub spec fn price_until(day: Day, pins: Pins, end: Int) -> Int {
   price_until(day, pins, end - 1) + if pins[end - 1] { day.week_price(end - 1) } else { 0 }
 }
 
+pub proof fn prices_add(day: Day, first: Pins, second: Pins, end: Int) {
+  require are_apart(first, second) and 0 <= end <= quarters_a_day
+  claim price_until(day, joined(first, second), end)
+    == price_until(day, first, end) + price_until(day, second, end)
+
+  if end > 0 { prices_add(day, first, second, end - 1) }
+}
+
 // No other timer that keeps the quiet hours, and runs for as long, has a lower total price.
 pub proof fn nothing_is_cheaper(day: Day, ours: Pins, other: Pins) {
   require keeps_quiet(day, ours) and takes_cheapest_first(day, ours)
@@ -170,6 +206,37 @@ pub proof fn nothing_is_cheaper(day: Day, ours: Pins, other: Pins) {
   claim price_total(day, ours) <= price_total(day, other)
 
   compare_until(day, ours, other, dearest_until(day, ours, quarters_a_day), quarters_a_day)
+}
+
+pub proof fn no_total_is_lower(day: Day, count: Size, other: Pins) {
+  require keeps_quiet(day, other) and count <= quarters_on(other)
+  claim quarters_on(other) <= quarters_on(open_pins(day))
+  claim lowest_total(day, count) <= price_total(day, other)
+
+  room_is_left(day, other)
+  if cheapest_pins(day, count) is some(ours) { nothing_is_cheaper(day, ours, other) }
+}
+
+pub proof fn total_is_lowest(day: Day, pins: Pins) {
+  require keeps_quiet(day, pins) and takes_cheapest_first(day, pins)
+  claim lowest_total(day, quarters_on(pins)) == price_total(day, pins)
+
+  no_total_is_lower(day, quarters_on(pins), pins)
+  if cheapest_pins(day, quarters_on(pins)) is some(ours) { nothing_is_cheaper(day, pins, ours) }
+}
+
+// A timer has at most the open time, and has all of it if it leaves no quarter spare.
+proof fn room_is_left(day: Day, used: Pins) {
+  require keeps_quiet(day, used)
+  claim quarters_on(used) <= quarters_on(open_pins(day))
+  claim if every quarter in 0..quarters_a_day { used[quarter] or day.is_quiet_at(quarter) } {
+    quarters_on(used) == quarters_on(open_pins(day))
+  }
+
+  timer.fewer_pins(used, open_pins(day))
+  if every quarter in 0..quarters_a_day { used[quarter] or day.is_quiet_at(quarter) } {
+    timer.fewer_pins(open_pins(day), used)
+  }
 }
 
 spec fn dearest_until(day: Day, pins: Pins, end: Int) -> Int {

@@ -26,6 +26,14 @@ pub fn joined(first: Pins, second: Pins) -> Pins {
   List.filled_by(quarters_a_day, quarter => first[quarter] or second[quarter])
 }
 
+pub proof fn counts_add(first: Pins, second: Pins, end: Int) {
+  require are_apart(first, second) and 0 <= end <= quarters_a_day
+  claim quarters_on(joined(first, second)[..end])
+    == quarters_on(first[..end]) + quarters_on(second[..end])
+
+  if end > 0 { counts_add(first, second, end - 1) }
+}
+
 pub proof fn fewer_pins(part: [Bool], whole: [Bool]) {
   require part.size == whole.size
     and every quarter in 0..part.size { whole[quarter] or not part[quarter] }
