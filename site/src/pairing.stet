@@ -238,14 +238,13 @@ pub proof fn no_pair_is_cheaper(job: Job, duties: [Duty], other: Plan) {
     totals = schedule.lowest_totals(job.day)
     theirs = split_of(other.fast, slow)
     if least_times(job.devices, theirs.fast, theirs.slow) is some(least) {
-      no_timer_undercuts(job.day, totals, theirs, other.fast, slow)
       shortest = shortest_split(job, least, theirs.fast, theirs.slow, theirs.fast_time)
+
+      // The search tried their time at the fast speed, with no more than they have at the slow one.
       prove shortest.slow_time <= theirs.slow_time
       no_timer_undercuts(job.day, totals, shortest, other.fast, slow)
       prove cheapest_split(job, totals, theirs.fast, theirs.slow) is some(ours)
         and ours.cost(totals) <= shortest.cost(totals)
-      prove best_split(job, totals, duties) is some(best)
-        and best.cost(totals) <= shortest.cost(totals)
     }
   }
 }

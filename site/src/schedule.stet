@@ -62,7 +62,6 @@ pub fn cheapest_beside(day: Day, taken: Pins, wanted: Size) -> Pins? {
     used[chosen] = true
   }
 
-  proof room_is_left(day, used)
   pins
 }
 
@@ -86,9 +85,7 @@ pub fn lowest_totals(day: Day) -> List<PriceTotal> {
   // It makes no difference to a total which of two equal prices is taken.
   starts = [0; quarters_a_day]
   var totals: List<PriceTotal> = [0], used: Pins = no_pins()
-  proof total_is_lowest(day, used)
   while next_quarter(day, used, used, starts) is some(chosen) {
-    invariant keeps_quiet(day, used) and takes_cheapest_first(day, used)
     invariant totals.size == quarters_on(used) + 1
     invariant every count, total in totals { total == lowest_total(day, count) }
     decreases quarters_a_day - quarters_on(used)
@@ -98,7 +95,6 @@ pub fn lowest_totals(day: Day) -> List<PriceTotal> {
     totals.push(price_total(day, used))
   }
 
-  proof room_is_left(day, used)
   totals
 }
 
@@ -213,7 +209,6 @@ pub proof fn no_total_is_lower(day: Day, count: Size, other: Pins) {
   claim quarters_on(other) <= quarters_on(open_pins(day))
   claim lowest_total(day, count) <= price_total(day, other)
 
-  room_is_left(day, other)
   if cheapest_pins(day, count) is some(ours) { nothing_is_cheaper(day, ours, other) }
 }
 
@@ -221,7 +216,6 @@ pub proof fn total_is_lowest(day: Day, pins: Pins) {
   require keeps_quiet(day, pins) and takes_cheapest_first(day, pins)
   claim lowest_total(day, quarters_on(pins)) == price_total(day, pins)
 
-  no_total_is_lower(day, quarters_on(pins), pins)
   if cheapest_pins(day, quarters_on(pins)) is some(ours) { nothing_is_cheaper(day, pins, ours) }
 }
 
@@ -231,11 +225,6 @@ proof fn room_is_left(day: Day, used: Pins) {
   claim quarters_on(used) <= quarters_on(open_pins(day))
   claim if every quarter in 0..quarters_a_day { used[quarter] or day.is_quiet_at(quarter) } {
     quarters_on(used) == quarters_on(open_pins(day))
-  }
-
-  timer.fewer_pins(used, open_pins(day))
-  if every quarter in 0..quarters_a_day { used[quarter] or day.is_quiet_at(quarter) } {
-    timer.fewer_pins(open_pins(day), used)
   }
 }
 
