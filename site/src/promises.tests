@@ -1,6 +1,7 @@
 // The proofs take the two curves and the power as given. So this types generated pools into the
 // form, and compares the advice with a plain model that shares no code or constant with the page.
 import ./advice { Trial }
+import ./duty { Duty }
 import ./example { farmhouse }
 import ./form { DeviceEntry, FlowUnit, PipeEntry, PointEntry, PressureUnit }
 import ./plumbing { Fitting, PipeSize }
@@ -8,13 +9,15 @@ import ./tariff { Period, Tariff }
 
 type Count = Int where 0 <= it <= 6
 data PlainPipe { size: PipeSize, meters: u8, extra_lines: Count, fittings: [Count; 6] }
-data PlainDevice { tenths_of_flow: Count, tenths_of_head: Count }
+type TenthsOfHours = Int where 3 <= it <= 240
+data PlainDevice { tenths_of_flow: Count, tenths_of_head: Count, tenths_of_hours: TenthsOfHours? }
 type PlainPipes = List<PlainPipe> where it.size <= 5
 type PlainDevices = List<PlainDevice> where it.size <= 3
 
 data PlainPool {
   pipes: PlainPipes,
   devices: PlainDevices,
+  can_change_speed: Bool,
   lift: Count,
   cubic_meters: u8,
   tariff: Tariff,
@@ -48,8 +51,10 @@ fn typed_in(pool: PlainPool) -> Form {
     devices: pool.devices.map(device => DeviceEntry {
       least_flow: "1.{device.tenths_of_flow}",
       head: "0,{device.tenths_of_head}",
+      hours: device.tenths_of_hours.map(tenths => "{tenths / 10},{tenths % 10}") else "",
     }),
     motor: :stepped,
+    can_change_speed: pool.can_change_speed,
     low_speed: "600",
     middle_speed: "1700",
     top_speed: "3000",
@@ -145,20 +150,34 @@ fn cents_in_week(pool: PlainPool, hour: Int) -> Int {
 // `paid` has a week's cents for each quarter of an hour, and a month is 30/7 weeks.
 fn cents_a_month(watts: Int, paid: Int) -> Int { (30 * watts * paid + 14_000) / 28_000 }
 
-// Takes the cheapest quarters of an hour until the water is moved, and returns a month's cents.
-fn plain_bill(pool: PlainPool, trial: Trial) -> Int? {
-  flow = trial.duty.dirty_flow
-  if pool.devices.any(device => flow < 1000 + 100 * device.tenths_of_flow) { return none }
-
+// Returns a week's cents for each open quarter of an hour, from the cheapest.
+fn open_prices(pool: PlainPool) -> List<Int> {
   var open = List<Int>()
   for hour, is_quiet in pool.quiet {
     if not is_quiet { open.grow_by(4, cents_in_week(pool, hour)) }
   }
 
+  open.sorted()
+}
+
+// Each stint is a flow, and the quarters of an hour that it lasts.
+fn keeps_the_rules(pool: PlainPool, stints: [(Int, Int)]) -> Bool {
+  stints.sum(((flow, quarters)) => flow * quarters) >= 4 * 500 * (Int(pool.cubic_meters) + 1)
+    and pool.devices.all(device => {
+      fed = stints.filter(((flow, _)) => flow >= 1000 + 100 * device.tenths_of_flow)
+      match device.tenths_of_hours {
+        some(tenths) => 15 * fed.sum(((_, quarters)) => quarters) >= 6 * tenths
+        none => fed.size == stints.size
+      }
+    })
+}
+
+// Takes the cheapest quarters of an hour until the rules are kept, and returns a month's cents.
+fn plain_bill(pool: PlainPool, trial: Trial) -> Int? {
   var paid = 0
-  for at, cents in open.sorted() {
+  for at, cents in open_prices(pool) {
     paid += cents
-    if flow * (at + 1) >= 4 * 500 * (Int(pool.cubic_meters) + 1) {
+    if keeps_the_rules(pool, [(trial.duty.dirty_flow, at + 1)]) {
       return cents_a_month(trial.duty.watts, paid)
     }
   }
@@ -166,7 +185,32 @@ fn plain_bill(pool: PlainPool, trial: Trial) -> Int? {
   none
 }
 
+// Gives the first speed each number of the cheapest quarters, and the second as many as it then
+// needs.
+fn plain_bills_together(pool: PlainPool, first: Duty, second: Duty) -> List<Int> {
+  if first.dirty_flow == 0 or second.dirty_flow == 0 { return [] }
+
+  open = open_prices(pool)
+  var bills = List<Int>()
+  for change in 1..open.size {
+    for end in change + 1..=open.size {
+      if keeps_the_rules(pool, [(first.dirty_flow, change), (second.dirty_flow, end - change)]) {
+        bills.push(
+          cents_a_month(
+            1,
+            first.watts * open[..change].sum() + second.watts * open[change..end].sum(),
+          )
+        )
+        break
+      }
+    }
+  }
+
+  bills
+}
+
 test "the flows, the power and the bills are those of a plain model" (pool: PlainPool) {
+  set_time_limit(120s)
   :complete(survey, habit) = read_form(typed_in(pool)) else panic("the form was refused")
   advice = advise(survey)
   expect advice.trials.map(trial => Int(trial.duty.speed)) == speeds
@@ -190,7 +234,18 @@ test "the flows, the power and the bills are those of a plain model" (pool: Plai
     expect saving.monthly_cents(Plan(today), survey.day) == cents_a_month(today.duty.watts, paid)
   }
 
-  cheapest = advice.trials.filter_map(trial => plain_bill(pool, trial)).min()
+  var bills = advice.trials.filter_map(trial => plain_bill(pool, trial))
+  expect advice.best_alone.map(alone => saving.monthly_cents(Plan(alone), survey.day))
+    == bills.min()
+  for first in advice.trials {
+    for second in advice.trials {
+      if pool.can_change_speed and first != second {
+        bills.extend(plain_bills_together(pool, first.duty, second.duty))
+      }
+    }
+  }
+
+  cheapest = bills.min()
   match advice.verdict {
     :suggest(best) => expect saving.monthly_cents(best, survey.day) == cheapest
     :too_weak(_) => expect cheapest is none
