@@ -41,18 +41,24 @@ hour. So it isn't checked on a 12-hour clock, or for a bare hour after a date, a
 These are **proved** for every pool, given the two curves and the power that the page works out for
 it. Most are stated in [promises.stet](site/src/promises.stet), without the search's own helpers.
 
-- The suggested speed is one of those that were tried. With a clean filter and with a dirty one, it
-  moves the day's volume and meets the minimum flow of every piece of equipment.
-- The daily volume that's worked out for the page is what the lower of those two flows moves,
-  rounded down. It's never less than the pool needs.
-- The timer's runs cover just the time that was counted. No two overlap, and none touches a quiet
-  hour.
+- The suggestion has one of the speeds that were tried, or two if the timer can change speed, and
+  then both move water. With a clean filter and with a dirty one, it moves the day's volume and gives
+  every piece of equipment its minimum flow: for its hours, or else whenever the pump runs.
+- The daily volume that's worked out for the page is what the lower of each speed's two flows moves,
+  rounded down. It's never less than the pool needs. The time that's worked out for each piece of
+  equipment is the time in which both flows meet its minimum.
+- The timer's runs cover just the time that was counted, each at its own speed, in order of starting.
+  No two overlap, and none touches a quiet hour.
 - No other speed that was tried, with any timer in quarters of an hour, keeps those rules for less
-  money over a month, weekends included.
+  money over a month, weekends included. If the timer can change speed, nor do any two, so long as
+  dirt adds no flow at either. That it never does is only tested.
+- The single speed that two are compared with is the cheapest that keeps the rules alone. Two are
+  suggested only if they cost less than it, before rounding.
 - The search always ends in a suggestion, or in a reason why the pump is too weak. It's called too
-  weak only if no speed that was tried, with any timer, would keep the rules. The reason is true of
-  full speed, and so are the flow, the volume or the hours that go with it. Quiet hours are
-  blamed only if the equipment has its flow.
+  weak only if none of those speeds or pairs, with any timer, would keep the rules. The reason is true
+  of full speed, and so are the flow, the volume or the hours that go with it. Quiet hours are blamed
+  only if the equipment has its flow, and the number to give up is the fewest that's enough for both
+  the volume and the equipment.
 - A bill is the cost of 30 days, five sevenths of them weekdays, rounded once to the nearest cent.
   The saving is the difference between two bills.
 - Today's setting is faulted if it breaks a rule, and only then. If it keeps them all, the saving is
@@ -65,7 +71,9 @@ These are **proved** of every form that's read, given the number that's read fro
 stated in [meaning.stet](site/src/meaning.stet), without the reader's own helpers.
 
 - The day's volume is your volume times your turnovers, rounded up to a liter.
-- The minimum flow of every piece of equipment is counted, and none is made up.
+- Every piece of equipment is counted, with its minimum flow and any hours, rounded up to a quarter.
+  None is made up.
+- Two speeds are allowed just when the box is ticked and the motor isn't "One speed".
 - The quiet hours are those that you marked, and each hour has its price in the tariff that you chose.
   With three periods a weekend is Valle all day. With the other tariffs it costs what a weekday does.
 - The speeds that are tried are your motor's set speeds, or for a variable motor, every 50 rpm in
@@ -82,7 +90,10 @@ These are **only tested**:
   before it's read is also checked on every call.
 - Keeping the form in the browser, and handing it to the reader and its survey to the search.
 - The kWh, the remedy for a pump that's too weak, the warnings, and what a variable motor would save.
-  So is blaming the outlet's height when there's no flow.
+  So are blaming the outlet's height when there's no flow, and naming the equipment that needs more
+  hours than are open.
+- Which of two settings wins an exact tie, apart from one speed over two, and which of several equal
+  prices a run takes. The choice of a pair is compared with every way to spend three open hours.
 - Putting back a row that was removed, and turning clicks and drags into marked hours.
 - All that the page draws, including which figure goes in which sentence. Page tests read back its
   figures, its dial, its charts and its table. The digits of a time of day, and of a volume with one
@@ -92,7 +103,7 @@ These are **only tested**:
 
 - The chart's points are joined by straight lines, and scaled by the affinity laws. The pump is never
   credited with more pressure than its first point, or more flow than its last. If a flow is beyond
-  either end at the suggested speed, or at full speed when the pump is too weak, the page asks for
+  either end at a suggested speed, or at full speed when the pump is too weak, the page asks for
   another point. Beside a suggestion it does the same for today's speed, if today's hours are marked,
   and says that today's bill is affected. It asks once for each end, and never for the other speeds.
 - Pipes are metric PVC, with Darcy-Weisbach friction and handbook losses for fittings. A clean
@@ -111,14 +122,18 @@ These are **only tested**:
   decimal places.
 - A month is 30 days. With three periods, five sevenths of them are weekdays and two sevenths are
   Valle all day. With the other tariffs they're all alike. Holidays aren't counted.
-- The speed, the timer, the quiet hours and today's hours are the same all week.
+- The speeds, the timer, the quiet hours and today's hours are the same all week.
 - A negative price is refused, whether it's typed or pasted.
 - The timer can have any number of runs. Among equal prices the page prefers to lengthen a run, but
-  it never pays more to have fewer. A change of speed starts a new run.
+  it never pays more to have fewer. A change of speed starts a new run, so a second speed lengthens
+  its own runs first.
 - Each piece that needs more hours than are open is named, whichever reason is given for having no
   setting. No filter, pipes or pump is advised then, since none would be enough.
 - Wider pipes are named as a remedy only if every pipe at 90 mm would get a suggestion.
-- A flow above the filter's rating gets a warning, and isn't ruled out.
+- A flow above the filter's rating gets a warning, and isn't ruled out. With two speeds there's one
+  warning, for the greater flow.
+- The chart shades the flows below the hungriest piece's minimum, with hours or without, since it
+  shows one speed at a time.
 
 ## The code
 
@@ -127,7 +142,7 @@ It's all in site/src, with each file's tests beside it.
 | Part | Files |
 |-|-|
 | Water | `water`, `pump`, `plumbing`, `duty` |
-| Time and money | `day`, `timer`, `schedule`, `setting`, `shortfall`, `advice`, `saving`, `promises` |
+| Time and money | `day`, `timer`, `schedule`, `setting`, `plan`, `pairing`, `shortfall`, `advice`, `saving`, `promises` |
 | The form | `form`, `rows`, `field`, `problems`, `reading`, `meaning`, `tariff`, `price_list`, `example` |
 | State | `pool` |
 | Views | `app`, and the rest |
