@@ -71,8 +71,8 @@ These are **proved** of every form that's read, given the number that's read fro
 stated in [meaning.stet](site/src/meaning.stet), without the reader's own helpers.
 
 - The day's volume is your volume times your turnovers, rounded up to a liter.
-- Every piece of equipment is counted, with its minimum flow and any hours, rounded up to a quarter.
-  None is made up.
+- The minimum flow of every piece of equipment is counted, with any hours rounded up to a quarter, and
+  none is made up.
 - Two speeds are allowed just when the box is ticked and the motor isn't "One speed".
 - The quiet hours are those that you marked, and each hour has its price in the tariff that you chose.
   With three periods a weekend is Valle all day. With the other tariffs it costs what a weekday does.

@@ -13,6 +13,7 @@ pub data Job { liters: DailyLiters, devices: List<Device>, day: Day }
 
 pub fn Job.quarters_to_move(self, flow: Flow) -> Int {
   require flow > 0
+  claim flow * (result - 1) < 4 * @liters <= flow * result
 
   (@liters * quarters_an_hour).ceil_div(flow)
 }
