@@ -26,6 +26,17 @@ Both have to move water. The page then gives each run its speed, the time at eac
 more the best single speed would cost. The table and "Try a speed" still price each speed alone. The
 tip about a variable motor follows the box, which is hidden and counts as off with "One speed".
 
+Tick "Run through short stops", with any motor, and the setting is chosen as before, but the pump
+then stays on wherever it would stop for an hour or less, across midnight too. It keeps the speed of
+the runs on either side, or the slower of the two, and nothing is shortened or moved to make up for
+it. **A quiet hour is never run through,** even if it's the only hour between two runs. If the setting
+has two speeds, the best single speed is treated alike, and is suggested if it then costs no more.
+Where the box changes the suggestion, the page says how much more that costs than with the box off.
+The tip about a variable motor follows the box. The table, "Try a speed" and today's setting don't.
+
+So with that box ticked, the suggestion may cost more than a setting of today's that keeps every
+rule. The page then puts the extra cost down to the short stops, and doesn't fault today's setting.
+
 A point, a pipe or a piece of equipment that you remove can be put back for ten seconds, with Undo.
 
 Pasted prices are refused if a line lacks its price, or if the hours that begin the lines aren't in
