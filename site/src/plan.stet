@@ -25,6 +25,11 @@ pub fn Plan.is_slow_at(self, quarter: Quarter) -> Bool {
 
 pub fn Plan.is_on_at(self, quarter: Quarter) -> Bool { @fast.pins[quarter] or @is_slow_at(quarter) }
 
+pub fn Plan.speed_at(self, quarter: Quarter) -> Rpm? {
+  if @fast.pins[quarter] { return @fast.duty.speed }
+  if @is_slow_at(quarter) { @slow?.duty.speed } else { none }
+}
+
 pub fn Plan.weekly_cost(self, day: Day) -> Int {
   @fast.weekly_cost(day) + (@slow?.weekly_cost(day) else 0)
 }
