@@ -1,13 +1,16 @@
-// Tries every speed, and suggests the cheapest setting that does the job.
+// Tries every speed, and suggests the cheapest setting that does the job. If she asks, that's then
+// kept on through its short stops.
 import ./day { Day }
 import ./duty { Duty, duty_at }
 import ./pairing
 import ./plan { Plan }
 import ./plumbing { Plumbing }
 import ./pump { Pump, Rpm }
+import ./saving { monthly_saving }
 import ./schedule
 import ./setting { DailyLiters, Job, Outcome, Setting, does_job, try_duty }
 import ./shortfall { Shortfall, shortfall_of }
+import ./stops { run_through }
 import ./timer { Pins }
 
 // Everything that's known about the pool. `speeds` are those that the motor can be set to, from
@@ -16,6 +19,7 @@ pub data Survey {
   pump: Pump,
   speeds: List<Rpm>,
   can_change_speed: Bool = false,
+  runs_through_stops: Bool = false,
   plumbing: Plumbing,
   liters: DailyLiters,
   day: Day,
@@ -26,8 +30,15 @@ pub data Trial { duty: Duty, outcome: Outcome }
 // A pump that's too weak has the shortfall of its full speed, since that has the best chance.
 pub type Verdict = suggest(Plan) | too_weak(Shortfall)
 
-// There's a trial for each speed by itself, and `best_alone` is the cheapest of those.
-pub data Advice { trials: List<Trial>, best_alone: Setting?, verdict: Verdict }
+// There's a trial for each speed by itself, and `best_alone` is the cheapest of those. It's run
+// through short stops if the suggestion is, but the trials never are. `extra_cents` is what that
+// adds to the suggestion's monthly bill, or none if it leaves the suggestion as it was.
+pub data Advice {
+  trials: List<Trial>,
+  best_alone: Setting?,
+  verdict: Verdict,
+  extra_cents: Int? = none,
+}
 
 pub fn Advice.best(self) -> read Plan? {
   if @verdict is :suggest(best) { some(best) } else { none }
@@ -73,6 +84,11 @@ pub fn advise(survey: Survey) -> Advice {
   claim if result.verdict is :suggest(best) { is_found_for(survey, best) }
   claim if result.best_alone is some(alone) { is_found_for(survey, Plan(alone)) }
 
+  found = cheapest_advice(survey)
+  if survey.runs_through_stops { without_short_stops(found, survey.day) } else { found }
+}
+
+fn cheapest_advice(survey: Survey) -> Advice {
   trials = survey.try_every_speed()
   best_alone = cheapest(trials, survey.day)
   pair = if survey.can_change_speed {
@@ -88,6 +104,15 @@ pub fn advise(survey: Survey) -> Advice {
   // Full speed was among those that were tried, so it does fall short.
   shortfall = shortfall_of(survey.job(), survey.duty_at(survey.pump.top_speed)) else never
   Advice { trials, best_alone, verdict: :too_weak(shortfall) }
+}
+
+// Two speeds may no longer beat one, once both have been run through their stops.
+fn without_short_stops(found: Advice, day: Day) -> Advice {
+  :suggest(before) = found.verdict else return found
+  best_alone = found.best_alone.map(alone => run_through(Plan(alone), day).fast)
+  best = cheaper_of(best_alone, run_through(before, day), day) else never
+  extra_cents = if best == before { none } else { some(monthly_saving(best, before, day)) }
+  Advice { trials: found.trials, best_alone, verdict: :suggest(best), extra_cents }
 }
 
 // A second speed has to save something, however little.
