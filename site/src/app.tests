@@ -90,6 +90,7 @@ test "a form that's already saved opens with all of its figures" {
   tab.reload()
   expect tab.value("Full power") == "750" and suggestion(tab).first() == "1,450 rpm"
   expect not tab.is_checked("My timer can change speed")
+  expect not tab.is_checked("Run through short stops")
 
   // A change saves the whole form again, which shows whether anything was dropped.
   tab.type("Full power", "751")
@@ -97,7 +98,10 @@ test "a form that's already saved opens with all of its figures" {
     == text
       .replace(`"750"`, `"751"`)
       .replace(`"head":"0.2"`, `"head":"0.2","hours":""`)
-      .replace(`"motor":"stepped"`, `"motor":"stepped","can_change_speed":false`)
+      .replace(
+        `"motor":"stepped"`,
+        `"motor":"stepped","can_change_speed":false,"runs_through_stops":false`,
+      )
 }
 
 test "every section fits a phone" {

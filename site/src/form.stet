@@ -45,6 +45,7 @@ pub data Form {
   devices: List<DeviceEntry>,
   motor: Motor,
   can_change_speed: Bool = false,
+  runs_through_stops: Bool = false,
   top_speed: Text,
   middle_speed: Text,
   low_speed: Text,

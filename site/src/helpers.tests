@@ -32,5 +32,10 @@ pub fn flip_timer_box(tab: BrowserTab) {
   tab.click("My timer can change speed")
 }
 
+pub fn flip_stops_box(tab: BrowserTab) {
+  open_section(tab, "Pump")
+  tab.click("Run through short stops")
+}
+
 // Returns the saving, today's bill and the suggestion's.
 pub fn bills(tab: BrowserTab) -> List<Text> { tab.texts(css(".bills dt + dd")) }

@@ -34,6 +34,14 @@ pub view PumpPanel() {
         "My timer can change speed"
       </label>
     }
+    <label>
+      <input
+        type="checkbox"
+        checked={pool.entries.runs_through_stops}
+        on.change={pool.change(saved => saved.runs_through_stops = checked)}
+      />
+      "Run through short stops"
+    </label>
   </Group>
   <Group
     title="Its chart"

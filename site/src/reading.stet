@@ -37,6 +37,7 @@ pub fn read_form(form: Form) -> Reading {
     pump: read_pump(form),
     speeds: read_speeds(form),
     can_change_speed: form.can_change_speed and form.motor is not :single,
+    runs_through_stops: form.runs_through_stops,
     plumbing: read_plumbing(form),
     liters: read_daily_liters(form),
     day: read_day(form),
