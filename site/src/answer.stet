@@ -12,6 +12,7 @@ pub view Suggestion(
   survey: Survey,
   best: Plan,
   best_alone: Setting?,
+  extra_cents: Int?,
   habit: Setting?,
   if_variable: Plan?,
 ) {
@@ -24,6 +25,7 @@ pub view Suggestion(
     <ul class="checks">
       <Checks survey={survey} best={best}/>
       <MissingPoints survey={survey} best={best} habit={habit}/>
+      if extra_cents is some(extra) { <ExtraCost cents={extra}/> }
       if best.slow is not none and best_alone is some(alone) {
         <OneSpeed survey={survey} best={best} alone={alone}/>
       }
@@ -150,6 +152,13 @@ view MissingPoints(survey: Survey, best: Plan, habit: Setting?) {
       " This affects today's bill."
     </Caution>
   }
+}
+
+view ExtraCost(cents: Int) {
+  <li id="extra-cost">
+    <Icon name={icons.timer}/>
+    "Running through short stops costs {words.euros(cents)} a month more."
+  </li>
 }
 
 view OneSpeed(survey: Survey, best: Plan, alone: Setting) {

@@ -62,6 +62,7 @@ view Verdict() {
         survey={report.survey}
         best={best}
         best_alone={report.advice.best_alone}
+        extra_cents={report.advice.extra_cents}
         habit={report.habit}
         if_variable={report.if_variable}
       />

@@ -27,6 +27,12 @@ fn clear_quiet_hours(tab: BrowserTab) {
 
 fn checks(tab: BrowserTab) -> List<Text> { tab.texts(css(".checks .met")) }
 
+fn extra_cost(tab: BrowserTab) -> List<Text> { tab.texts(css("#extra-cost")) }
+
+fn costs_more(tab: BrowserTab, euros: Str) -> Bool {
+  extra_cost(tab) == ["Running through short stops costs {euros} a month more."]
+}
+
 fn marked_speeds(tab: BrowserTab) -> List<Text> {
   tab.texts(css("#speeds tr:has(.best) td:first-child"))
 }
@@ -59,12 +65,15 @@ test "the box is off at first, is there for every motor, and is kept" {
 test "a stop is run through once it's down to an hour" {
   tab = with_box_ticked()
   expect suggestion(tab) == ["1,250 rpm", "07:00–12:15", "14:00–18:00"] and bills(tab)[2] == "€4.86"
+  expect extra_cost(tab) == []
 
   give_chlorinator(tab, "9.75")
   expect suggestion(tab) == ["1,250 rpm", "07:00–12:45", "14:00–18:00"] and bills(tab)[2] == "€5.21"
+  expect extra_cost(tab) == []
 
   give_chlorinator(tab, "10")
   expect suggestion(tab) == ["1,250 rpm", "07:00–18:00"] and bills(tab)[2] == "€6.10"
+  expect costs_more(tab, "€0.71")
   expect checks(tab)[1] == "“Salt chlorinator” gets its 5.0 m³/h for 11 h a day, and needs 10 h."
 }
 
@@ -72,7 +81,7 @@ test "hour by hour, three runs become one, and the table still prices the three"
   tab = with_box_ticked()
   price_by_hour(tab)
   expect suggestion(tab) == ["1,250 rpm", "07:00–18:00"]
-  expect bills(tab) == ["€18.29", "€23.17", "€4.88"]
+  expect bills(tab) == ["€18.29", "€23.17", "€4.88"] and costs_more(tab, "€1.09")
 
   // It draws 129 W for 11 h a day.
   expect tab.texts(css("#bill-suggested dd"))[1] == "43 kWh in 30 days"
@@ -90,7 +99,7 @@ test "the tip about a variable motor follows the box" {
   tab.click("One speed")
   price_by_hour(tab)
   expect suggestion(tab) == ["2,850 rpm", "14:00–17:30"] and bills(tab)[2] == "€6.28"
-  expect tab.has_text(css(".tip"), "would cost €1.40 a month less")
+  expect tab.has_text(css(".tip"), "would cost €1.40 a month less") and extra_cost(tab) == []
   flip_stops_box(tab)
   expect tab.has_text(css(".tip"), "would cost €2.49 a month less")
 }
@@ -105,7 +114,7 @@ test "a stop between two speeds gets the slower, and the single speed is treated
     "07:00–10:00 at 2,250 rpm",
     "10:00–18:00 at 1,300 rpm",
   ]
-  expect bills(tab)[2] == "€10.04"
+  expect bills(tab)[2] == "€10.04" and costs_more(tab, "€0.75")
   expect tab.texts(css("#one-speed"))
     == ["The best single speed, 2,250 rpm, would cost €12.89 a month more."]
   expect marked_speeds(tab) == ["1,300 rpm", "2,250 rpm"]
@@ -124,7 +133,7 @@ test "a stop between two fast runs is fast, and counts for the heat pump" {
     "14:00–17:00 at 2,250 rpm",
     "17:00–18:00 at 1,300 rpm",
   ]
-  expect bills(tab)[2] == "€9.60"
+  expect bills(tab)[2] == "€9.60" and costs_more(tab, "€4.99")
   expect checks(tab)[2] == "“Heat pump” gets its 10.0 m³/h for 3 h a day, and needs 2 h."
   expect dial(tab, "set") == "000000020444444444000000" and bars(tab, "on") == dial(tab, "set")
   expect dial(tab, "slow") == "000000020444440004000000"
@@ -138,11 +147,13 @@ test "one speed takes the place of two that would now cost more, in the table to
   open_section(tab, "Pool")
   tab.type("Volume", "60")
   expect suggestion(tab) == ["1,300 rpm", "07:00–18:00"] and bills(tab)[2] == "€5.22"
+  expect costs_more(tab, "€0.27")
   expect marked_speeds(tab) == ["1,300 rpm"] and tab.count(css("#one-speed, .striped")) == 0
   expect tab.texts(css(".readings dd"))[0] == "1,300 rpm"
 
   flip_stops_box(tab)
   expect marked_speeds(tab) == ["1,250 rpm", "1,750 rpm"] and bills(tab)[2] == "€4.95"
+  expect extra_cost(tab) == []
 }
 
 test "a stop that ends at midnight is run through" {
@@ -152,6 +163,7 @@ test "a stop that ends at midnight is run through" {
   tab.type("Price at 23:00", "0.25")
   give_chlorinator(tab, "21")
   expect suggestion(tab) == ["1,250 rpm", "22:00–20:00"] and bills(tab)[2] == "€11.43"
+  expect costs_more(tab, "€0.97")
 }
 
 test "a pump that would stop for one hour a day never stops" {
@@ -159,6 +171,7 @@ test "a pump that would stop for one hour a day never stops" {
   clear_quiet_hours(tab)
   give_chlorinator(tab, "23")
   expect suggestion(tab) == ["1,250 rpm", "All day and night"] and bills(tab)[2] == "€12.34"
+  expect costs_more(tab, "€0.71")
 }
 
 test "a quiet hour stays a stop, while the other short stop goes" {
