@@ -81,6 +81,9 @@ view Bills(survey: Survey, best: Plan, habit: Setting?) {
         <dd>{words.euros(saved.abs())}</dd>
         if saved > 0 {
           <dd>"{(saved * 100) / monthly_cents(today, survey.day)}% of the pump's bill"</dd>
+        } else if saved < 0 and saving.faults(setting, survey.job()).is_empty() {
+          // Nothing else can cost more than a setting that keeps every rule.
+          <dd>"That's for running through short stops."</dd>
         } else if saved < 0 {
           <dd>"Today's setting falls short. See “Your day”."</dd>
         }

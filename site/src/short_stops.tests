@@ -1,6 +1,8 @@
 // The page with "Run through short stops" ticked.
 import test_tabs { BrowserTab, css, in_row, open_tab }
-import ./helpers { add_heat_pump, bills, flip_stops_box, flip_timer_box, open_section, suggestion }
+import ./helpers {
+  add_heat_pump, bills, cautions, flip_stops_box, flip_timer_box, open_section, suggestion,
+}
 
 with test_tabs
 
@@ -189,4 +191,20 @@ test "today's setting keeps its own short stop" {
   expect tab.texts(css("#bill-today dd")) == ["€29.93", "199 kWh in 30 days"]
   flip_stops_box(tab)
   expect tab.texts(css("#bill-today dd")) == ["€29.93", "199 kWh in 30 days"]
+}
+
+test "if today's setting keeps every rule and costs less, it isn't said to fall short" {
+  tab = with_box_ticked()
+  tab.type("Speed today", "1250")
+  price_by_hour(tab)
+  for hour in ["07", "09"] { tab.click("Runs today, {hour}:00") }
+
+  // Today's ten hours leave out just the one from 08:00, which is 129 W at €0.168.
+  expect bills(tab) == ["€0.65", "€4.23", "€4.88"] and cautions(tab) == []
+  expect tab.texts(css("#saving > *"))
+    == ["Extra cost each month", "€0.65", "That's for running through short stops."]
+
+  tab.click("Runs today, 07:00")
+  expect tab.texts(css("#saving > *"))[2] == "Today's setting falls short. See “Your day”."
+  expect cautions(tab) == ["Today's setting moves only 46.7 m³ a day with a dirty filter."]
 }
