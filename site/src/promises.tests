@@ -251,3 +251,74 @@ test "the flows, the power and the bills are those of a plain model" (pool: Plai
     :too_weak(_) => expect cheapest is none
   }
 }
+
+// A timer's speed in each quarter of an hour, as it's listed on the page. It's 0 where it's off.
+fn listed_speeds(plan: Plan) -> List<Int> {
+  var listed = List.filled(96, 0)
+  for program in plan.programs() {
+    (start, stop) = (Int(program.run.start), Int(program.run.stop))
+    for quarter in start..(if stop > start { stop } else { stop + 96 }) {
+      listed[quarter % 96] = program.speed
+    }
+  }
+
+  listed
+}
+
+// Walks from the end of each run to the start of the next, and fills in a short stop that isn't
+// quiet.
+fn plain_run_through(pool: PlainPool, timer: [Int]) -> List<Int> {
+  var filled: List<Int> = timer
+  for last in 0..96 {
+    if timer[last] == 0 { continue }
+    var stop = List<Int>(), next = (last + 1) % 96
+    while timer[next] == 0 {
+      stop.push(next)
+      next = (next + 1) % 96
+    }
+
+    if 15 * stop.size > 60 or stop.any(quarter => pool.quiet[quarter / 4]) { continue }
+    for quarter in stop { filled[quarter] = min(timer[last], timer[next]) }
+  }
+
+  filled
+}
+
+fn plain_cost(pool: PlainPool, trials: [Trial], timer: [Int]) -> Int {
+  var cost = 0
+  for quarter, speed in timer {
+    trial = trials.first_where(tried => tried.duty.speed == speed) else continue
+    cost += trial.duty.watts * cents_in_week(pool, quarter / 4)
+  }
+
+  cost
+}
+
+test "short stops are run through as a plain model would" (pool: PlainPool) {
+  set_time_limit(120s)
+  form = typed_in(pool)
+  :complete(survey, habit) =
+    read_form(Form { ..form, runs_through_stops: true }) else panic("the form was refused")
+  :complete(box_off, habit_off) = read_form(form) else panic("the form was refused")
+  (on, off) = (advise(survey), advise(box_off))
+  expect on.trials == off.trials and habit == habit_off and off.extra_cents is none
+  before = off.best().map(plan => listed_speeds(plan)) else {
+    expect on == off
+    return
+  }
+
+  alone = off.best_alone.map(setting => plain_run_through(pool, listed_speeds(Plan(setting))))
+  expect on.best_alone.map(setting => listed_speeds(Plan(setting))) == alone
+
+  var after = plain_run_through(pool, before)
+  if alone is some(one)
+      and plain_cost(pool, off.trials, one) <= plain_cost(pool, off.trials, after) {
+    after = one
+  }
+
+  bill = cents_a_month(1, plain_cost(pool, off.trials, after))
+  extra = bill - cents_a_month(1, plain_cost(pool, off.trials, before))
+  expect on.best().map(plan => listed_speeds(plan)) == after
+  expect on.best().map(plan => saving.monthly_cents(plan, survey.day)) == bill
+  if after == before { expect on.extra_cents is none } else { expect on.extra_cents == extra }
+}
