@@ -83,7 +83,7 @@ view Bills(survey: Survey, best: Plan, habit: Setting?) {
           <dd>"{(saved * 100) / monthly_cents(today, survey.day)}% of the pump's bill"</dd>
         } else if saved < 0 and saving.faults(setting, survey.job()).is_empty() {
           // Nothing else can cost more than a setting that keeps every rule.
-          <dd>"That's for running through short stops."</dd>
+          <dd>"Today's setting costs less than running through short stops."</dd>
         } else if saved < 0 {
           <dd>"Today's setting falls short. See “Your day”."</dd>
         }
@@ -160,7 +160,7 @@ view MissingPoints(survey: Survey, best: Plan, habit: Setting?) {
 view ExtraCost(cents: Int) {
   <li id="extra-cost">
     <Icon name={icons.timer}/>
-    "Running through short stops costs {words.euros(cents)} a month more."
+    "Running through short stops costs {words.euros(cents)} a month more than stopping."
   </li>
 }
 

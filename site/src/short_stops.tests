@@ -32,7 +32,7 @@ fn checks(tab: BrowserTab) -> List<Text> { tab.texts(css(".checks .met")) }
 fn extra_cost(tab: BrowserTab) -> List<Text> { tab.texts(css("#extra-cost")) }
 
 fn costs_more(tab: BrowserTab, euros: Str) -> Bool {
-  extra_cost(tab) == ["Running through short stops costs {euros} a month more."]
+  extra_cost(tab) == ["Running through short stops costs {euros} a month more than stopping."]
 }
 
 fn marked_speeds(tab: BrowserTab) -> List<Text> {
@@ -201,8 +201,11 @@ test "if today's setting keeps every rule and costs less, it isn't said to fall 
 
   // Today's ten hours leave out just the one from 08:00, which is 129 W at €0.168.
   expect bills(tab) == ["€0.65", "€4.23", "€4.88"] and cautions(tab) == []
-  expect tab.texts(css("#saving > *"))
-    == ["Extra cost each month", "€0.65", "That's for running through short stops."]
+  expect tab.texts(css("#saving > *")) == [
+    "Extra cost each month",
+    "€0.65",
+    "Today's setting costs less than running through short stops.",
+  ]
 
   tab.click("Runs today, 07:00")
   expect tab.texts(css("#saving > *"))[2] == "Today's setting falls short. See “Your day”."
