@@ -85,10 +85,23 @@ pub fn advise(survey: Survey) -> Advice {
   claim if result.best_alone is some(alone) { is_found_for(survey, Plan(alone)) }
 
   found = cheapest_advice(survey)
+  proof if found.verdict is :suggest(best) { longer_plan_is_found(survey, best) }
+  proof if found.best_alone is some(alone) { longer_plan_is_found(survey, Plan(alone)) }
   if survey.runs_through_stops { without_short_stops(found, survey.day) } else { found }
 }
 
-fn cheapest_advice(survey: Survey) -> Advice {
+pub fn cheapest_advice(survey: Survey) -> Advice {
+  claim never panics
+  claim terminates
+  claim if result.verdict is :suggest(best) { is_found_for(survey, best) }
+  claim if result.best_alone is some(alone) { is_found_for(survey, Plan(alone)) }
+  claim every speed in survey.speeds {
+    if try_duty(survey.job(), survey.duty_at(speed)) is :works(other) {
+      result.best_alone is some(alone)
+        and alone.weekly_cost(survey.day) <= other.weekly_cost(survey.day)
+    }
+  }
+
   trials = survey.try_every_speed()
   best_alone = cheapest(trials, survey.day)
   pair = if survey.can_change_speed {
@@ -141,4 +154,10 @@ fn cheapest(trials: [Trial], day: Day) -> Setting? {
   }
 
   found
+}
+
+// Added time can't take water or hours away, and it's never quiet or already taken.
+proof fn longer_plan_is_found(survey: Survey, plan: Plan) {
+  require is_found_for(survey, plan)
+  claim is_found_for(survey, run_through(plan, survey.day))
 }

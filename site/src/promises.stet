@@ -14,6 +14,7 @@ import ./reading { read_form }
 import ./saving
 import ./schedule
 import ./setting { Setting }
+import ./stops { run_through }
 import ./timer { Pins }
 
 // Of a setting, these read only the speed and the pins. Its flows and its power are worked out
@@ -181,8 +182,9 @@ pub spec fn dirt_adds_no_flow(survey: Survey, plan: Plan) -> Bool {
 }
 
 // If any speeds and timers would do the job, the pump isn't called too weak, and the suggestion
-// costs no more than they would.
+// costs no more than they would. `the_box_runs_through_stops` says what that box then changes.
 pub proof fn nothing_beats_the_suggestion(survey: Survey, other: Plan) {
+  require not survey.runs_through_stops
   require is_allowed(survey, other) and would_do(survey, other)
   require other.slow is none or dirt_adds_no_flow(survey, other)
   claim advise(survey).verdict is :suggest(best) and cost_of(survey, best) <= cost_of(survey, other)
@@ -204,6 +206,7 @@ pub proof fn nothing_beats_the_suggestion(survey: Survey, other: Plan) {
 
 // The one speed that the suggestion is compared with does the job, and no other does it for less.
 pub proof fn no_speed_beats_the_best_alone(survey: Survey, other: Setting) {
+  require not survey.runs_through_stops
   require is_allowed(survey, Plan(other)) and would_do(survey, Plan(other))
   claim advise(survey).best_alone is some(alone)
     and is_allowed(survey, Plan(alone))
@@ -229,6 +232,104 @@ pub proof fn a_second_speed_saves(survey: Survey) {
 
   if advise(survey).verdict is :suggest(best) { costs_agree(survey, best) }
   if advise(survey).best_alone is some(alone) { costs_agree(survey, Plan(alone)) }
+}
+
+// This is 0 while the pump is off. The quarter may be in the day before, or in the day after.
+spec fn speed_in(plan: Plan, quarter: Int) -> Int {
+  at = quarter.floor_mod(96)
+  if plan.fast.pins[at] { return plan.fast.duty.speed }
+  if plan.slow is some(slow) and slow.pins[at] { slow.duty.speed } else { 0 }
+}
+
+// The pump runs in the quarters `last` and `next`, and is off for an hour or less between them.
+spec fn is_short_stop(plan: Plan, last: Int, next: Int) -> Bool {
+  next - last - 1 <= 4
+    and speed_in(plan, last) > 0
+    and speed_in(plan, next) > 0
+    and every quarter in last + 1..next { speed_in(plan, quarter) == 0 }
+}
+
+spec fn is_in_short_stop(plan: Plan, quarter: Int) -> Bool {
+  any back in 1..=4 {
+    any ahead in 1..=4 { is_short_stop(plan, quarter - back, quarter + ahead) }
+  }
+}
+
+// A short stop gets the slower of the speeds on either side, unless it's a quiet hour.
+pub proof fn a_short_stop_is_filled(
+  survey: Survey,
+  plan: Plan,
+  last: Int,
+  quarter: Int,
+  next: Int,
+) {
+  require 0 <= quarter < 96 and not survey.day.quiet[quarter / 4]
+  require last < quarter < next and is_short_stop(plan, last, next)
+  claim speed_in(run_through(plan, survey.day), quarter)
+    == min(speed_in(plan, last), speed_in(plan, next))
+
+  prove every at in last + 1..next { plan.speed_at(at.floor_mod(96)) is none }
+  prove plan.speed_at(last.floor_mod(96)) == speed_in(plan, last)
+  prove plan.speed_at(next.floor_mod(96)) == speed_in(plan, next)
+
+  stops.neighbors_are_found(plan, survey.day, last, quarter, next)
+}
+
+// Nothing is shortened or moved, and no other time is added.
+pub proof fn nothing_else_changes(survey: Survey, plan: Plan, quarter: Int) {
+  require 0 <= quarter < 96
+  require survey.day.quiet[quarter / 4] or not is_in_short_stop(plan, quarter)
+  claim speed_in(run_through(plan, survey.day), quarter) == speed_in(plan, quarter)
+}
+
+// This is the same survey, with "Run through short stops" off.
+spec fn box_off(survey: Survey) -> Survey { Survey { ..survey, runs_through_stops: false } }
+
+// With the box on, the setting is chosen as with it off, and then run through its stops. So is the
+// best single speed, which takes the place of two if it then costs no more.
+pub proof fn the_box_runs_through_stops(survey: Survey) {
+  require survey.runs_through_stops
+
+  spec (on, off) = (advise(survey), advise(box_off(survey)))
+  claim on.trials == off.trials
+  claim if off.verdict is :suggest(before) {
+    longer = run_through(before, survey.day)
+    if before.slow is not none and off.best_alone is some(alone) {
+      one = run_through(Plan(alone), survey.day)
+      on.best_alone == one.fast
+        and is_allowed(survey, one)
+        and would_do(survey, one)
+        and on.verdict
+          == :suggest(if cost_of(survey, one) <= cost_of(survey, longer) { one } else { longer })
+    } else {
+      on.verdict == :suggest(longer)
+    }
+  } else {
+    on.verdict == off.verdict
+  }
+
+  search_ignores_the_box(survey)
+  if off.verdict is :suggest(before) { costs_agree(survey, run_through(before, survey.day)) }
+  if on.best_alone is some(alone) {
+    found_plan_would_do(survey, Plan(alone))
+    costs_agree(survey, Plan(alone))
+  }
+}
+
+// She's told of an extra cost just when the box changes the suggestion. It's the difference between
+// the two bills, and is never negative.
+pub proof fn the_extra_cost_is_true(survey: Survey) {
+  spec (on, off) = (advise(survey), advise(box_off(survey)))
+  claim (on.extra_cents is none) == (on.verdict == off.verdict)
+  claim if on.extra_cents is some(extra) {
+    survey.runs_through_stops
+      and on.verdict is :suggest(best)
+      and off.verdict is :suggest(before)
+      and extra == saving.monthly_cents(best, survey.day) - saving.monthly_cents(before, survey.day)
+      and extra >= 0
+  }
+
+  search_ignores_the_box(survey)
 }
 
 spec fn is_long_enough(survey: Survey, flow: Int, quarters: Int) -> Bool {
@@ -281,12 +382,13 @@ pub proof fn a_habit_is_judged_fairly(survey: Survey, habit: Setting) {
   claim saving.faults(habit, survey.job()).is_empty() == would_do(survey, Plan(habit))
 }
 
-// Taking the advice never raises the bill, unless the owner's own setting was breaking a rule.
+// Taking the advice never raises the bill, unless the owner's own setting was breaking a rule, or
+// by at most what she's told that it costs to run through short stops.
 pub proof fn a_sound_habit_never_loses(survey: Survey, habit: Setting) {
   require survey.speeds.has(habit.duty.speed) and habit.duty == survey.duty_at(habit.duty.speed)
   require would_do(survey, Plan(habit))
   claim advise(survey).verdict is :suggest(best)
-    and saving.monthly_saving(Plan(habit), best, survey.day) >= 0
+    and saving.monthly_saving(Plan(habit), best, survey.day) >= -(advise(survey).extra_cents else 0)
 
   setting.no_timer_is_cheaper(survey.job(), habit.duty, habit.pins)
 }
@@ -296,7 +398,8 @@ pub proof fn no_form_loses_by_the_advice(form: Form) {
   claim if read_form(form) returns :complete(survey, some(habit)) {
     if would_do(survey, Plan(habit)) {
       advise(survey).verdict is :suggest(best)
-        and saving.monthly_saving(Plan(habit), best, survey.day) >= 0
+        and saving.monthly_saving(Plan(habit), best, survey.day)
+          >= -(advise(survey).extra_cents else 0)
     }
   }
 
@@ -310,6 +413,10 @@ spec fn worked_out(survey: Survey, plan: Plan) -> Plan {
   fast = Setting { ..plan.fast, duty: survey.duty_at(plan.fast.duty.speed) }
   slow = plan.slow else return Plan { fast }
   Plan { fast, slow: Setting { ..slow, duty: survey.duty_at(slow.duty.speed) } }
+}
+
+proof fn search_ignores_the_box(survey: Survey) {
+  claim advice.cheapest_advice(survey) == advise(box_off(survey))
 }
 
 proof fn found_plan_would_do(survey: Survey, plan: Plan) {
