@@ -85,6 +85,8 @@ pub fn advise(survey: Survey) -> Advice {
   claim if result.best_alone is some(alone) { is_found_for(survey, Plan(alone)) }
 
   found = cheapest_advice(survey)
+
+  // Both of the plans that may be suggested still do the job once they're longer.
   proof if found.verdict is :suggest(best) { longer_plan_is_found(survey, best) }
   proof if found.best_alone is some(alone) { longer_plan_is_found(survey, Plan(alone)) }
   if survey.runs_through_stops { without_short_stops(found, survey.day) } else { found }

@@ -270,9 +270,6 @@ pub proof fn a_short_stop_is_filled(
 
   prove every at in last + 1..next { plan.speed_at(at.floor_mod(96)) is none }
   prove plan.speed_at(last.floor_mod(96)) == speed_in(plan, last)
-  prove plan.speed_at(next.floor_mod(96)) == speed_in(plan, next)
-
-  stops.neighbors_are_found(plan, survey.day, last, quarter, next)
 }
 
 // Nothing is shortened or moved, and no other time is added.
@@ -328,8 +325,6 @@ pub proof fn the_extra_cost_is_true(survey: Survey) {
       and extra == saving.monthly_cents(best, survey.day) - saving.monthly_cents(before, survey.day)
       and extra >= 0
   }
-
-  search_ignores_the_box(survey)
 }
 
 spec fn is_long_enough(survey: Survey, flow: Int, quarters: Int) -> Bool {

@@ -195,14 +195,6 @@ pub proof fn prices_add(day: Day, first: Pins, second: Pins, end: Int) {
   if end > 0 { prices_add(day, first, second, end - 1) }
 }
 
-pub proof fn fewer_pins_cost_less(day: Day, part: Pins, whole: Pins, end: Int) {
-  require 0 <= end <= quarters_a_day
-  require every quarter in 0..quarters_a_day { whole[quarter] or not part[quarter] }
-  claim price_until(day, part, end) <= price_until(day, whole, end)
-
-  if end > 0 { fewer_pins_cost_less(day, part, whole, end - 1) }
-}
-
 // No other timer that keeps the quiet hours, and runs for as long, has a lower total price.
 pub proof fn nothing_is_cheaper(day: Day, ours: Pins, other: Pins) {
   require keeps_quiet(day, ours) and takes_cheapest_first(day, ours)

@@ -2,7 +2,6 @@
 import ./day { Day, Quarter, quarters_a_day, quarters_an_hour }
 import ./plan { Plan }
 import ./pump { Rpm }
-import ./schedule
 import ./setting { Setting }
 import ./timer { quarters_on }
 
@@ -29,8 +28,6 @@ fn lengthened(setting: Setting, plan: Plan, day: Day) -> Setting {
     setting.pins[quarter] or speed_to_add(plan, day, quarter) == setting.duty.speed
   })
 
-  proof timer.fewer_pins(setting.pins, pins)
-  proof schedule.fewer_pins_cost_less(day, setting.pins, pins, quarters_a_day)
   Setting { ..setting, pins }
 }
 
@@ -64,14 +61,4 @@ fn nearest_run(plan: Plan, from: Quarter, direction: Int) -> Neighbor? {
   }
 
   none
-}
-
-// From anywhere in a short stop, the runs that are found are the two at its ends.
-pub proof fn neighbors_are_found(plan: Plan, day: Day, last: Int, quarter: Quarter, next: Int) {
-  require last < quarter < next <= last + 5 and not day.is_quiet_at(quarter)
-  require every at in last + 1..next { plan.speed_at(at.floor_mod(96)) is none }
-  claim if plan.speed_at(last.floor_mod(96)) is some(before)
-      and plan.speed_at(next.floor_mod(96)) is some(after) {
-    speed_to_add(plan, day, quarter) == min(before, after)
-  }
 }
