@@ -60,11 +60,18 @@ it. Most are stated in [promises.stet](site/src/promises.stet), without the sear
   equipment is the time in which both flows meet its minimum.
 - The timer's runs cover just the time that was counted, each at its own speed, in order of starting.
   No two overlap, and none touches a quiet hour.
-- No other speed that was tried, with any timer in quarters of an hour, keeps those rules for less
-  money over a month, weekends included. If the timer can change speed, nor do any two, so long as
-  dirt adds no flow at either. That it never does is only tested.
-- The single speed that two are compared with is the cheapest that keeps the rules alone. Two are
-  suggested only if they cost less than it, before rounding.
+- With "Run through short stops" off, no other speed that was tried, with any timer in quarters of an
+  hour, keeps those rules for less money over a month, weekends included. If the timer can change
+  speed, nor do any two, so long as dirt adds no flow at either. That it never does is only tested.
+- With it on, the suggestion is that same setting, or the single speed below, with every stop of an
+  hour or less filled at the slower of the speeds on either side, unless it's a quiet hour. No other
+  time is added, moved or taken away, and the rules above on water, equipment and hours still hold.
+  What's worked out for each speed alone stays the same.
+- The single speed that two are compared with is the cheapest that keeps the rules alone. If short
+  stops are run through, that's then done to both. Two are suggested only if they cost less than it,
+  before rounding, and it takes their place only if they don't.
+- An extra cost is worked out just when that box changes the suggestion. It's the difference from the
+  bill with the box off, and is never negative.
 - The search always ends in a suggestion, or in a reason why the pump is too weak. It's called too
   weak only if none of those speeds or pairs, with any timer, would keep the rules. The reason is true
   of full speed, and so are the flow, the volume or the hours that go with it. Quiet hours are blamed
@@ -73,7 +80,7 @@ it. Most are stated in [promises.stet](site/src/promises.stet), without the sear
 - A bill is the cost of 30 days, five sevenths of them weekdays, rounded once to the nearest cent.
   The saving is the difference between two bills.
 - Today's setting is faulted if it breaks a rule, and only then. If it keeps them all, the saving is
-  never negative.
+  never negative, except by at most the extra cost of running through short stops.
 - Each flow is in whole liters an hour, and the pump can push it, unless it's zero. The pump can't
   push a liter more, unless that's past the end of the chart. The end is the last point's flow in
   proportion to the speed, rounded down.
@@ -84,7 +91,8 @@ stated in [meaning.stet](site/src/meaning.stet), without the reader's own helper
 - The day's volume is your volume times your turnovers, rounded up to a liter.
 - The minimum flow of every piece of equipment is counted, with any hours rounded up to a quarter, and
   none is made up.
-- Two speeds are allowed just when the box is ticked and the motor isn't "One speed".
+- Two speeds are allowed just when the box is ticked and the motor isn't "One speed". Short stops
+  are run through just when their box is ticked.
 - The quiet hours are those that you marked, and each hour has its price in the tariff that you chose.
   With three periods a weekend is Valle all day. With the other tariffs it costs what a weekday does.
 - The speeds that are tried are your motor's set speeds, or for a variable motor, every 50 rpm in
@@ -105,6 +113,8 @@ These are **only tested**:
   hours than are open.
 - Which of two settings wins an exact tie, apart from one speed over two, and which of several equal
   prices a run takes. The choice of a pair is compared with every way to spend three open hours.
+- That runs which touch at one speed are listed as one, and that running through short stops never
+  makes for more runs.
 - Putting back a row that was removed, and turning clicks and drags into marked hours.
 - All that the page draws, including which figure goes in which sentence. Page tests read back its
   figures, its dial, its charts and its table. The digits of a time of day, and of a volume with one
@@ -136,8 +146,10 @@ These are **only tested**:
 - The speeds, the timer, the quiet hours and today's hours are the same all week.
 - A negative price is refused, whether it's typed or pasted.
 - The timer can have any number of runs. Among equal prices the page prefers to lengthen a run, but
-  it never pays more to have fewer. A change of speed starts a new run, so a second speed lengthens
-  its own runs first.
+  it pays more to have fewer only if "Run through short stops" is ticked. A change of speed starts a
+  new run, so a second speed lengthens its own runs first.
+- Short stops are filled after the setting is chosen, so another speed or other hours might have no
+  short stops for less. Filling one that adds less than a cent may be said to cost €0.00 more.
 - Each piece that needs more hours than are open is named, whichever reason is given for having no
   setting. No filter, pipes or pump is advised then, since none would be enough.
 - Wider pipes are named as a remedy only if every pipe at 90 mm would get a suggestion.
@@ -148,12 +160,13 @@ These are **only tested**:
 
 ## The code
 
-It's all in site/src, with each file's tests beside it.
+It's all in site/src, with each file's tests beside it. The page's tests for "Run through short
+stops" are in `short_stops.tests`.
 
 | Part | Files |
 |-|-|
 | Water | `water`, `pump`, `plumbing`, `duty` |
-| Time and money | `day`, `timer`, `schedule`, `setting`, `plan`, `pairing`, `shortfall`, `advice`, `saving`, `promises` |
+| Time and money | `day`, `timer`, `schedule`, `setting`, `plan`, `pairing`, `stops`, `shortfall`, `advice`, `saving`, `promises` |
 | The form | `form`, `rows`, `field`, `problems`, `reading`, `meaning`, `tariff`, `price_list`, `example` |
 | State | `pool` |
 | Views | `app`, and the rest |
