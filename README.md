@@ -49,44 +49,68 @@ hour. So it isn't checked on a 12-hour clock, or for a bare hour after a date, a
 
 ## The rules that it keeps
 
-These are **proved** for every pool, given the two curves and the power that the page works out for
-it. Most are stated in [promises.stet](site/src/promises.stet), without the search's own helpers.
+These are **proved** for every pool. Most are stated in [promises.stet](site/src/promises.stet),
+without the search's own helpers. They share two limits:
 
-- The suggestion has one of the speeds that were tried, or two if the timer can change speed, and
-  then both move water. With a clean filter and with a dirty one, it moves the day's volume and gives
-  every piece of equipment its minimum flow: for its hours, or else whenever the pump runs.
-- The daily volume that's worked out for the page is what the lower of each speed's two flows moves,
-  rounded down. It's never less than the pool needs. The time that's worked out for each piece of
-  equipment is the time in which both flows meet its minimum.
+- They rest on the pump's curve, the plumbing's curve and the power that the page works out. Those are
+  estimates, and are only tested, so a real pool may get another flow and another bill.
+- Where a rule says that no two speeds would do the job, or do it for less, it takes for granted that
+  dirt never adds flow. That's only tested too.
+
+**The suggestion**
+
+- With a clean filter and with a dirty one, it moves the day's volume and gives every piece of
+  equipment its minimum flow: for its hours, or else whenever the pump runs.
+- It has one of the speeds that were tried. It may have two if the timer can change speed, and then
+  both move water.
 - The timer's runs cover just the time that was counted, each at its own speed, in order of starting.
-  No two overlap, and none touches a quiet hour.
-- With "Run through short stops" off, no other speed that was tried, with any timer in quarters of an
-  hour, keeps those rules for less money over a month, weekends included. If the timer can change
-  speed, nor do any two, so long as dirt adds no flow at either. That it never does is only tested.
-- With it on, the suggestion is that same setting, or the single speed below, with every stop of an
-  hour or less filled at the slower of the speeds on either side, unless it's a quiet hour. No other
-  time is added, moved or taken away, and the rules above on water, equipment and hours still hold.
-  What's worked out for each speed alone stays the same.
-- The single speed that two are compared with is the cheapest that keeps the rules alone. If short
-  stops are run through, that's then done to both. Two are suggested only if they cost less than it,
-  before rounding, and it takes their place only if they don't.
-- An extra cost is worked out just when that box changes the suggestion. It's the difference from the
-  bill with the box off, and is never negative.
-- The search always ends in a suggestion, or in a reason why the pump is too weak. It's called too
-  weak only if none of those speeds or pairs, with any timer, would keep the rules. The reason is true
-  of full speed, and so are the flow, the volume or the hours that go with it. Quiet hours are blamed
-  only if the equipment has its flow, and the number to give up is the fewest that's enough for both
-  the volume and the equipment.
-- A bill is the cost of 30 days, five sevenths of them weekdays, rounded once to the nearest cent.
-  The saving is the difference between two bills.
-- Today's setting is faulted if it breaks a rule, and only then. If it keeps them all, the saving is
-  never negative, except by at most the extra cost of running through short stops.
+  No two overlap, and no part of one is in a quiet hour.
+- With "Run through short stops" off, nothing else keeps those rules for less money over a month. That
+  covers the speeds that were tried, any two of them if the timer can change speed, and any timer in
+  quarters of an hour that's the same all week.
+- Two speeds are suggested only if they cost less, before rounding, than the cheapest single speed
+  that keeps the rules.
+
+**With "Run through short stops" on**
+
+- The setting is chosen as with the box off. Then every stop of an hour or less is filled, at the
+  slower of the speeds on either side, unless it's a quiet hour. No other time is added, moved or
+  taken away.
+- If the setting has two speeds, the cheapest single speed has its stops filled too, and is suggested
+  instead just when it then costs no more.
+- The suggestion still keeps the rules on water, equipment and quiet hours. It isn't always the
+  cheapest setting that has no short stops.
+- There's an extra cost just when the box changes the suggestion. It's the difference from the bill
+  with the box off, and is never negative.
+- What's worked out for each speed alone stays the same.
+
+**A pump that's too weak**
+
+- The search always ends in a suggestion, or in a reason why the pump is too weak.
+- It's called too weak only if no speed that was tried would keep the rules with any timer, and nor
+  would any two if the timer can change speed.
+- The reason is true of full speed, and so are the flow, the volume or the hours that go with it.
+- Quiet hours are blamed only if the equipment has its flow. The number to give up is the fewest
+  that's enough for both the volume and the equipment.
+
+**The figures**
+
 - Each flow is in whole liters an hour, and the pump can push it, unless it's zero. The pump can't
   push a liter more, unless that's past the end of the chart. The end is the last point's flow in
   proportion to the speed, rounded down.
+- The suggestion's daily volume counts the lower of each speed's clean and dirty flows, and is rounded
+  down. It's never less than the pool needs.
+- A piece of equipment is credited with just the time in which both flows meet its minimum.
+- A bill is the cost of 30 days, five sevenths of them weekdays, rounded once to the nearest cent.
+  The saving is the difference between two bills.
+- Today's setting is faulted just when it breaks a rule on water, equipment or quiet hours. If it
+  breaks none, the suggestion costs no more, apart from the extra cost of running through short stops.
 
-These are **proved** of every form that's read, given the number that's read from each box. They're
-stated in [meaning.stet](site/src/meaning.stet), without the reader's own helpers.
+**Your form**
+
+These are **proved** of every form that the page accepts, and are stated in
+[meaning.stet](site/src/meaning.stet), without the reader's own helpers. They start from the number
+that's read from each box, so they don't show that a pasted price went into the right box.
 
 - The day's volume is your volume times your turnovers, rounded up to a liter.
 - The minimum flow of every piece of equipment is counted, with any hours rounded up to a quarter, and
@@ -99,15 +123,17 @@ stated in [meaning.stet](site/src/meaning.stet), without the reader's own helper
   its range, both ends and today's speed. They always include full speed and today's.
 - The saving is measured from today's speed, in the hours that you marked.
 
-These are **only tested**:
+**Only tested**
 
 - The two curves and the motor's power, and reading the chart, the pipes, the filter and the head
   losses that they come from. They're compared with hand-worked cases, a plain model of generated
   pools and, for friction, a second formula. They haven't been compared with a real pool.
 - That the curves cross only once, that dirt never adds flow, and that speed never takes it away.
-- Turning what's typed or pasted into numbers, and which forms are refused. That a box was checked
-  before it's read is also checked on every call.
+- Turning what's typed or pasted into numbers, which hour a pasted price goes to, and which forms and
+  pastes are refused. That no box is used before it's been found valid is checked on every call.
 - Keeping the form in the browser, and handing it to the reader and its survey to the search.
+- That the table and "Try a speed" have every speed, each with its own cheapest hours or the reason
+  why it's ruled out.
 - The kWh, the remedy for a pump that's too weak, the warnings, and what a variable motor would save.
   So are blaming the outlet's height when there's no flow, and naming the equipment that needs more
   hours than are open.
