@@ -1,4 +1,5 @@
 import test_tabs { BrowserTab, css, open_tab, role }
+import ./example { farmhouse }
 import ./helpers { mistakes, open_section, suggestion }
 
 with test_tabs
@@ -127,4 +128,32 @@ test "a dated paste is refused if it's backward, and accepted from midnight on" 
   paste(tab, lines)
   expect tab.value("Price at 00:00").replace(",", ".") == "0.100"
   expect tab.value("Price at 23:00").replace(",", ".") == "0.123"
+}
+
+// Writes a line for each of the example's own hourly prices, with `mark` for the decimals.
+fn own_lines(mark: Str, line: fn(Int, Str) -> Text) -> List<Text> {
+  List.filled_by(24, hour => line(hour, farmhouse().hourly_prices[hour].replace(".", mark)))
+}
+
+fn clock(hour: Int) -> Text { "{hour.zero_pad(2)}:00" }
+
+test "a negative price is refused, however it's written" {
+  tab = open_prices("Hour by hour")
+  for negative in ["-€0.150", "−€0.15", "-    0,150 €", "(0.150)"] {
+    var timed = own_lines(".", (hour, price) => "{clock(hour)} €{price}")
+    timed[13] = "13:00 {negative}"
+    expect refusal_of(tab, timed).size == 1
+
+    var alone = own_lines(".", (_, price) => price)
+    alone[13] = negative
+    expect refusal_of(tab, alone).size == 1
+  }
+}
+
+test "a whole price after a quoted hour isn't read as tenths" {
+  tab = open_prices("Hour by hour")
+  var lines = own_lines(".", (hour, price) => "\"{clock(hour)}\",{price}")
+  lines[20] = `"20:00",1`
+  paste(tab, lines)
+  expect tab.value("Price at 20:00") == "1"
 }
