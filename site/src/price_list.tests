@@ -183,3 +183,74 @@ test "whichever hours have a second price, the first of their lines is refused" 
 
   expect doubled.is_empty() and found == paid.map(cents => in_euros(cents, mark))
 }
+
+type Thousandths = Int where 0 <= it <= 5000
+
+// This is how a spreadsheet writes a price, with no decimals if it's whole.
+fn spelled(price: Thousandths, mark: Str) -> Text {
+  if price % 1000 == 0 {
+    "{price / 1000}"
+  } else {
+    "{price / 1000}{mark}{(price % 1000).zero_pad(3)}"
+  }
+}
+
+fn is_read_as(found: [Text], prices: [Thousandths]) -> Bool {
+  found.map(price => read_number(price)) == prices.map(price => some(F64(price) / 1000.0))
+}
+
+// The digits go between `before` and `after`.
+table Units    | before: Str | after: Str {
+  bare         | ""          | ""
+  euro_first   | "€"         | ""
+  euro_apart   | "€\u{a0}"   | " /kWh"
+  euro_around  | "€"         | "/kWh"
+  euro_last    | ""          | "€"
+  euro_spaced  | ""          | " €"
+  for_a_unit   | ""          | "€/kWh"
+  spaced_units | ""          | " € / kWh"
+}
+
+// Each is what goes before the hour, between it and the price and after that, and the decimal mark.
+const columns = [
+  ("", "\t", "", ","), ("", ";", "", ","), ("", " ", "", "."), ("", ", ", "", ","),
+  ("", ",", "", "."), ("", ",\"", "\"", ","), ("\"", "\",", "", "."), ("\"", "\",\"", "\"", ","),
+]
+
+test "a price is read as it's written, whatever its units and separators" (
+  prices: [Thousandths; 24],
+  units: Units,
+) {
+  (start, gap, end, mark) = each(columns)
+  written = prices.map(price => "{units.before}{spelled(price, mark)}{units.after}")
+  text = each(
+    written.join("\n"),
+    written.join(";"),
+    List.filled_by(24, hour => "{start}{hour}:00{gap}{written[hour]}{end}").join("\n"),
+  )
+
+  expect is_read_as(read_prices(text), prices)
+}
+
+// A negative price has its dash in place of ~, and its digits in place of #.
+const negatives = [
+  "~#", "~€#", "€~#", "~ #", "~    # €", "~ € #", "€ ~\t#", "~\u{a0}€#/kWh", "~\u{202f} #",
+  "~\u{200e} #", "~EUR #", "~ EUR #", "#~", "# €~", "(#)", "( # )", "(€ # )", "€ (#)",
+]
+
+const dashes = ["-", "−", "‐", "‑", "‒", "–", "—", "―", "﹣", "－"]
+
+test "a negative price is refused, whatever its dash and whatever parts that from its digits" (
+  at: day.Hour,
+  price: Thousandths,
+) {
+  (negative, mark) = (each(negatives), each(".", ","))
+  for dash in dashes {
+    var alone = prices_with(mark)
+    alone[at] = negative.replace("~", dash).replace("#", spelled(max(price, 1), mark))
+    timed = List.filled_by(24, hour => "{hour}:00\t{alone[hour]}")
+    for text in [alone.join("\n"), alone.join(";"), timed.join("\n")] {
+      expect read_prices(text) fails _
+    }
+  }
+}
