@@ -2,6 +2,7 @@
 import ./day { hours_a_day }
 import ./field { Field, read_number }
 import ./form { HourlyEntries }
+import ./price_words { price_at, words_in }
 
 pub type Refusal =
   | wrong_count(Int)
@@ -75,7 +76,7 @@ fn read_line(text: Str) -> Line {
   Line {
     text: text.trim(),
     hour: hour_of(text, words),
-    numbers: words.filter(word => read_number(word) is not none),
+    numbers: List.filled_by(words.size, at => price_at(words, at)).filter_map(price => price),
   }
 }
 
@@ -119,21 +120,4 @@ fn first_time(line: Str) -> (Str, Int)? {
 fn hour_in(word: Str) -> Int? {
   end = word.bytes.find_where(byte => not byte.is_digit()) else return word.to_int()
   if word[end] is '.' | ',' { none } else { word[..end].to_int() }
-}
-
-// A comma is a decimal mark, unless it ends a word or the word's decimals have points.
-fn words_in(line: Str) -> List<Text> {
-  var spaced = line.replace("−", "-")
-  for mark in [";", "€", "\"", "\u{a0}", ", "] { spaced = spaced.replace(mark, " ") }
-
-  var found = List<Text>()
-  for word in spaced.words() {
-    if word.has('.') {
-      for part in word.split(',') { found.push(part) }
-    } else {
-      found.push(word)
-    }
-  }
-
-  found.filter(word => not word.is_empty())
 }

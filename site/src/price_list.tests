@@ -35,8 +35,10 @@ fn numbered(mark: Str, price: Str) -> List<Text> {
 
 test "an hour whose price is missing isn't given its own number as a price" {
   var lines = numbered("\t", "0,12")
-  lines[0] = each("0\t", "0\tn/d", "0\t–0,01")
+  lines[0] = each("0\t", "0\tn/d")
   expect read_prices(lines.join("\n")) fails :odd_line(_)
+  lines[0] = "0\t–0,01"
+  expect read_prices(lines.join("\n")) fails :out_of_range("-0,01")
 }
 
 test "a free hour in a CSV file isn't read as 3,0 euros" {

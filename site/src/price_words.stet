@@ -1,0 +1,55 @@
+// Splits a pasted line into words, and reads a price among them with its sign.
+import unicode
+import ./field { read_number }
+
+// The words are in lower case, with "-" for every dash, and without a price's units.
+pub fn words_in(line: Str) -> List<Text> {
+  var text = ""
+  for letter in without_quotes(line).lower_ascii().chars {
+    match letter {
+      '‐'..='―' | '−' | '﹘' | '﹣' | '－' => text.push('-')
+      ';' => text.push(' ')
+      _ if letter.is_space() or unicode.is_default_ignorable(letter) => text.push(' ')
+      else => text.push_char(letter)
+    }
+  }
+
+  // "€,5" may be 0,5 or a separator and a 5. With its comma doubled, it's read as neither.
+  bare = text.replace("/ kwh", "€").replace("/kwh", "€").replace("€,", " ,,").replace("€", " ")
+  bare.words().list().flat_map(split_at_commas).filter(word => not word.is_empty())
+}
+
+// A comma that follows a closing quote is a separator, so it goes too.
+fn without_quotes(line: Str) -> Text {
+  var text = ""
+  for index, part in line.split('"').list() {
+    text.add(if index > 0 and index % 2 == 0 { part.trim_prefix(",") } else { part })
+    text.push(' ')
+  }
+
+  text
+}
+
+// A comma is a decimal mark in 0,128 and in 3,0, but a separator in 7,0.128 and in 15:00,0. So is
+// one that ends a word.
+fn split_at_commas(word: Str) -> List<Text> {
+  parts = word.split(',').list()
+  for at in 1..parts.size {
+    is_in_number = are_digits(parts[at - 1].trim_start_chars(ascii_set("+-(")))
+      and parts[at].get(0) is some('0'..='9')
+    if is_in_number and not word.has('.') { return [word.trim_end_chars(ascii_set(","))] }
+  }
+
+  parts.map(part => Text(part))
+}
+
+pub fn are_digits(text: Str) -> Bool { text.bytes.all(byte => byte.is_digit()) }
+
+// Returns the word at `at` with any dash before it as its sign, or none if it isn't a number. Some
+// accounts put a negative number in brackets, or its dash last, and those give none too.
+pub fn price_at(words: [Text], at: Size) -> Text? {
+  before = (words[..at].last_where(word => word != "eur") else "").trim_suffix("eur")
+  if before.ends_with("(") or words[at + 1..] is ["-"] { return none }
+  price = if before.ends_with("-") { "-{words[at]}" } else { words[at] }
+  if read_number(price) is not none { price } else { none }
+}
