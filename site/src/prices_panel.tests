@@ -1,6 +1,6 @@
 import test_tabs { BrowserTab, css, open_tab, role }
 import ./example { farmhouse }
-import ./helpers { mistakes, open_section, suggestion }
+import ./helpers { bills, mistakes, open_section, suggestion }
 
 with test_tabs
 
@@ -156,4 +156,120 @@ test "a whole price after a quoted hour isn't read as tenths" {
   lines[20] = `"20:00",1`
   paste(tab, lines)
   expect tab.value("Price at 20:00") == "1"
+}
+
+// Returns the line that the refusal quotes, if there is one.
+fn quoted_from(tab: BrowserTab, lines: [Text]) -> Text? {
+  (quote, _) = (try (try refusal_of(tab, lines).first()).strip_prefix("“")).cut_text("”")
+  quote
+}
+
+// Returns the speed, the runs, today's bill and the suggestion's, once the paste has been accepted.
+fn answer_to(tab: BrowserTab, lines: [Text]) -> List<Text> {
+  paste(tab, List.filled(24, "1"))
+  paste(tab, lines)
+  expect tab.count(css("dialog")) == 0
+  suggestion(tab) + bills(tab)[1..]
+}
+
+const own_runs: List<Text> = ["1,250 rpm", "07:00–08:00", "09:00–10:15", "11:00–18:00"]
+const own_answer = own_runs + ["€23.17", "€3.79"]
+
+// Writes a line for each hour of a weekday with three periods, from its period's number, name and
+// price.
+fn weekday(line: fn(Int, Int, Str, Str) -> Text) -> List<Text> {
+  List.filled_by(24, hour => match hour {
+    0..=7 => line(hour, 3, "Valle", "0.09")
+    10..=13 | 18..=21 => line(hour, 1, "Punta", "0.22")
+    else => line(hour, 2, "Llano", "0.14")
+  })
+}
+
+test "a period's number isn't taken for the price, and nor is a date" {
+  tab = open_prices("Hour by hour")
+  numbered = weekday((hour, period, _, price) => "{clock(hour)} Period {period} €{price}/kWh")
+  expect quoted_from(tab, numbered) == "00:00 Period 3 €0.09/kWh"
+  expect quoted_from(tab, List.filled_by(24, hour => "3 de enero {clock(hour)}"))
+    == "3 de enero 00:00"
+
+  answer: List<Text> = ["1,250 rpm", "07:00–12:15", "14:00–18:00", "€41.00", "€5.51"]
+  expect answer_to(tab, weekday((hour, _, _, price) => "{clock(hour)} €{price}/kWh")) == answer
+  expect answer_to(
+    tab,
+    weekday((hour, _, name, price) => "3 Jan {clock(hour)} {name} €{price}/kWh"),
+  ) == answer
+}
+
+test "however the hours are written, they're accepted only in order" {
+  lines = each(
+    own_lines(",", (hour, price) => "{hour.zero_pad(2)}.00h {price}"),
+    own_lines(",", (hour, price) => "{hour.zero_pad(2)}.00-{(hour + 1).zero_pad(2)}.00 {price}"),
+    own_lines(".", (hour, price) => "H{(hour + 1).zero_pad(2)} {price}"),
+    own_lines(",", (hour, price) => "{hour};{hour + 1};{price}"),
+    own_lines(",", (hour, price) => "De {hour}h a {hour + 1}h {price}"),
+    own_lines(",", (hour, price) => "08/01/2027 {hour} {price}"),
+    own_lines(".", (hour, price) => "2027-01-08T{clock(hour)}:00;{price}"),
+    own_lines(".", (hour, price) => "{clock(hour)} €{price}"),
+  )
+
+  tab = open_prices("Hour by hour")
+  expect quoted_from(tab, lines.reversed()) == lines[23]
+  var swapped = copy lines
+  swapped.swap(14, 20)
+  expect quoted_from(tab, swapped) == lines[20]
+  expect answer_to(tab, lines) == own_answer
+}
+
+test "hours that aren't a day's, one to a line from midnight on, are refused" {
+  tab = open_prices("Hour by hour")
+  spans = own_lines(".", (hour, price) => "{clock(hour)}-{clock(hour + 1)} {price}")
+  expect quoted_from(tab, spans[1..] + ["24:00-01:00 0.128"]) == "01:00-02:00 0.121"
+
+  timed = own_lines(",", (hour, price) => "{clock(hour)} {price}")
+  ranked = timed.sorted_by(line => line[6..])
+  expect quoted_from(tab, List.filled_by(24, at => "{at + 1}. {ranked[at]}")) == "1. 15:00 0,058"
+
+  prices = own_lines(",", (_, price) => price)
+  quarters =
+    List.filled_by(24, at => "{(at / 4).zero_pad(2)}:{(at % 4 * 15).zero_pad(2)} {prices[at / 4]}")
+  expect quoted_from(tab, quarters) == "00:15 0,128"
+
+  twelves = own_lines(
+    ".",
+    (hour, price) => "{(hour + 11) % 12 + 1}:00 {if hour < 12 { "AM" } else { "PM" }} {price}",
+  )
+  expect quoted_from(tab, twelves) == "12:00 AM 0.128"
+  expect quoted_from(tab, own_lines(",", (hour, price) => "{clock(hour)}\n{price}")) == "00:00"
+  expect quoted_from(tab, [timed.join(" ")]) == timed.join(" ")
+}
+
+test "the day's average doesn't fill a gap" {
+  tab = open_prices("Hour by hour")
+  timed = own_lines(",", (hour, price) => "{clock(hour)} {price}")
+  expect quoted_from(tab, timed[..5] + ["05:00"] + timed[6..] + ["Media 0,145"]) == "05:00"
+  expect quoted_from(tab, timed[..2] + timed[3..] + ["Media 0,145"]) == "03:00 0,115"
+  expect quoted_from(tab, own_lines(",", (_, price) => price)[..23] + ["Media 0,145"])
+    == "Media 0,145"
+
+  var spans = own_lines(",", (hour, price) => "{hour};{hour + 1};{price}")
+  spans[2] = "2;3;"
+  expect quoted_from(tab, spans) == "2;3;"
+}
+
+test "a free hour in CSV is free, and an average after it is refused" {
+  tab = open_prices("Hour by hour")
+  var lines = own_lines(".", (hour, price) => "{clock(hour)},{price}")
+  lines[15] = "15:00,0"
+  expect quoted_from(tab, lines + ["Average,0.140"]) == "Average,0.140"
+  expect answer_to(tab, lines) == own_runs + ["€21.52", "€3.57"]
+  expect tab.value("Price at 15:00") == "0"
+}
+
+test "prices alone may be in a row, in several, or under a heading" {
+  tab = open_prices("Hour by hour")
+  prices = own_lines(each(",", "."), (_, price) => price)
+  expect answer_to(tab, [prices.join(" ")]) == own_answer
+  expect answer_to(tab, prices.chunks(6).map(row => row.join("\t"))) == own_answer
+  expect answer_to(tab, ["Precio €/kWh"] + prices) == own_answer
+  expect refusal_of(tab, prices[..23]) is [refusal] and refusal.starts_with("That has 23 ")
 }
