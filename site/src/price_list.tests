@@ -109,54 +109,99 @@ table Stamp | before: Str            | after: Str         | digits: Size {
   english   | "Jan 8 "               | ":00"              | 2
 }
 
-type Labels = from_zero | from_one | clock | span | spoken | dated(Stamp)
-
-type Flaw =
-  | sound
-  | blank(day.Hour)
-  | swapped(day.Hour, day.Hour)
-  | starts_at(day.Hour)
-  | two_columns
+type Labels =
+  | from_zero
+  | from_one
+  | numbered
+  | lettered
+  | clock
+  | pointed
+  | span
+  | clock_span
+  | pointed_span
+  | two_numbers
+  | spoken
+  | dated_number
+  | dated(Stamp)
 
 fn label(labels: Labels, hour: Int) -> Text {
+  (start, end) = (hour.zero_pad(2), (hour + 1).zero_pad(2))
   match labels {
     :from_zero => "{hour}"
     :from_one => "{hour + 1}"
-    :clock => "{hour.zero_pad(2)}:00"
+    :numbered => "{hour + 1}."
+    :lettered => "H{end}"
+    :clock => "{start}:00"
+    :pointed => "{start}.00h"
     :span => "{hour}-{hour + 1}"
+    :clock_span => "{start}:00 – {((hour + 1) % 24).zero_pad(2)}:00"
+    :pointed_span => "{start}.00-{end}.00"
+    :two_numbers => "{hour};{hour + 1}"
     :spoken => "De {hour}h a {hour + 1}h"
+    :dated_number => "3 Jan {hour}"
     :dated(stamp) => "{stamp.before}{hour.zero_pad(stamp.digits)}{stamp.after}"
   }
 }
+
+// Where a flaw has no hour, every line has it.
+type Flaw =
+  | blank(day.Hour?)
+  | figure_before(day.Hour?)
+  | figure_after(day.Hour?)
+  | left_out(day.Hour)
+  | copied(day.Hour, day.Hour)
+  | swapped(day.Hour, day.Hour)
+  | starts_at(day.Hour)
+  | backward
+  | two_columns
+  | one_row
+  | split_lines
 
 // Each is what goes between two columns, and the decimal mark that's used with it.
 const styles = [("\t", ","), (";", ","), (" ", "."), (",", "."), (",\"", ",")]
 
 fn in_euros(cents: u8, mark: Str) -> Text { "{cents / 100}{mark}{(cents % 100).zero_pad(2)}" }
 
-test "a table gives each hour the price that's written beside it, or is refused" (
+test "a table gives each hour the price that's written beside it, and any flaw has it refused" (
   cents: [u8; 24],
   labels: Labels,
-  flaw: Flaw,
+  flaw: Flaw?,
+  has_words: Bool,
+  has_average: Bool,
 ) {
   (gap, mark) = each(styles)
   written: List<Text> = cents.map(cent => in_euros(cent, mark))
-  in_order = List.filled_by(24, hour => "{label(labels, hour)}{gap}{written[hour]}")
+  heads = List.filled_by(24, hour => label(labels, hour) + if has_words { " Valle" } else { "" })
+  in_order = List.filled_by(24, hour => "{heads[hour]}{gap}{written[hour]}")
   var lines = copy in_order
   match flaw {
-    :sound => {}
-    :blank(hour) => lines[hour] = "{label(labels, hour)}{gap}"
-    :swapped(first, second) => lines.swap(first, second)
-    :starts_at(hour) => lines = in_order[hour..] + in_order[..hour]
-    :two_columns => lines = List.filled_by(12, hour => "{in_order[hour]}{gap}{in_order[hour + 12]}")
+    none => {}
+    some(:blank(at)) => for hour in hours_of(at) { lines[hour] = "{heads[hour]}{gap}" }
+    some(:figure_before(at)) => for hour in hours_of(at) {
+      lines[hour] = "{heads[hour]} Period 3{gap}{written[hour]}"
+    }
+    some(:figure_after(at)) => for hour in hours_of(at) { lines[hour].add(" Period 3") }
+    some(:left_out(hour)) => _ = lines.remove(hour)
+    some(:copied(from, to)) => lines[to] = in_order[from]
+    some(:swapped(first, second)) => lines.swap(first, second)
+    some(:starts_at(hour)) => lines = in_order[hour..] + in_order[..hour]
+    some(:backward) => lines.reverse()
+    some(:two_columns) =>
+      lines = List.filled_by(12, hour => "{in_order[hour]}{gap}{in_order[hour + 12]}")
+    some(:one_row) => lines = [in_order.join(gap)]
+    some(:split_lines) => lines = List.filled_by(24, hour => "{heads[hour]}\n{written[hour]}")
   }
 
-  found = read_prices(lines.join("\n")) catch _ {
-    expect lines != in_order
-    return
+  if has_average { lines.push("Media{gap}{written[0]}") }
+  if lines == in_order {
+    expect read_prices(lines.join("\n")) == written
+  } else {
+    expect read_prices(lines.join("\n")) fails _
   }
+}
 
-  expect found == written
+fn hours_of(hour: day.Hour?) -> List<Int> {
+  if hour is some(only) { [only] } else { List.filled_by(24, every_hour => every_hour) }
 }
 
 test "whichever hours have a second price, the first of their lines is refused" (
