@@ -43,6 +43,8 @@ fn split_at_commas(word: Str) -> List<Text> {
   parts.map(part => Text(part))
 }
 
+pub fn has_digit(text: Str) -> Bool { text.bytes.any(byte => byte.is_digit()) }
+
 pub fn are_digits(text: Str) -> Bool { text.bytes.all(byte => byte.is_digit()) }
 
 // Returns the word at `at` with any dash before it as its sign, or none if it isn't a number. Some

@@ -15,7 +15,7 @@ test words_in {
 
 fn last_price(line: Str) -> Text? {
   words = words_in(line)
-  price_at(words, try words.find_last_where(word => word.bytes.any(byte => byte.is_digit())))
+  price_at(words, try words.find_last_where(has_digit))
 }
 
 test last_price {
