@@ -39,13 +39,32 @@ rule. The page then puts the extra cost down to the short stops, and doesn't fau
 
 A point, a pipe or a piece of equipment that you remove can be put back for ten seconds, with Undo.
 
-Pasted prices are refused if a line lacks its price, or if the hours that begin the lines aren't in
-order from midnight. So are 24 lines in which a number before a line's last has decimals, since that
-may be a second price. A paste that's refused changes none of your prices.
+### Pasting a day's prices
 
-Where a line begins with a date, such as 08/01/2027, 2027-01-08 or 8 de enero, its hour is the first
-time after it that's written like 23:00. The order is only checked if every line has a different
-hour. So it isn't checked on a 12-hour clock, or for a bare hour after a date, as in "08/01/2027 23".
+Blank lines, and lines with no digit, are passed over. What's left has to be one of two layouts:
+
+- **24 prices alone,** in a row, a column or several rows, with no words but their units. They're taken
+  from midnight on, and **their order can't be checked.**
+- **24 lines that are written alike,** each with its hour and then one price, and no other figures. A
+  date may come first. Words with no digits, such as "Valle", are passed over.
+
+Anything else is refused, and changes none of your prices. The refusal quotes the first line that
+doesn't fit, or gives the count if only that is wrong. A plain column of 24 prices will always do.
+
+- **An hour** is written like `7`, `7.`, `7h`, `H07`, `07:00` or `07.00h`, or as the time in
+  `2027-01-08T07:00:00.000+01:00`, whose zone is ignored. `07.00` alone is refused, since it may be a
+  price. The hours go in order, from 0 to 23 or from 1 to 24.
+- **A span** to the next hour may stand for it, like `07:00-08:00`, `07.00-08.00`, `7;8` or
+  `De 7h a 8h`. Spans start from 0, and the last ends at 24 or 0.
+- **A date** is written like `08/01/2027`, `08/01`, `2027-01-08`, `20270108`, `8 de enero de 2027` or
+  `Jan 8`. A number beside a month's name is its day, and never the hour.
+- **A price** is from 0 to 5. It may have € on either side, and /kWh after it. A dash before it is a
+  minus sign, whatever spaces, separators, € or EUR come between, so it's refused. So is a price in
+  brackets, or one with a dash last.
+- **Separators** are spaces, tabs, semicolons, quotes and commas. A comma between two numbers is a
+  decimal mark unless a point is in the same word, so `15:00,0` is a free hour but `15,0` is refused.
+- **Lines are alike** if their hours take one form, and so do any dates. Their words, separators,
+  units and decimal marks may differ.
 
 ## The rules that it keeps
 
@@ -130,7 +149,8 @@ that's read from each box, so they don't show that a pasted price went into the 
   pools and, for friction, a second formula. They haven't been compared with a real pool.
 - That the curves cross only once, that dirt never adds flow, and that speed never takes it away.
 - Turning what's typed or pasted into numbers, which hour a pasted price goes to, and which forms and
-  pastes are refused. That no box is used before it's been found valid is checked on every call.
+  pastes are refused. Generated tables have to be read exactly if they're sound, and refused if they
+  have a flaw or a negative price. That no box is used before it's been found valid is checked on every call.
 - Keeping the form in the browser, and handing it to the reader and its survey to the search.
 - That the table and "Try a speed" have every speed, each with its own cheapest hours or the reason
   why it's ruled out.
@@ -193,7 +213,8 @@ stops" are in `short_stops.tests`.
 |-|-|
 | Water | `water`, `pump`, `plumbing`, `duty` |
 | Time and money | `day`, `timer`, `schedule`, `setting`, `plan`, `pairing`, `stops`, `shortfall`, `advice`, `saving`, `promises` |
-| The form | `form`, `rows`, `field`, `problems`, `reading`, `meaning`, `tariff`, `price_list`, `example` |
+| The form | `form`, `rows`, `field`, `problems`, `reading`, `meaning`, `tariff`, `example` |
+| A paste | `price_words`, `hour_line`, `price_list` |
 | State | `pool` |
 | Views | `app`, and the rest |
 

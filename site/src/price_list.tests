@@ -9,24 +9,36 @@ test "prices may be in a row or a column" {
 test "headings, hours and units are passed over" {
   var text = "Hora\tPrecio\n\n"
   for hour, price in prices_with(",") {
-    text.add("{hour}\t{hour}:00 - {hour + 1}:00\t{price}€/kWh\n")
+    text.add("{hour}:00 - {hour + 1}:00\t{price}€/kWh\n")
   }
 
   expect read_prices(text) == prices_with(",")
 }
 
+test "a row's number beside its hour is one figure too many" {
+  lines = List.filled_by(24, hour => "{hour}\t{hour}:00 - {hour + 1}:00\t0,1€/kWh")
+  expect read_prices(lines.join("\n")) fails :unreadable("0\t0:00 - 1:00\t0,1€/kWh")
+}
+
 test "a list that's too short or too long is refused" {
   expect read_prices("") fails :wrong_count(0)
   expect read_prices("0.1\n".repeat(25)) fails :wrong_count(25)
+  expect read_prices("0 0,1\n".repeat(11)) fails :wrong_count(22)
+
+  count = each(7, 12, 23, 25)
+  gap = each(" ", ":00 ")
+  lines = List.filled_by(count, hour => "{hour}{gap}0,1")
+  expect read_prices(lines.join("\n")) fails :wrong_count(found) and found == count
 }
 
 test "a price for a megawatt hour is refused, and so is a negative one" {
-  expect read_prices("0.1 ".repeat(23) + "132.5") fails :out_of_range("132.5")
-  expect read_prices("0.1 ".repeat(23) + "−0.01") fails :out_of_range("-0.01")
+  expect read_prices("0.1 ".repeat(23) + "132.5") fails :out_of_range(_, "132.5")
+  expect read_prices("0.1 ".repeat(23) + "−0.01") fails :out_of_range(_, "-0.01")
 }
 
 test "a date with points in it doesn't split a price at its comma" {
-  expect read_prices("08.01.2027 0,004\n".repeat(24)).all(price => price == "0,004")
+  lines = List.filled_by(24, hour => "08.01.2027 {hour} 0,004")
+  expect read_prices(lines.join("\n")).all(price => price == "0,004")
 }
 
 fn numbered(mark: Str, price: Str) -> List<Text> {
@@ -36,20 +48,20 @@ fn numbered(mark: Str, price: Str) -> List<Text> {
 test "an hour whose price is missing isn't given its own number as a price" {
   var lines = numbered("\t", "0,12")
   lines[0] = each("0\t", "0\tn/d")
-  expect read_prices(lines.join("\n")) fails :odd_line(_)
+  expect read_prices(lines.join("\n")) fails :unreadable(line) and line == lines[0].trim()
   lines[0] = "0\t–0,01"
-  expect read_prices(lines.join("\n")) fails :out_of_range("-0,01")
+  expect read_prices(lines.join("\n")) fails :out_of_range("0\t–0,01", "-0,01")
 }
 
 test "a free hour in a CSV file isn't read as 3,0 euros" {
   var lines = numbered(",", "0.12")
   lines[3] = "3,0"
-  expect read_prices(lines.join("\n")) fails :odd_line("3,0")
+  expect read_prices(lines.join("\n")) fails :unreadable("3,0")
 }
 
 test "a table in two columns isn't read across, as if noon came after midnight" {
   lines = List.filled_by(12, hour => "{hour}:00\t0,2\t{hour + 12}:00\t0,1")
-  expect read_prices(lines.join("\n")) fails :out_of_order("1:00\t0,2\t13:00\t0,1")
+  expect read_prices(lines.join("\n")) fails :unreadable("0:00\t0,2\t12:00\t0,1")
 }
 
 test "a list with the cheapest hour first isn't read as if it began at midnight" {
@@ -57,7 +69,7 @@ test "a list with the cheapest hour first isn't read as if it began at midnight"
   expect read_prices(lines.join("\n")) fails :out_of_order("14:00 0,05")
 }
 
-test "dates, a 12-hour clock and several prices to a line aren't taken for disorder" {
+test "a date with no hour, a 12-hour clock and several prices to an hour are refused" {
   text = each(
     "08/01/2027 0,1\n".repeat(24),
     List.filled_by(24, hour => "{(hour + 11) % 12 + 1}:00 0,1").join("\n"),
@@ -65,29 +77,45 @@ test "dates, a 12-hour clock and several prices to a line aren't taken for disor
     "08/01/2027" + " 0,1".repeat(24),
   )
 
-  expect read_prices(text).all(price => price == "0,1")
+  expect read_prices(text) fails :unreadable(line) | :out_of_order(line) and line == text.lines()[0]
 }
 
-test "after a date, a 12-hour clock and a bare hour aren't checked" {
-  lines = each(
-    List.filled_by(24, hour => "08/01/2027 {(hour + 11) % 12 + 1}:00 0,{100 + hour}"),
-    List.filled_by(24, hour => "08/01/2027 {hour} 0,{100 + hour}"),
-  )
+test "after a date, a 12-hour clock is refused, and a bare hour has to be in order" {
+  twelves = List.filled_by(24, hour => "08/01/2027 {(hour + 11) % 12 + 1}:00 0,{100 + hour}")
+  expect read_prices(twelves.join("\n")) fails :out_of_order("08/01/2027 12:00 0,100")
 
+  lines = List.filled_by(24, hour => "08/01/2027 {hour} 0,{100 + hour}")
   expect read_prices(lines.join("\n")) == prices_with(",")
-  expect read_prices(lines.reversed().join("\n")) == prices_with(",").reversed()
+  expect read_prices(lines.reversed().join("\n")) fails :out_of_order("08/01/2027 23 0,123")
+}
+
+test "rows of prices alone may begin with whole numbers, as if they were hours" {
+  expect read_prices(List.filled_by(4, row => "{row}" + " 0,1".repeat(5)).join("\n"))[6] == "1"
+  expect read_prices("0 0,1\n".repeat(12))[22..] == ["0", "0,1"]
+}
+
+test "hours that could pass for prices are refused at their first line" {
+  expect read_prices(numbered(".00 ", "0,1").join("\n")) fails :unreadable("0.00 0,1")
+}
+
+test "the prices of 24 days aren't taken for those of 24 hours" {
+  (before, after) = each(("", " de enero"), ("Jan ", ""), ("", "/01"))
+  lines = List.filled_by(24, at => "{before}{at + 1}{after} 0,1")
+  expect read_prices(lines.join("\n")) fails :unreadable(line) and line == lines[0]
 }
 
 test "dated hours may run to 24:00, but not to the next day's 00:00" {
   lines = List.filled_by(23, at => "08/01/2027 {at + 1}:00 0,1\n").join("")
   expect read_prices(lines + "08/01/2027 24:00 0,1") succeeds
-  expect read_prices(lines + "09/01/2027 0:00 0,1") fails :out_of_order("08/01/2027 1:00 0,1")
+  expect read_prices(lines + "09/01/2027 0:00 0,1") fails :out_of_order("09/01/2027 0:00 0,1")
 }
 
-test "a date on the first line alone isn't taken for an hour" {
+test "a date on the first line alone has that line refused" {
   var lines = numbered(":00 ", "0,1")
-  lines[0] = each("2027-01-08 0:00 0,1", "2027-01-08 0,1")
-  expect read_prices(lines.join("\n")) succeeds
+  lines[0] = "2027-01-08 0:00 0,1"
+  expect read_prices(lines.join("\n")) fails :unlike_the_rest("2027-01-08 0:00 0,1")
+  lines[0] = "2027-01-08 0,1"
+  expect read_prices(lines.join("\n")) fails :unreadable("2027-01-08 0,1")
 }
 
 test "the point after an hour in a numbered list doesn't make it a price" {
@@ -204,7 +232,7 @@ fn hours_of(hour: day.Hour?) -> List<Int> {
   if hour is some(only) { [only] } else { List.filled_by(24, every_hour => every_hour) }
 }
 
-test "whichever hours have a second price, the first of their lines is refused" (
+test "whichever hours have a second price, they're refused by their first line or their count" (
   paid: [u8; 24],
   earned: [u8?; 24],
   usually_earned: u8?,
@@ -224,7 +252,12 @@ test "whichever hours have a second price, the first of their lines is refused" 
   }
 
   found = read_prices(lines.join("\n")) catch refusal {
-    expect refusal is :several_prices(line) and doubled.first() == line
+    if labels is none {
+      expect refusal == :wrong_count(24 + doubled.size)
+    } else {
+      expect refusal is :unreadable(line) and doubled.first() == line
+    }
+
     return
   }
 

@@ -4,7 +4,7 @@ import widgets/dialog
 import ./day { hours_a_day }
 import ./inputs { Entry, Group, NumberBox }
 import ./pool
-import ./price_list { read_prices }
+import ./price_list { Refusal, read_prices }
 import ./tariff { Period, Tariff }
 
 pub view PricesPanel() {
@@ -54,18 +54,7 @@ view PasteDialog(on.close) {
 
   fn use_prices() {
     prices = read_prices(@text) catch refusal {
-      @problem = match refusal {
-        :wrong_count(count) =>
-          "That has {count.with_noun("number", "numbers")}, and a day needs 24 prices."
-        :out_of_range(price) => "{price} isn't a price from 0 to 5 euros for a kWh."
-        :several_prices(line) =>
-          "“{line}” seems to have more than one price. Give one price for each hour."
-        :odd_line(line) =>
-          "“{line}” doesn't have as many numbers as the other lines. Check its price."
-        :out_of_order(line) =>
-          "“{line}” is out of order. Give the hours in one column, from midnight on."
-      }
-
+      @problem = "{reason_for(refusal)} A plain column of 24 prices will do."
       return
     }
 
@@ -78,7 +67,11 @@ view PasteDialog(on.close) {
       <label>
         "24 prices, from midnight on"
         <textarea class="pasted" autofocus value={edit @text} on.input={@problem = none}></textarea>
-        <small>"A row or a column will do, and each line may begin with its hour."</small>
+        <small>
+          "Give 24 prices alone, in a row, a column or several rows. Or give 24 lines that are "
+          "written alike, each with its hour and then one price, such as “07:00 0,149”. A date may "
+          "come first, but no other figures."
+        </small>
       </label>
       if @problem is some(message) { <p class="alert danger" role="alert">{message}</p> }
       <footer>
@@ -87,4 +80,16 @@ view PasteDialog(on.close) {
       </footer>
     </form>
   </dialog.Dialog>
+}
+
+fn reason_for(refusal: Refusal) -> Text {
+  match refusal {
+    :wrong_count(count) => "That has {count.with_noun("price", "prices")}, and a day needs 24."
+    :unreadable(line) =>
+      "“{line}” doesn't fit. Give prices alone, or an hour and one price on every line."
+    :unlike_the_rest(line) => "“{line}” isn't written like the other lines."
+    :out_of_order(line) => "“{line}” is out of order. Give each hour in turn, from midnight on."
+    :out_of_range(line, price) =>
+      "“{line}” has {price}, and a price is from 0 to 5 euros for a kWh."
+  }
 }

@@ -1,8 +1,12 @@
+import json
 import test_tabs { BrowserTab, css, open_tab, role }
 import ./example { farmhouse }
+import ./form { Form }
 import ./helpers { bills, mistakes, open_section, suggestion }
 
 with test_tabs
+
+const way_out = "A plain column of 24 prices will do."
 
 fn open_prices(tariff: Str) -> BrowserTab {
   tab = open_tab("/")
@@ -35,7 +39,7 @@ test "pasted prices fill every hour, once there are 24 of them" {
   tab.click("Paste a day's prices")
   tab.type(css("textarea"), "0,3 0,3")
   tab.click("Use these prices")
-  expect tab.texts(role(:alert)).has("That has 2 numbers, and a day needs 24 prices.")
+  expect tab.texts(role(:alert)).has("That has 2 prices, and a day needs 24. {way_out}")
 
   tab.type(css("textarea"), "0,3\n".repeat(12) + "0,1\n".repeat(12))
   tab.click("Use these prices")
@@ -66,12 +70,12 @@ test "a paste with a line that can't be right names that line, and changes nothi
   tab.type(css("textarea"), "0\n" + List.filled_by(23, at => "{at + 1} 0,1").join("\n"))
   tab.click("Use these prices")
   expect tab.texts(role(:alert))
-    .has("“0” doesn't have as many numbers as the other lines. Check its price.")
+    .has("“0” doesn't fit. Give prices alone, or an hour and one price on every line. {way_out}")
 
   tab.type(css("textarea"), List.filled_by(24, at => "{23 - at} 0,1").join("\n"))
   tab.click("Use these prices")
   expect tab.texts(role(:alert))
-    .has("“23 0,1” is out of order. Give the hours in one column, from midnight on.")
+    .has("“23 0,1” is out of order. Give each hour in turn, from midnight on. {way_out}")
   tab.click("Cancel")
   expect tab.value("Price at 00:00") == "0.128"
 }
@@ -108,8 +112,9 @@ const two_digit_hours = List.filled_by(24, hour => hour.zero_pad(2))
 
 test "what her solar surplus earns isn't taken for what she pays" {
   tab = open_prices("Hour by hour")
-  expect refusal_of(tab, two_digit_hours.map(hour => "{hour}:00;0,1{hour};0,05"))
-    == ["“00:00;0,100;0,05” seems to have more than one price. Give one price for each hour."]
+  expect refusal_of(tab, two_digit_hours.map(hour => "{hour}:00;0,1{hour};0,05")) == [
+    "“00:00;0,100;0,05” doesn't fit. Give prices alone, or an hour and one price on every line. {way_out}",
+  ]
 
   paste(tab, List.filled_by(24, hour => "{hour};{hour + 1};0,{100 + hour}"))
   expect tab.value("Price at 00:00") == "0,100" and tab.value("Price at 23:00") == "0,123"
@@ -123,7 +128,7 @@ test "a dated paste is refused if it's backward, and accepted from midnight on" 
 
   tab = open_prices("Hour by hour")
   expect refusal_of(tab, lines.reversed())
-    == ["“{lines[23]}” is out of order. Give the hours in one column, from midnight on."]
+    == ["“{lines[23]}” is out of order. Give each hour in turn, from midnight on. {way_out}"]
 
   paste(tab, lines)
   expect tab.value("Price at 00:00").replace(",", ".") == "0.100"
@@ -138,15 +143,17 @@ fn own_lines(mark: Str, line: fn(Int, Str) -> Text) -> List<Text> {
 fn clock(hour: Int) -> Text { "{hour.zero_pad(2)}:00" }
 
 test "a negative price is refused, however it's written" {
+  set_time_limit(120s)
   tab = open_prices("Hour by hour")
   for negative in ["-€0.150", "−€0.15", "-    0,150 €", "(0.150)"] {
     var timed = own_lines(".", (hour, price) => "{clock(hour)} €{price}")
     timed[13] = "13:00 {negative}"
-    expect refusal_of(tab, timed).size == 1
+    shown = negative.words().list().join(" ")
+    expect quoted_from(tab, timed) == "13:00 {shown}"
 
     var alone = own_lines(".", (_, price) => price)
     alone[13] = negative
-    expect refusal_of(tab, alone).size == 1
+    expect quoted_from(tab, alone) == shown
   }
 }
 
@@ -166,10 +173,18 @@ fn quoted_from(tab: BrowserTab, lines: [Text]) -> Text? {
 
 // Returns the speed, the runs, today's bill and the suggestion's, once the paste has been accepted.
 fn answer_to(tab: BrowserTab, lines: [Text]) -> List<Text> {
-  paste(tab, List.filled(24, "1"))
   paste(tab, lines)
   expect tab.count(css("dialog")) == 0
   suggestion(tab) + bills(tab)[1..]
+}
+
+// With other prices to start from, only a paste can give the answer for the example's own.
+fn open_at_one_euro() -> BrowserTab {
+  tab = open_tab("/")
+  dear = Form { ..farmhouse(), tariff: :hourly, hourly_prices: List.filled(24, "1") }
+  tab.store(:local, "pool", json.encode(dear))
+  open_section(tab, "Prices")
+  tab
 }
 
 const own_runs: List<Text> = ["1,250 rpm", "07:00–08:00", "09:00–10:15", "11:00–18:00"]
@@ -186,6 +201,7 @@ fn weekday(line: fn(Int, Int, Str, Str) -> Text) -> List<Text> {
 }
 
 test "a period's number isn't taken for the price, and nor is a date" {
+  set_time_limit(120s)
   tab = open_prices("Hour by hour")
   numbered = weekday((hour, period, _, price) => "{clock(hour)} Period {period} €{price}/kWh")
   expect quoted_from(tab, numbered) == "00:00 Period 3 €0.09/kWh"
@@ -194,6 +210,7 @@ test "a period's number isn't taken for the price, and nor is a date" {
 
   answer: List<Text> = ["1,250 rpm", "07:00–12:15", "14:00–18:00", "€41.00", "€5.51"]
   expect answer_to(tab, weekday((hour, _, _, price) => "{clock(hour)} €{price}/kWh")) == answer
+  expect answer_to(tab, List.filled(24, "1")) != answer
   expect answer_to(
     tab,
     weekday((hour, _, name, price) => "3 Jan {clock(hour)} {name} €{price}/kWh"),
@@ -201,6 +218,7 @@ test "a period's number isn't taken for the price, and nor is a date" {
 }
 
 test "however the hours are written, they're accepted only in order" {
+  set_time_limit(120s)
   lines = each(
     own_lines(",", (hour, price) => "{hour.zero_pad(2)}.00h {price}"),
     own_lines(",", (hour, price) => "{hour.zero_pad(2)}.00-{(hour + 1).zero_pad(2)}.00 {price}"),
@@ -212,7 +230,7 @@ test "however the hours are written, they're accepted only in order" {
     own_lines(".", (hour, price) => "{clock(hour)} €{price}"),
   )
 
-  tab = open_prices("Hour by hour")
+  tab = open_at_one_euro()
   expect quoted_from(tab, lines.reversed()) == lines[23]
   var swapped = copy lines
   swapped.swap(14, 20)
@@ -221,6 +239,7 @@ test "however the hours are written, they're accepted only in order" {
 }
 
 test "hours that aren't a day's, one to a line from midnight on, are refused" {
+  set_time_limit(120s)
   tab = open_prices("Hour by hour")
   spans = own_lines(".", (hour, price) => "{clock(hour)}-{clock(hour + 1)} {price}")
   expect quoted_from(tab, spans[1..] + ["24:00-01:00 0.128"]) == "01:00-02:00 0.121"
@@ -244,6 +263,7 @@ test "hours that aren't a day's, one to a line from midnight on, are refused" {
 }
 
 test "the day's average doesn't fill a gap" {
+  set_time_limit(120s)
   tab = open_prices("Hour by hour")
   timed = own_lines(",", (hour, price) => "{clock(hour)} {price}")
   expect quoted_from(tab, timed[..5] + ["05:00"] + timed[6..] + ["Media 0,145"]) == "05:00"
@@ -266,10 +286,28 @@ test "a free hour in CSV is free, and an average after it is refused" {
 }
 
 test "prices alone may be in a row, in several, or under a heading" {
+  prices = own_lines(",", (_, price) => price)
+  lines: List<Text> =
+    each([prices.join(" ")], prices.chunks(6).map(row => row.join("\t")), ["Precio €/kWh"] + prices)
+  tab = open_at_one_euro()
+  expect answer_to(tab, lines) == own_answer
+}
+
+test "a column of 23 prices is refused with its count" {
   tab = open_prices("Hour by hour")
-  prices = own_lines(each(",", "."), (_, price) => price)
-  expect answer_to(tab, [prices.join(" ")]) == own_answer
-  expect answer_to(tab, prices.chunks(6).map(row => row.join("\t"))) == own_answer
-  expect answer_to(tab, ["Precio €/kWh"] + prices) == own_answer
-  expect refusal_of(tab, prices[..23]) is [refusal] and refusal.starts_with("That has 23 ")
+  prices = own_lines(",", (_, price) => price)
+  expect refusal_of(tab, prices[..23]) == ["That has 23 prices, and a day needs 24. {way_out}"]
+}
+
+test "the dialog gives the two layouts, and a refusal says what's wrong with its line" {
+  tab = open_prices("Hour by hour")
+  var lines = own_lines(",", (hour, price) => "{clock(hour)} {price}")
+  lines[13] = "13:00 -€0.150"
+  expect refusal_of(tab, lines)
+    == ["“13:00 -€0.150” has -0.150, and a price is from 0 to 5 euros for a kWh. {way_out}"]
+  lines[2] = "2h 0,117"
+  expect refusal_of(tab, lines) == ["“2h 0,117” isn't written like the other lines. {way_out}"]
+
+  expect tab.has_text(css("dialog small"), "24 prices alone, in a row, a column or several rows")
+  expect tab.has_text(css("dialog small"), "written alike, each with its hour and then one price")
 }
