@@ -1,5 +1,5 @@
 // The figures in the page tests were worked out apart from this code, with the same formulas.
-import test_tabs { css, open_tab }
+import test_tabs { BrowserTab, css, open_tab, role }
 import ./helpers { add_heat_pump, flip_timer_box, open_section, suggestion }
 
 with test_tabs
@@ -80,6 +80,28 @@ test "saved text that can't be read gives the example" {
   expect suggestion(tab)[0] == "1,250 rpm"
 }
 
+const lost_notice = "Your saved figures couldn't be read, so these are the example's."
+
+fn says_figures_are_lost(tab: BrowserTab) -> Bool { tab.texts(role(:alert)) == [lost_notice] }
+
+test "she's told that her figures couldn't be read, until she changes something" {
+  tab = open_tab("/")
+  expect not says_figures_are_lost(tab)
+  tab.store(:local, "pool", `{"volume":"70`)
+  for _ in 0..2 {
+    tab.reload()
+    expect says_figures_are_lost(tab) and tab.texts(css("#bill-suggested dt + dd")) == ["€4.86"]
+    expect tab.stored(:local, "pool") == `{"volume":"70`
+  }
+
+  open_section(tab, "Pool")
+  tab.type("Volume", "60")
+  expect not says_figures_are_lost(tab)
+  tab.reload()
+  open_section(tab, "Pool")
+  expect tab.value("Volume") == "60" and not says_figures_are_lost(tab)
+}
+
 // This is written out, and not made from a Form, so that it stays as an earlier page saved it.
 const saved_earlier: [u8] = embed "saved_form.json"
 
@@ -90,7 +112,7 @@ test "a form that's already saved opens with all of its figures" {
   tab.reload()
   expect tab.value("Full power") == "750" and suggestion(tab).first() == "1,450 rpm"
   expect not tab.is_checked("My timer can change speed")
-  expect not tab.is_checked("Run through short stops")
+  expect not tab.is_checked("Run through short stops") and not says_figures_are_lost(tab)
 
   // A change saves the whole form again, which shows whether anything was dropped.
   tab.type("Full power", "751")
