@@ -1,5 +1,5 @@
 // The figures in the page tests were worked out apart from this code, with the same formulas.
-import test_tabs { BrowserTab, css, open_tab, role }
+import test_tabs { BrowserTab, css, open_blank_tab, open_tab, role }
 import ./helpers { add_heat_pump, flip_timer_box, open_section, suggestion }
 
 with test_tabs
@@ -124,6 +124,54 @@ test "a form that's already saved opens with all of its figures" {
         `"motor":"stepped"`,
         `"motor":"stepped","can_change_speed":false,"runs_through_stops":false`,
       )
+}
+
+type Damage =
+  | cut_short(Size)
+  | without_start(Size)
+  | wrong_type
+  | lost_field
+  | lost_hour
+  | other_json
+
+fn damaged(text: Str, damage: Damage) -> Text {
+  match damage {
+    :cut_short(size) => text[..size % text.size]
+    :without_start(size) => text[1 + size % text.size..]
+    :wrong_type => text.replace(`"750"`, "750")
+    :lost_field => text.replace(`"turnovers":"1.2",`, "")
+    :lost_hour => text.replace(`"0,100",`, "")
+    :other_json => "null"
+  }
+}
+
+type Timing = before_opening | on_the_example | on_her_figures | unheard
+
+test "however and whenever her figures are damaged, the example never shows without the notice" (
+  damage: Damage,
+  moment: Timing,
+) {
+  set_time_limit(300s)
+  hers = saved_earlier.utf8_lossy().trim()
+  text = damaged(hers, damage)
+  still_has_hers = moment is :on_her_figures | :unheard
+  tab = open_blank_tab()
+  if still_has_hers { tab.store(:local, "pool", hers) }
+  if moment != :before_opening { tab.visit("/") }
+  tab.store(:local, "pool", text, is_heard: moment != :unheard)
+  if moment == :before_opening { tab.visit("/") }
+
+  // Choosing the motor that's already chosen changes nothing.
+  tab.click(
+    css("[aria-pressed=true]", text: if still_has_hers { "Two or three" } else { "Variable speed" })
+  )
+  watts = if still_has_hers { "750" } else { "1100" }
+  expect tab.value("Full power") == watts and says_figures_are_lost(tab) == not still_has_hers
+  expect tab.stored(:local, "pool") == text
+
+  tab.type("Slowest speed", "950")
+  expect tab.value("Full power") == watts and not says_figures_are_lost(tab)
+  expect tab.stored(:local, "pool") != text
 }
 
 test "every section fits a phone" {
