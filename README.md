@@ -39,6 +39,10 @@ rule. The page then puts the extra cost down to the short stops, and doesn't fau
 
 A point, a pipe or a piece of equipment that you remove can be put back for ten seconds, with Undo.
 
+If what the browser kept can't be read, a notice at the top says so, and that the figures are the
+example's. It stays until you change something, and what was saved is left alone until then. A tab
+that already has your figures keeps them, with no notice, and saves them again at your next change.
+
 ### Pasting a day's prices
 
 Blank lines, and lines with no digit, are passed over. What's left has to be one of two layouts:
@@ -151,7 +155,7 @@ that's read from each box, so they don't show that a pasted price went into the 
 - Turning what's typed or pasted into numbers, which hour a pasted price goes to, and which forms and
   pastes are refused. Generated tables have to be read exactly if they're sound, and refused if they
   have a flaw or a negative price. That no box is used before it's been found valid is checked on every call.
-- Keeping the form in the browser, and handing it to the reader and its survey to the search.
+- Keeping the form in the browser, the notice when it can't be read, and handing it to the reader and its survey to the search.
 - That the table and "Try a speed" have every speed, each with its own cheapest hours or the reason
   why it's ruled out.
 - The kWh, the remedy for a pump that's too weak, the warnings, and what a variable motor would save.

@@ -23,6 +23,8 @@ html, body { background: var(--wall); }
 
 .page { max-width: 86rem; margin: auto; padding: 1.5rem clamp(0.75rem, 2.5vw, 2rem) 3rem; }
 
+.lost { margin: 0 0 1.25rem; border: 1px solid var(--destructive); font-weight: 600; }
+
 .masthead { display: flex; flex-wrap: wrap; gap: 0.75rem 1rem; align-items: center; margin-bottom: 1.5rem; }
 .masthead hgroup { flex: 1 1 15rem; }
 .masthead h1 { margin: 0; font-size: 1.75rem; }

@@ -13,6 +13,11 @@ import ./too_weak { TooWeak }
 
 view Page() {
   <div class="page">
+    if pool.has_lost_figures {
+      <p class="alert danger lost" role="alert">
+        "Your saved figures couldn't be read, so these are the example's."
+      </p>
+    }
     <Masthead/>
     <main>
       <div class="verdict"><Verdict/></div>

@@ -21,6 +21,10 @@ live read = read_form(@entries)
 
 pub live entries = @store.value
 pub live is_example = @entries == example.farmhouse()
+
+// A tab that's open when the saved text is damaged keeps the figures that it has.
+pub live has_lost_figures = @store.is_unreadable and @is_example
+
 pub live mistakes: List<Problem> = if @read is :incomplete(found) { found } else { [] }
 
 // There's no report while the form has a mistake.
