@@ -100,6 +100,7 @@ main .sheet { padding-top: 0.5rem; }
 .hourly { display: grid; grid-template-columns: repeat(4, minmax(0, 1fr)); gap: 0.5rem; }
 .hourly label { gap: 0.1rem; font-size: 0.8rem; }
 .pasted { min-height: 8rem; max-height: 45dvh; }
+.refusal { overflow-wrap: anywhere; }
 .points { display: grid; grid-template-columns: auto repeat(2, minmax(0, 1fr)) auto; gap: 0.4rem 0.5rem; align-items: center; }
 .item { display: grid; gap: 0.6rem; padding: 0.75rem; border-radius: 0.6rem; background: var(--wall); }
 .item header { display: flex; gap: 0.5rem; }

@@ -73,7 +73,7 @@ view PasteDialog(on.close) {
           "come first, but no other figures."
         </small>
       </label>
-      if @problem is some(message) { <p class="alert danger" role="alert">{message}</p> }
+      if @problem is some(message) { <p class="alert danger refusal" role="alert">{message}</p> }
       <footer>
         <button type="button" on.click={on.close()}>"Cancel"</button>
         <button class="primary">"Use these prices"</button>

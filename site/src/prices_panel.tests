@@ -311,3 +311,11 @@ test "the dialog gives the two layouts, and a refusal says what's wrong with its
   expect tab.has_text(css("dialog small"), "24 prices alone, in a row, a column or several rows")
   expect tab.has_text(css("dialog small"), "written alike, each with its hour and then one price")
 }
+
+test "a refusal that quotes a long row fits a phone" {
+  tab = open_prices("Hour by hour")
+  tab.resize(360, 740)
+  row = "00:00;0,128;".repeat(24)
+  expect quoted_from(tab, [row]) == row
+  expect not tab.overflows_horizontally(css("dialog .alert"))
+}
