@@ -64,9 +64,11 @@ doesn't fit, or gives the count if only that is wrong. A plain column of 24 pric
   `Jan 8`. A number beside a month's name is its day, and never the hour.
 - **A price** is from 0 to 5. It may have € on either side, and /kWh after it. A dash before it is a
   minus sign, whatever spaces, separators, € or EUR come between, so it's refused. So is a price in
-  brackets, or one with a dash last.
-- **Separators** are spaces, tabs, semicolons, quotes and commas. A comma between two numbers is a
-  decimal mark unless a point is in the same word, so `15:00,0` is a free hour but `15,0` is refused.
+  brackets, or one with a dash last. The one figure after an hour is its price, whatever words are
+  beside it, so `07:00 Period 3` with no price would be read as €3.
+- **Separators** are spaces, tabs, semicolons, quotes and commas. A comma between two plain numbers
+  is a decimal mark, unless a point is in the same word. So `15:00,0` is a free hour, but `15,0` is one
+  number, and is refused.
 - **Lines are alike** if their hours take one form, and so do any dates. Their words, separators,
   units and decimal marks may differ.
 
@@ -154,8 +156,10 @@ that's read from each box, so they don't show that a pasted price went into the 
 - That the curves cross only once, that dirt never adds flow, and that speed never takes it away.
 - Turning what's typed or pasted into numbers, which hour a pasted price goes to, and which forms and
   pastes are refused. Generated tables have to be read exactly if they're sound, and refused if they
-  have a flaw or a negative price. That no box is used before it's been found valid is checked on every call.
-- Keeping the form in the browser, the notice when it can't be read, and handing it to the reader and its survey to the search.
+  have a flaw or a negative price. That no box is used before it's been found valid is checked on
+  every call.
+- Keeping the form in the browser, and handing it to the reader and its survey to the search. So is
+  the notice when it can't be read, which is tried on generated damage.
 - That the table and "Try a speed" have every speed, each with its own cheapest hours or the reason
   why it's ruled out.
 - The kWh, the remedy for a pump that's too weak, the warnings, and what a variable motor would save.

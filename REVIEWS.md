@@ -1,5 +1,8 @@
 # Reviews
 
+Bugs 1 to 6 below have since been fixed, and the pastes of question 1 are now refused or have their
+order checked. The owner has left the other questions as built.
+
 ## 2027-01-09, of 41a0a4e
 
 Three bugs, all in "Paste a day's prices". None was found in the flows, the search or the bills.
