@@ -66,7 +66,12 @@ fn prices_alone(lines: [Line]) -> List<Text> {
 
 fn prices_by_hour(lines: [Line]) -> List<Text> {
   usual = usual_pattern(lines)
-  first_hour = if lines[0].with_hour is some(HourLine { hour: 1, is_span: false, .. }) { 1 } else { 0 }
+  first_hour = if lines[0].with_hour is some(HourLine { hour: 1, is_span: false, .. }) {
+    1
+  } else {
+    0
+  }
+
   var prices = List<Text>()
   for at, line in lines {
     found = line.with_hour else fail Refusal.unreadable(line.text)

@@ -8,9 +8,7 @@ test "prices may be in a row or a column" {
 
 test "headings, hours and units are passed over" {
   var text = "Hora\tPrecio\n\n"
-  for hour, price in prices_with(",") {
-    text.add("{hour}:00 - {hour + 1}:00\t{price}€/kWh\n")
-  }
+  for hour, price in prices_with(",") { text.add("{hour}:00 - {hour + 1}:00\t{price}€/kWh\n") }
 
   expect read_prices(text) == prices_with(",")
 }
