@@ -54,6 +54,7 @@ Blank lines, and lines with no digit, are passed over. What's left has to be one
 
 Anything else is refused, and changes none of your prices. The refusal quotes the first line that
 doesn't fit, or gives the count if only that is wrong. A plain column of 24 prices will always do.
+A paste that's accepted replaces all 24 of your prices, and has no Undo.
 
 - **An hour** is written like `7`, `7.`, `7h`, `H07`, `07:00` or `07.00h`, or as the time in
   `2027-01-08T07:00:00.000+01:00`, whose zone is ignored. `07.00` alone is refused, since it may be a
@@ -211,6 +212,9 @@ that's read from each box, so they don't show that a pasted price went into the 
   warning, for the greater flow.
 - The chart shades the flows below the hungriest piece's minimum, with hours or without, since it
   shows one speed at a time.
+- With two speeds, "Back to the cheapest" goes to the faster, which may not be the cheapest alone.
+- High contrast hides the price bars and the keys' colors.
+- The page fits a screen that's 360 px wide, but the Pump section doesn't fit 320 px.
 
 ## The code
 
