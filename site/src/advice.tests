@@ -1,3 +1,4 @@
+import ./builders { drawing, running }
 import ./plumbing { Device, Filter }
 import ./pump { Point }
 import ./words
@@ -99,23 +100,21 @@ test "a stop that adds less than a cent still changes the suggestion" {
   expect advise(Survey { ..survey, day: Day { ..survey.day, prices } }).extra_cents == 0
 }
 
-fn drawing(watts: Int, speed: Rpm, quarters: [Int]) -> Setting {
-  Setting {
-    duty: Duty { speed, clean_flow: 5000, dirty_flow: 4000, watts },
-    pins: List.filled_by(96, quarter => quarters.has(quarter)),
-  }
-}
-
 // Every bill here rounds to nothing. With no stops, the pair has a quarter at 400 W and five
 // at 100.
 test "one speed is suggested if it costs no more than two, once both are run through their stops" {
   (watts, is_suggested) = each((299, true), (300, true), (301, false))
-  pair = Plan { fast: drawing(400, 3000, [0]), slow: drawing(100, 1500, [5]) }
-  found = Advice { trials: [], best_alone: drawing(watts, 2000, [0, 2]), verdict: :suggest(pair) }
+  pair = Plan {
+    fast: running(drawing(400, speed: 3000), [(0, 1)]),
+    slow: running(drawing(100, speed: 1500), [(5, 6)]),
+  }
+
+  best_alone = running(drawing(watts), [(0, 1), (2, 3)])
+  found = Advice { trials: [], best_alone, verdict: :suggest(pair) }
   treated =
     without_short_stops(found, Day { prices: List.filled(24, 1), quiet: List.filled(24, false) })
 
-  expect treated.best_alone == drawing(watts, 2000, [0, 1, 2])
+  expect treated.best_alone == running(drawing(watts), [(0, 3)])
   expect times(treated)
     == if is_suggested { ["00:00–00:45 2000"] } else { ["00:00–00:15 3000", "00:15–01:30 1500"] }
 }

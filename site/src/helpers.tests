@@ -1,7 +1,4 @@
 import test_tabs { BrowserTab, css }
-import ./day { DailyQuarters }
-import ./plumbing { Device }
-import ./water { Flow }
 
 pub fn open_section(tab: BrowserTab, section: Str) { tab.click(css("[role=tab]", text: section)) }
 
@@ -11,10 +8,6 @@ pub fn suggestion(tab: BrowserTab) -> List<Text> { tab.texts(css("#speed, #runs 
 pub fn mistakes(tab: BrowserTab) -> List<Text> { tab.texts(css("#mistakes li")) }
 
 pub fn cautions(tab: BrowserTab) -> List<Text> { tab.texts(css(".caution")) }
-
-pub fn needing(least_flow: Flow, quarters: DailyQuarters? = none) -> Device {
-  Device { name: "Heater", least_flow, head: 0.0, quarters }
-}
 
 // Opens the Pool section, and adds a heat pump to the example's chlorinator.
 pub fn add_heat_pump(tab: BrowserTab, hours: Str) {

@@ -1,4 +1,4 @@
-import ./helpers { needing }
+import ./builders { needing }
 import ./timer { quarters_on }
 
 fn giving(speed: Int, flow: Int, watts: Int) -> Duty {

@@ -1,13 +1,6 @@
+import ./builders { needing, running }
 import ./duty { Duty }
-import ./helpers { needing }
 import ./pump { Point }
-
-fn running(duty: Duty, spans: [(Int, Int)]) -> Setting {
-  Setting {
-    duty,
-    pins: List.filled_by(96, quarter => spans.any(((from, to)) => from <= quarter < to)),
-  }
-}
 
 const fast = Duty { speed: 2000, clean_flow: 9000, dirty_flow: 7002, watts: 400 }
 const slow = Duty { speed: 1000, clean_flow: 4000, dirty_flow: 3002, watts: 100 }

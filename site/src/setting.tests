@@ -1,4 +1,4 @@
-import ./helpers { needing }
+import ./builders { needing }
 
 // The morning costs 0.10 €, the afternoon 0.30 €, and the four hours before midnight are quiet.
 const job = Job {

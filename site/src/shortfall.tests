@@ -1,5 +1,5 @@
+import ./builders { needing }
 import ./day { Day }
-import ./helpers { needing }
 
 // It needs 60 m³ a day at 2 m³/h or more, and the eight hours before midnight are quiet.
 const job = Job {

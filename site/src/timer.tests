@@ -1,6 +1,4 @@
-fn pins_between(spans: [(Int, Int)]) -> Pins {
-  List.filled_by(96, quarter => spans.any(((from, to)) => from <= quarter < to))
-}
+import ./builders { pins_between }
 
 test "pins that are next to each other make one run" {
   expect runs(pins_between([(32, 40), (56, 71)]))
