@@ -1,15 +1,14 @@
-import json
 import test_tabs { BrowserTab, css, in_row, open_tab }
 import ./example { farmhouse }
 import ./form { Form, PointEntry }
 import ./helpers {
-  add_heat_pump, bills, cautions, flip_timer_box, mistakes, open_section, suggestion,
+  add_heat_pump, bills, cautions, checks, choose_tariff, flip_timer_box, give_chlorinator, mistakes,
+  one_speed_note, open_at, open_section, readings, store_form, suggested_bill, suggestion,
+  time_a_day,
 }
 import ./reading { read_form }
 
 with test_tabs
-
-fn checks(tab: BrowserTab) -> List<Text> { tab.texts(css(".checks .met")) }
 
 // At full speed the farmhouse's pump gives 13.848 m³/h with a dirty filter.
 fn with_one_speed() -> BrowserTab {
@@ -83,8 +82,8 @@ test "if leaving points off her chart changes a flow, she's asked for one at tha
   tab = open_tab("/")
   for start in 0..points.size {
     for end in start + 2..=points.size {
-      tab.store(:local, "pool", json.encode(Form { ..whole, points: points[start..end] }))
-      shown = tab.texts(css(".readings dd"))
+      store_form(tab, Form { ..whole, points: points[start..end] })
+      shown = readings(tab)
       wants_less = tab.has_text(css(".verdict"), "Add a point with less flow.")
       wants_more = tab.has_text(css(".verdict"), "Add a point with more flow.")
       expect wants_less or wants_more or truth.any(figures => figures == shown[..3])
@@ -138,10 +137,9 @@ test "with three periods, every cost counts the weekend as Valle" {
 }
 
 test "the weekend counts in the choice of the cheapest speed" {
-  tab = open_tab("/")
-  open_section(tab, "Plumbing")
+  tab = open_at("Plumbing")
   tab.type("Outlet height", "1")
-  expect suggestion(tab)[0] == "1,500 rpm" and tab.texts(css(".dial .total")) == ["8 h 30 min"]
+  expect suggestion(tab)[0] == "1,500 rpm" and time_a_day(tab) == ["8 h 30 min"]
   expect bills(tab) == ["€28.83", "€34.84", "€6.01"]
 
   // This would be the cheapest in a month of weekdays.
@@ -149,8 +147,7 @@ test "the weekend counts in the choice of the cheapest speed" {
 }
 
 test "the weekend changes nothing if it costs the same as a weekday" {
-  tab = open_tab("/")
-  open_section(tab, "Prices")
+  tab = open_at("Prices")
   for period in ["Valle", "Llano", "Punta"] { tab.type("{period} price", "0.15") }
   expect bills(tab)[1..] == ["€34.16", "€5.37"]
 
@@ -197,7 +194,7 @@ test "each end of a chart that leaves out a flow of today's is asked for once, f
   tab = open_tab("/")
   for start in 0..points.size {
     for end in start + 2..=points.size {
-      tab.store(:local, "pool", json.encode(Form { ..whole, points: points[start..end] }))
+      store_form(tab, Form { ..whole, points: points[start..end] })
       if bills(tab).is_empty() { continue }
 
       for (request, is_left_out) in [
@@ -234,14 +231,11 @@ test "at any width, the two bills share a row and fit their places" {
   }
 }
 
-fn time_a_day(tab: BrowserTab) -> List<Text> { tab.texts(css(".dial .total")) }
-
 test "the pump runs on for the chlorinator's hours, and today's are faulted if they're too few" {
   tab = open_tab("/")
-  open_section(tab, "Pool")
-  tab.type("Equipment 1 hours a day", "11,1")
+  give_chlorinator(tab, "11,1")
   expect suggestion(tab)[0] == "1,250 rpm" and time_a_day(tab) == ["11 h 15 min"]
-  expect bills(tab)[2] == "€6.27"
+  expect suggested_bill(tab) == "€6.27"
   expect checks(tab)[1..] == [
     "“Salt chlorinator” gets its 5.0 m³/h for 11 h 15 min a day, and needs 11 h 15 min.",
     "It's off in all of your quiet hours.",
@@ -250,14 +244,16 @@ test "the pump runs on for the chlorinator's hours, and today's are faulted if t
     "Today's setting gives “Salt chlorinator” its flow for 8 h a day, and it needs 11 h 15 min.",
   ]
 
-  tab.type("Equipment 1 hours a day", "4")
-  expect time_a_day(tab) == ["9 h 15 min"] and bills(tab)[2] == "€4.86" and cautions(tab) == []
+  give_chlorinator(tab, "4")
+  expect time_a_day(tab) == ["9 h 15 min"]
+    and suggested_bill(tab) == "€4.86"
+    and cautions(tab) == []
   expect checks(tab)[1]
     == "“Salt chlorinator” gets its 5.0 m³/h for 9 h 15 min a day, and needs 4 h."
   expect tab.has_text(in_row("1,200 rpm", css("td:last-child")), "Too little flow")
 
   for hours in ["0", "25", "abc"] {
-    tab.type("Equipment 1 hours a day", hours)
+    give_chlorinator(tab, hours)
     expect mistakes(tab) == ["Equipment 1 hours a day needs a number from 0.25 to 24."]
   }
 }
@@ -267,11 +263,11 @@ test "one speed is the heat pump's, for as long as the water or the chlorinator 
   add_heat_pump(tab, "3")
   expect suggestion(tab)[0] == "2,250 rpm"
     and time_a_day(tab) == ["5 h"]
-    and bills(tab)[2] == "€8.63"
-  tab.type("Equipment 1 hours a day", "10")
+    and suggested_bill(tab) == "€8.63"
+  give_chlorinator(tab, "10")
   expect suggestion(tab)[0] == "2,250 rpm"
     and time_a_day(tab) == ["10 h"]
-    and bills(tab)[2] == "€20.27"
+    and suggested_bill(tab) == "€20.27"
 }
 
 test "a speed today that's too slow for the heat pump gives it no hours" {
@@ -282,11 +278,9 @@ test "a speed today that's too slow for the heat pump gives it no hours" {
     == ["Today's setting gives “Heat pump” its flow for 0 h a day, and it needs 3 h."]
 }
 
-fn one_speed(tab: BrowserTab) -> List<Text> { tab.texts(css("#one-speed")) }
-
 test "a timer that can change speed saves a little in the cheap hour, and nothing at one price" {
   tab = open_tab("/")
-  expect not tab.is_checked("My timer can change speed") and one_speed(tab) == []
+  expect not tab.is_checked("My timer can change speed") and one_speed_note(tab) == []
   flip_timer_box(tab)
   tab.reload()
   expect suggestion(tab) == [
@@ -295,14 +289,13 @@ test "a timer that can change speed saves a little in the cheap hour, and nothin
     "08:00–11:30 at 1,300 rpm",
     "14:00–18:00 at 1,300 rpm",
   ]
-  expect bills(tab)[2] == "€4.83"
-  expect one_speed(tab) == ["The best single speed, 1,250 rpm, would cost €0.03 a month more."]
+  expect suggested_bill(tab) == "€4.83"
+  expect one_speed_note(tab) == ["The best single speed, 1,250 rpm, would cost €0.03 a month more."]
   expect checks(tab)[1] == "The flow is at least 5.4 m³/h, and “Salt chlorinator” needs 5.0 m³/h."
 
-  open_section(tab, "Prices")
-  tab.click("One price")
+  choose_tariff(tab, "One price")
   expect suggestion(tab) == ["1,250 rpm", "07:00–16:15"]
-  expect bills(tab)[2] == "€5.37" and one_speed(tab) == []
+  expect suggested_bill(tab) == "€5.37" and one_speed_note(tab) == []
 }
 
 test "the heat pump has the fast speed for its hours, and the slow one moves the rest" {
@@ -318,16 +311,16 @@ test "the heat pump has the fast speed for its hours, and the slow one moves the
   expect tab.texts(css("#bill-suggested dd"))[1] == "58 kWh in 30 days"
   expect checks(tab)[0]
     == "Even with a dirty filter it moves 48.3 m³ a day, and the pool needs 48.0 m³."
-  expect one_speed(tab) == ["The best single speed, 2,250 rpm, would cost €1.85 a month more."]
+  expect one_speed_note(tab) == ["The best single speed, 2,250 rpm, would cost €1.85 a month more."]
   expect tab.has_text(in_row("2,250 rpm", css(".amount")), "€8.63")
 
-  tab.type("Equipment 1 hours a day", "10")
+  give_chlorinator(tab, "10")
   expect suggestion(tab) == [
     "2,250 rpm for 3 h and 1,300 rpm for 7 h",
     "07:00–10:00 at 2,250 rpm",
     "11:00–18:00 at 1,300 rpm",
   ]
-  expect bills(tab)[2] == "€9.29"
+  expect suggested_bill(tab) == "€9.29"
   expect checks(tab)[1..3] == [
     "“Salt chlorinator” gets its 5.0 m³/h for 10 h a day, and needs 10 h.",
     "“Heat pump” gets its 10.0 m³/h for 3 h a day, and needs 3 h.",
@@ -338,8 +331,7 @@ test "hour by hour, the fast speed has the cheapest hours, in the middle of the 
   tab = open_tab("/")
   flip_timer_box(tab)
   add_heat_pump(tab, "2")
-  open_section(tab, "Prices")
-  tab.click("Hour by hour")
+  choose_tariff(tab, "Hour by hour")
   expect suggestion(tab)[1..] == [
     "09:00–10:00 at 1,300 rpm",
     "11:30–15:00 at 1,300 rpm",
@@ -353,19 +345,18 @@ test "a speed that's too slow for the chlorinator is used only if it has hours, 
   tab = open_tab("/")
   tab.click("Two or three")
   flip_timer_box(tab)
-  expect suggestion(tab)[0] == "2,850 rpm" and bills(tab)[2] == "€11.51"
+  expect suggestion(tab)[0] == "2,850 rpm" and suggested_bill(tab) == "€11.51"
 
-  open_section(tab, "Pool")
-  tab.type("Equipment 1 hours a day", "2")
+  give_chlorinator(tab, "2")
   expect suggestion(tab)[0] == "2,850 rpm for 2 h and 1,000 rpm for 5 h 15 min"
-  expect bills(tab)[2] == "€8.00"
+  expect suggested_bill(tab) == "€8.00"
   expect cautions(tab)
     == ["When the filter is clean it gets 15.6 m³/h, which is more than it's rated for."]
 
-  tab.type("Equipment 1 hours a day", "4")
+  give_chlorinator(tab, "4")
   expect suggestion(tab)[0] == "2,850 rpm"
     and time_a_day(tab) == ["4 h"]
-    and bills(tab)[2] == "€13.30"
+    and suggested_bill(tab) == "€13.30"
 }
 
 test "the tip follows the box, which is hidden and counts as off with one speed" {
@@ -391,8 +382,7 @@ test "a point is asked for if only the slow speed's flow is off the chart" {
   tab.click("Two or three")
   flip_timer_box(tab)
   for _ in 0..2 { tab.click("Remove point 1") }
-  open_section(tab, "Pool")
-  tab.type("Equipment 1 hours a day", "2")
+  give_chlorinator(tab, "2")
   expect suggestion(tab)[0].contains("1,000 rpm")
   expect cautions(tab)[1..] == [words.missing_point(:before_start)]
 }

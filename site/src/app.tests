@@ -1,6 +1,8 @@
 // The figures in the page tests were worked out apart from this code, with the same formulas.
 import test_tabs { BrowserTab, css, open_blank_tab, open_tab, role }
-import ./helpers { add_heat_pump, flip_timer_box, open_section, suggestion }
+import ./helpers {
+  add_heat_pump, flip_timer_box, open_section, saving_lines, suggested_bill, suggestion, time_a_day,
+}
 
 with test_tabs
 
@@ -14,8 +16,7 @@ test "the page opens on the farmhouse's speed, times and saving" {
 
   // Today it draws 949 W for 4 h at €0.22 and 4 h at €0.14.
   expect tab.texts(css("#bill-today dd")) == ["€35.14", "228 kWh in 30 days"]
-  expect tab.texts(css("#saving > *"))
-    == ["You save each month", "€30.28", "86% of the pump's bill"]
+  expect saving_lines(tab) == ["You save each month", "€30.28", "86% of the pump's bill"]
   expect tab.texts(css(".checks li")) == [
     "Even with a dirty filter it moves 48.0 m³ a day, and the pool needs 48.0 m³.",
     "The flow is at least 5.1 m³/h, and “Salt chlorinator” needs 5.0 m³/h.",
@@ -25,7 +26,7 @@ test "the page opens on the farmhouse's speed, times and saving" {
 
 test "the dial has a pin out for each quarter of an hour that the pump runs" {
   tab = open_tab("/")
-  expect tab.texts(css(".dial .total")) == ["9 h 15 min"]
+  expect time_a_day(tab) == ["9 h 15 min"]
   for quarter in 0..96 {
     pin = ".dial rect:nth-of-type({quarter + 1})"
     expect (tab.count(css("{pin}.set")) == 1) == (quarter is 28..=48 | 56..=71)
@@ -40,7 +41,7 @@ test "the dial tells two speeds apart, and has a key only then" {
   tab = open_tab("/")
   flip_timer_box(tab)
   add_heat_pump(tab, "3")
-  expect tab.texts(css(".dial .total")) == ["6 h 30 min"]
+  expect time_a_day(tab) == ["6 h 30 min"]
   for quarter in 0..96 {
     pin = ".dial rect:nth-of-type({quarter + 1})"
     expect (tab.count(css("{pin}.set")) == 1) == (quarter is 28..=39 | 56..=69)
@@ -90,7 +91,7 @@ test "she's told that her figures couldn't be read, until she changes something"
   tab.store(:local, "pool", `{"volume":"70`)
   for _ in 0..2 {
     tab.reload()
-    expect says_figures_are_lost(tab) and tab.texts(css("#bill-suggested dt + dd")) == ["€4.86"]
+    expect says_figures_are_lost(tab) and suggested_bill(tab) == "€4.86"
     expect tab.stored(:local, "pool") == `{"volume":"70`
   }
 

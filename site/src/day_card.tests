@@ -1,7 +1,8 @@
-import json
 import test_tabs { BrowserTab, css, open_tab }
 import ./example { farmhouse }
-import ./helpers { add_heat_pump, cautions, flip_timer_box, open_section, suggestion }
+import ./helpers {
+  add_heat_pump, bills, cautions, flip_timer_box, open_section, store_form, suggestion,
+}
 
 with test_tabs
 
@@ -76,7 +77,7 @@ test "a day that's all quiet has no suggestion, and can be opened again" {
 test "the saving follows today's hours, and there's none without any" {
   tab = open_tab("/")
   tab.click("Runs today, 17:00")
-  expect tab.texts(css(".bills dt + dd")) == ["€26.70", "€31.56", "€4.86"]
+  expect bills(tab) == ["€26.70", "€31.56", "€4.86"]
   tab.drag("Runs today, 10:00", "Runs today, 16:00")
   expect tab.texts(css("#saving dd"))
     == ["Mark the hours that the pump runs today, under “Your day”."]
@@ -116,7 +117,7 @@ test "wherever the pointer wanders, one press marks one stretch of hours, from t
   tab = open_tab("/")
   for second in places {
     for last in places {
-      tab.store(:local, "pool", json.encode(farmhouse()))
+      store_form(tab, farmhouse())
       tab.hover("Quiet, 14:00")
       tab.pointer_down()
       for place in ["Quiet, 12:00", second, last] { tab.hover(place) }

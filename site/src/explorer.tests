@@ -1,9 +1,7 @@
 import test_tabs { BrowserTab, css, open_tab }
-import ./helpers { open_section, suggestion }
+import ./helpers { open_at, readings, suggestion }
 
 with test_tabs
-
-fn readings(tab: BrowserTab) -> List<Text> { tab.texts(css(".readings dd")) }
 
 fn dot(tab: BrowserTab, state: Str) -> Text {
   circle = css(".crossing.{state} circle")
@@ -58,8 +56,7 @@ test "a speed that the motor no longer has is dropped" {
 }
 
 test "a pump that moves nothing has no crossing" {
-  tab = open_tab("/")
-  open_section(tab, "Plumbing")
+  tab = open_at("Plumbing")
   tab.type("Outlet height", "30")
   expect readings(tab) == ["2,850 rpm", "0.0 m³/h", "0.0 m³/h", "682 W", "No flow"]
   expect tab.count(css(".crossing")) == 0

@@ -1,41 +1,39 @@
-import json
 import test_tabs { BrowserTab, css, open_tab, role }
 import ./example { farmhouse }
 import ./form { Form }
-import ./helpers { bills, mistakes, open_section, suggestion }
+import ./helpers {
+  bills, choose_tariff, mistakes, open_section, store_form, suggested_bill, suggestion,
+}
 
 with test_tabs
 
 const way_out = "A plain column of 24 prices will do."
 
-fn open_prices(tariff: Str) -> BrowserTab {
-  tab = open_tab("/")
-  open_section(tab, "Prices")
-  tab.click(tariff)
-  tab
-}
-
 test "one price gives one run" {
-  tab = open_prices("One price")
+  tab = open_tab("/")
+  choose_tariff(tab, "One price")
   tab.type("Price", "0,20")
   expect suggestion(tab) == ["1,250 rpm", "07:00–16:15"]
-  expect tab.texts(css("#bill-suggested dt + dd")) == ["€7.16"]
+  expect suggested_bill(tab) == "€7.16"
 }
 
 test "a dear peak is avoided by running faster" {
-  tab = open_prices("Three periods")
+  tab = open_tab("/")
+  choose_tariff(tab, "Three periods")
   tab.type("Punta price", "0.5")
   expect suggestion(tab) == ["1,600 rpm", "07:00–10:00", "14:00–18:00"]
 }
 
 test "free electricity costs nothing, and saves nothing" {
-  tab = open_prices("One price")
+  tab = open_tab("/")
+  choose_tariff(tab, "One price")
   tab.type("Price", "0")
-  expect tab.texts(css(".bills dt + dd")) == ["€0.00", "€0.00", "€0.00"]
+  expect bills(tab) == ["€0.00", "€0.00", "€0.00"]
 }
 
 test "pasted prices fill every hour, once there are 24 of them" {
-  tab = open_prices("Hour by hour")
+  tab = open_tab("/")
+  choose_tariff(tab, "Hour by hour")
   tab.click("Paste a day's prices")
   tab.type(css("textarea"), "0,3 0,3")
   tab.click("Use these prices")
@@ -49,7 +47,8 @@ test "pasted prices fill every hour, once there are 24 of them" {
 }
 
 test "a paste that's canceled changes nothing" {
-  tab = open_prices("Hour by hour")
+  tab = open_tab("/")
+  choose_tariff(tab, "Hour by hour")
   tab.click("Paste a day's prices")
   tab.type(css("textarea"), "1 ".repeat(24))
   tab.click("Cancel")
@@ -57,7 +56,8 @@ test "a paste that's canceled changes nothing" {
 }
 
 test "a long list of mistakes is cut short, and another tariff doesn't have them" {
-  tab = open_prices("Hour by hour")
+  tab = open_tab("/")
+  choose_tariff(tab, "Hour by hour")
   for hour in 10..17 { tab.type("Price at {hour}:00", "") }
   expect mistakes(tab)[4..] == ["Price at 14:00 needs a number from 0 to 5.", "And 2 more."]
   tab.click("Three periods")
@@ -65,7 +65,8 @@ test "a long list of mistakes is cut short, and another tariff doesn't have them
 }
 
 test "a paste with a line that can't be right names that line, and changes nothing" {
-  tab = open_prices("Hour by hour")
+  tab = open_tab("/")
+  choose_tariff(tab, "Hour by hour")
   tab.click("Paste a day's prices")
   tab.type(css("textarea"), "0\n" + List.filled_by(23, at => "{at + 1} 0,1").join("\n"))
   tab.click("Use these prices")
@@ -81,7 +82,8 @@ test "a paste with a line that can't be right names that line, and changes nothi
 }
 
 test "the page says how a month is counted in her tariff" {
-  tab = open_prices("Three periods")
+  tab = open_tab("/")
+  choose_tariff(tab, "Three periods")
   expect tab.has_text(
     css(".method"),
     "A month is 30 days, of which five sevenths are weekdays and two sevenths are Valle all day.",
@@ -111,7 +113,8 @@ fn refusal_of(tab: BrowserTab, lines: [Text]) -> List<Text> {
 const two_digit_hours = List.filled_by(24, hour => hour.zero_pad(2))
 
 test "what her solar surplus earns isn't taken for what she pays" {
-  tab = open_prices("Hour by hour")
+  tab = open_tab("/")
+  choose_tariff(tab, "Hour by hour")
   expect refusal_of(tab, two_digit_hours.map(hour => "{hour}:00;0,1{hour};0,05")) == [
     "“00:00;0,100;0,05” doesn't fit. Give prices alone, or an hour and one price on every line. {way_out}",
   ]
@@ -126,7 +129,8 @@ test "a dated paste is refused if it's backward, and accepted from midnight on" 
     two_digit_hours.map(hour => "2027-01-08T{hour}:00:00;0.1{hour}"),
   )
 
-  tab = open_prices("Hour by hour")
+  tab = open_tab("/")
+  choose_tariff(tab, "Hour by hour")
   expect refusal_of(tab, lines.reversed())
     == ["“{lines[23]}” is out of order. Give each hour in turn, from midnight on. {way_out}"]
 
@@ -144,7 +148,8 @@ fn clock(hour: Int) -> Text { "{hour.zero_pad(2)}:00" }
 
 test "a negative price is refused, however it's written" {
   set_time_limit(120s)
-  tab = open_prices("Hour by hour")
+  tab = open_tab("/")
+  choose_tariff(tab, "Hour by hour")
   for negative in ["-€0.150", "−€0.15", "-    0,150 €", "(0.150)"] {
     var timed = own_lines(".", (hour, price) => "{clock(hour)} €{price}")
     timed[13] = "13:00 {negative}"
@@ -158,7 +163,8 @@ test "a negative price is refused, however it's written" {
 }
 
 test "a whole price after a quoted hour isn't read as tenths" {
-  tab = open_prices("Hour by hour")
+  tab = open_tab("/")
+  choose_tariff(tab, "Hour by hour")
   var lines = own_lines(".", (hour, price) => "\"{clock(hour)}\",{price}")
   lines[20] = `"20:00",1`
   paste(tab, lines)
@@ -182,7 +188,7 @@ fn answer_to(tab: BrowserTab, lines: [Text]) -> List<Text> {
 fn open_at_one_euro() -> BrowserTab {
   tab = open_tab("/")
   dear = Form { ..farmhouse(), tariff: :hourly, hourly_prices: List.filled(24, "1") }
-  tab.store(:local, "pool", json.encode(dear))
+  store_form(tab, dear)
   open_section(tab, "Prices")
   tab
 }
@@ -202,7 +208,8 @@ fn weekday(line: fn(Int, Int, Str, Str) -> Text) -> List<Text> {
 
 test "a period's number isn't taken for the price, and nor is a date" {
   set_time_limit(120s)
-  tab = open_prices("Hour by hour")
+  tab = open_tab("/")
+  choose_tariff(tab, "Hour by hour")
   numbered = weekday((hour, period, _, price) => "{clock(hour)} Period {period} €{price}/kWh")
   expect quoted_from(tab, numbered) == "00:00 Period 3 €0.09/kWh"
   expect quoted_from(tab, List.filled_by(24, hour => "3 de enero {clock(hour)}"))
@@ -240,7 +247,8 @@ test "however the hours are written, they're accepted only in order" {
 
 test "hours that aren't a day's, one to a line from midnight on, are refused" {
   set_time_limit(120s)
-  tab = open_prices("Hour by hour")
+  tab = open_tab("/")
+  choose_tariff(tab, "Hour by hour")
   spans = own_lines(".", (hour, price) => "{clock(hour)}-{clock(hour + 1)} {price}")
   expect quoted_from(tab, spans[1..] + ["24:00-01:00 0.128"]) == "01:00-02:00 0.121"
 
@@ -264,7 +272,8 @@ test "hours that aren't a day's, one to a line from midnight on, are refused" {
 
 test "the day's average doesn't fill a gap" {
   set_time_limit(120s)
-  tab = open_prices("Hour by hour")
+  tab = open_tab("/")
+  choose_tariff(tab, "Hour by hour")
   timed = own_lines(",", (hour, price) => "{clock(hour)} {price}")
   expect quoted_from(tab, timed[..5] + ["05:00"] + timed[6..] + ["Media 0,145"]) == "05:00"
   expect quoted_from(tab, timed[..2] + timed[3..] + ["Media 0,145"]) == "03:00 0,115"
@@ -277,7 +286,8 @@ test "the day's average doesn't fill a gap" {
 }
 
 test "a free hour in CSV is free, and an average after it is refused" {
-  tab = open_prices("Hour by hour")
+  tab = open_tab("/")
+  choose_tariff(tab, "Hour by hour")
   var lines = own_lines(".", (hour, price) => "{clock(hour)},{price}")
   lines[15] = "15:00,0"
   expect quoted_from(tab, lines + ["Average,0.140"]) == "Average,0.140"
@@ -294,13 +304,15 @@ test "prices alone may be in a row, in several, or under a heading" {
 }
 
 test "a column of 23 prices is refused with its count" {
-  tab = open_prices("Hour by hour")
+  tab = open_tab("/")
+  choose_tariff(tab, "Hour by hour")
   prices = own_lines(",", (_, price) => price)
   expect refusal_of(tab, prices[..23]) == ["That has 23 prices, and a day needs 24. {way_out}"]
 }
 
 test "the dialog gives the two layouts, and a refusal says what's wrong with its line" {
-  tab = open_prices("Hour by hour")
+  tab = open_tab("/")
+  choose_tariff(tab, "Hour by hour")
   var lines = own_lines(",", (hour, price) => "{clock(hour)} {price}")
   lines[13] = "13:00 -€0.150"
   expect refusal_of(tab, lines)
@@ -313,7 +325,8 @@ test "the dialog gives the two layouts, and a refusal says what's wrong with its
 }
 
 test "a refusal that quotes a long row fits a phone" {
-  tab = open_prices("Hour by hour")
+  tab = open_tab("/")
+  choose_tariff(tab, "Hour by hour")
   tab.resize(360, 740)
   row = "00:00;0,128;".repeat(24)
   expect quoted_from(tab, [row]) == row

@@ -2,15 +2,14 @@ import json
 import test_tabs { css, open_tab }
 import ./example { farmhouse }
 import ./form { DeviceEntry, Form, PipeEntry }
-import ./helpers { cautions, mistakes, open_section, suggestion }
+import ./helpers { cautions, mistakes, open_at, open_section, saving_lines, store_form, suggestion }
 
 with test_tabs
 
 const farmhouse_setting: List<Text> = ["1,250 rpm", "07:00–12:15", "14:00–18:00"]
 
 test "a larger pool changes the answer as it's typed, and is still there after a reload" {
-  tab = open_tab("/")
-  open_section(tab, "Pool")
+  tab = open_at("Pool")
   tab.type("Volume", "52,5")
   tab.type("Turnovers", "2")
   expect suggestion(tab) == ["1,600 rpm", "07:00–22:00"]
@@ -19,8 +18,7 @@ test "a larger pool changes the answer as it's typed, and is still there after a
 }
 
 test "a mistake takes the answer away, and leads to its field" {
-  tab = open_tab("/")
-  open_section(tab, "Pool")
+  tab = open_at("Pool")
   tab.type("Volume", "48000")
   expect suggestion(tab) == []
   expect tab.attribute("Volume", "aria-invalid") == "true"
@@ -37,8 +35,7 @@ test "a mistake takes the answer away, and leads to its field" {
 }
 
 test "equipment that needs more flow raises the speed, until it's removed" {
-  tab = open_tab("/")
-  open_section(tab, "Pool")
+  tab = open_at("Pool")
   tab.click("Add equipment")
   expect tab.is_focused("Equipment 2 name") and suggestion(tab) == farmhouse_setting
   tab.type("Equipment 2 name", "Heat pump")
@@ -84,7 +81,7 @@ test "a pump with set speeds gets one of them" {
 test "a habit that's too slow for the job is cheaper, and the page says why" {
   tab = open_tab("/")
   tab.type("Speed today", "1000")
-  expect tab.texts(css("#saving > *"))
+  expect saving_lines(tab)
     == ["Extra cost each month", "€1.45", "Today's setting falls short. See “Your day”."]
   expect cautions(tab) == [
     "Today's setting moves only 30.9 m³ a day with a dirty filter.",
@@ -144,8 +141,7 @@ test "the page still answers when it can't save" {
 
 // The next row slides under the pointer, so a double click removes that too.
 test "equipment that's removed by a double click can be put back" {
-  tab = open_tab("/")
-  open_section(tab, "Pool")
+  tab = open_at("Pool")
   tab.click("Add equipment")
   tab.type("Equipment 2 name", "Heat pump")
   tab.type("Equipment 2 minimum flow", "9")
@@ -175,7 +171,7 @@ test "whichever rows are removed, Undo brings back all that she typed" (
   }
 
   tab = open_tab("/")
-  tab.store(:local, "pool", json.encode(hers))
+  store_form(tab, hers)
   for (kind, number) in removals {
     open_section(tab, kind.section)
     tab.click("Remove {kind.name} {number}")

@@ -1,5 +1,5 @@
 import test_tabs { BrowserTab, css, open_tab }
-import ./helpers { flip_timer_box, open_section }
+import ./helpers { flip_timer_box, give_chlorinator, marked_speeds, open_section, readings }
 
 with test_tabs
 
@@ -43,20 +43,19 @@ test "sorting by cost puts the speeds that are ruled out last" {
 test "a click on a speed shows it on the chart" {
   tab = with_three_speeds()
   tab.click("1,000 rpm")
-  expect tab.texts(css(".readings dd"))[0] == "1,000 rpm"
+  expect readings(tab)[0] == "1,000 rpm"
 }
 
 test "both suggested speeds are marked and priced alone, and the chart opens on the faster" {
   tab = open_tab("/")
   tab.click("Two or three")
   flip_timer_box(tab)
-  open_section(tab, "Pool")
-  tab.type("Equipment 1 hours a day", "2")
+  give_chlorinator(tab, "2")
   expect column(tab, 6) == ["Suggested: Too little flow", "Suggested: €11.51"]
-  expect tab.texts(css("#speeds tr:has(.best) td:first-child")) == ["1,000 rpm", "2,850 rpm"]
-  expect tab.texts(css(".readings dd"))[0] == "2,850 rpm" and tab.is_visible("€11.51 a month")
+  expect marked_speeds(tab) == ["1,000 rpm", "2,850 rpm"]
+  expect readings(tab)[0] == "2,850 rpm" and tab.is_visible("€11.51 a month")
 
-  tab.type("Equipment 1 hours a day", "4")
+  give_chlorinator(tab, "4")
   expect column(tab, 5) == ["–", "4 h"]
   expect column(tab, 6) == ["Too little flow", "Cheapest: €13.30"]
 }

@@ -1,8 +1,10 @@
-import json
 import test_tabs { BrowserTab, css, open_tab }
 import ./example { farmhouse }
 import ./form { DeviceEntry, Form, PipeEntry }
-import ./helpers { add_heat_pump, flip_timer_box, open_section, suggestion }
+import ./helpers {
+  add_heat_pump, flip_timer_box, give_chlorinator, open_at, open_section, store_form,
+  suggested_bill, suggestion,
+}
 import ./plumbing { PipeSize }
 
 with test_tabs
@@ -15,15 +17,9 @@ const try_a_pump =
 fn report(tab: BrowserTab) -> List<Text> { tab.texts(css("#too-weak > *")) }
 
 // At full speed the farmhouse's pump gives 15.552 m³/h when it's clean, and 13.848 when it's dirty.
-fn with_pool_field(label: Str, text: Str) -> BrowserTab {
-  tab = open_tab("/")
-  open_section(tab, "Pool")
-  tab.type(label, text)
-  tab
-}
-
 test "a pool that's too large gets no suggestion" {
-  tab = with_pool_field("Volume", "400")
+  tab = open_at("Pool")
+  tab.type("Volume", "400")
   expect suggestion(tab) == []
   expect report(tab) == [
     "This pump is too weak for the job",
@@ -33,7 +29,8 @@ test "a pool that's too large gets no suggestion" {
 }
 
 test "if the quiet hours are in the way, it says how many have to go" {
-  tab = with_pool_field("Volume", "225")
+  tab = open_at("Pool")
+  tab.type("Volume", "225")
   expect report(tab) == [
     "This pump is too weak for the hours that it's allowed",
     "Even at full speed, it takes 16 h 15 min to move 225.0 m³ through a dirty filter. Your quiet hours leave 15 h, so give up at least 2 of them.",
@@ -45,7 +42,8 @@ test "if the quiet hours are in the way, it says how many have to go" {
 }
 
 test "equipment that the pump can't feed gets no suggestion" {
-  tab = with_pool_field("Equipment 1 head loss", "")
+  tab = open_at("Pool")
+  tab.type("Equipment 1 head loss", "")
   tab.type("Equipment 1 minimum flow", "20")
   expect report(tab)[..2] == [
     "This pump is too weak for your equipment",
@@ -54,7 +52,8 @@ test "equipment that the pump can't feed gets no suggestion" {
 }
 
 test "a pump isn't blamed for a chart that stops short" {
-  tab = with_pool_field("Volume", "150")
+  tab = open_at("Pool")
+  tab.type("Volume", "150")
   open_section(tab, "Pump")
   for _ in 0..3 { tab.click("Remove point 3") }
   expect report(tab).last()
@@ -63,17 +62,20 @@ test "a pump isn't blamed for a chart that stops short" {
 
 test "a need is rounded up, so that a narrow miss doesn't look like enough" {
   // A whole day moves 332.352 m³.
-  expect report(with_pool_field("Volume", "332.353"))[1]
+  tab = open_at("Pool")
+  tab.type("Volume", "332.353")
+  expect report(tab)[1]
     == "At full speed all day and night, it moves 332.3 m³ through a dirty filter. The pool needs 332.4 m³."
 
-  tab = with_pool_field("Equipment 1 head loss", "")
+  tab.type("Volume", "48")
+  tab.type("Equipment 1 head loss", "")
   tab.type("Equipment 1 minimum flow", "14.199")
   expect report(tab)[1]
     == "At full speed, it gives 14.1 m³/h through a dirty filter. Your equipment needs 14.2 m³/h."
 }
 
 test "a day that's all quiet says how many hours to free, and doesn't blame the pump" {
-  tab = with_pool_field("Volume", "48")
+  tab = open_tab("/")
   for hour in 7..22 { tab.click("Quiet, {hour.zero_pad(2)}:00") }
   expect report(tab) == [
     "Every hour is a quiet hour",
@@ -89,7 +91,8 @@ test "a day that's all quiet says how many hours to free, and doesn't blame the 
 // Many makers print only the middle of the curve. This chart begins at 18 m³/h and 10.5 m.
 test "a pump isn't blamed for a chart that starts late" {
   add_a_point = "The flow is below the first point of your chart, so only that point's pressure is counted. Add a point with less flow."
-  tab = with_pool_field("Volume", "200")
+  tab = open_at("Pool")
+  tab.type("Volume", "200")
   expect suggestion(tab) == ["2,800 rpm", "07:00–21:45"]
   open_section(tab, "Pump")
   for _ in 0..3 { tab.click("Remove point 1") }
@@ -105,7 +108,8 @@ test "a pump isn't blamed for a chart that starts late" {
 
 // With the whole chart, a clean filter would manage this pool.
 test "a clean filter isn't ruled out by a chart that stops before its flow" {
-  tab = with_pool_field("Volume", "225")
+  tab = open_at("Pool")
+  tab.type("Volume", "225")
   open_section(tab, "Pump")
   tab.click("Remove point 5")
   tab.type("Point 4 flow", "14.2")
@@ -116,8 +120,7 @@ test "a clean filter isn't ruled out by a chart that stops before its flow" {
 }
 
 test "wider pipes aren't named for an outlet that's out of reach" {
-  tab = open_tab("/")
-  open_section(tab, "Plumbing")
+  tab = open_at("Plumbing")
   tab.type("Outlet height", "20")
   expect report(tab).last() == try_a_pump
 }
@@ -126,7 +129,9 @@ test "wider pipes aren't named for an outlet that's out of reach" {
 test "wider pipes are named only up to the volume that they'd move" {
   (volume, advice) =
     each(("260", try_pipes), ("261.87", try_pipes), ("261.871", try_a_pump), ("270", try_a_pump))
-  expect report(with_pool_field("Volume", volume)).last() == advice
+  tab = open_at("Pool")
+  tab.type("Volume", volume)
+  expect report(tab).last() == advice
 }
 
 fn with_pipes(form: Form, sizes: [PipeSize]) -> Form {
@@ -146,11 +151,11 @@ test "whatever she's short of, wider pipes are named just when fitting them gets
       for least_flow in ["5", "17", "20"] {
         devices: List<DeviceEntry> = [DeviceEntry { least_flow }]
         hers = with_pipes(Form { ..farmhouse(), motor: :stepped, volume, lift, devices }, sizes)
-        tab.store(:local, "pool", json.encode(hers))
+        store_form(tab, hers)
         if not tab.has_text(css(".verdict"), "A clean filter wouldn't be enough.") { continue }
 
         told = report(tab).last() else panic("there should be a report")
-        tab.store(:local, "pool", json.encode(with_pipes(hers, [:mm90, :mm90])))
+        store_form(tab, with_pipes(hers, [:mm90, :mm90]))
         did_help = not suggestion(tab).is_empty()
         expect told == if did_help { try_pipes } else { try_a_pump }
         answers.add(did_help)
@@ -162,13 +167,13 @@ test "whatever she's short of, wider pipes are named just when fitting them gets
 }
 
 test "equipment that needs more hours than are open is named, and the pump isn't blamed" {
-  tab = with_pool_field("Equipment 1 hours a day", "15")
+  tab = open_tab("/")
+  give_chlorinator(tab, "15")
   expect suggestion(tab) == ["1,250 rpm", "07:00–22:00"]
-  expect tab.texts(css("#bill-suggested dt + dd")) == ["€8.93"]
+  expect suggested_bill(tab) == "€8.93"
 
   if each(false, true) { flip_timer_box(tab) }
-  open_section(tab, "Pool")
-  tab.type("Equipment 1 hours a day", "16")
+  give_chlorinator(tab, "16")
   expect report(tab) == [
     "Your quiet hours leave too little time for your equipment",
     "“Salt chlorinator” needs its flow for 16 h a day. Your quiet hours leave 15 h, so give up at least 1 of them.",
@@ -181,16 +186,17 @@ test "equipment that needs more hours than are open is named, and the pump isn't
   ]
 
   // The water's time is still its own when the equipment needs longer.
-  tab.type("Equipment 1 hours a day", "21")
+  give_chlorinator(tab, "21")
   expect report(tab)[1]
     == "Even at full speed, it takes 19 h to move 260.0 m³ through a dirty filter. “Salt chlorinator” needs its flow for 21 h a day. Your quiet hours leave 15 h, so give up at least 6 of them."
 
-  tab.type("Equipment 1 hours a day", "15")
+  give_chlorinator(tab, "15")
   expect report(tab).last() == try_pipes and not tab.has_text(css("#too-weak"), "chlorinator")
 }
 
 test "an earlier reason comes first, and each piece that's short of hours is still named" {
-  tab = with_pool_field("Equipment 1 hours a day", "16")
+  tab = open_tab("/")
+  give_chlorinator(tab, "16")
   add_heat_pump(tab, "24")
   tab.type("Volume", "400")
   expect report(tab)[0] == "This pump is too weak for the job"
