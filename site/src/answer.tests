@@ -3,8 +3,8 @@ import ./example { farmhouse }
 import ./form { Form, PointEntry }
 import ./helpers {
   add_heat_pump, bills, cautions, checks, choose_tariff, flip_timer_box, give_chlorinator, mistakes,
-  one_speed_note, open_at, open_section, readings, store_form, suggested_bill, suggestion,
-  time_a_day,
+  one_speed_note, open_at, open_section, readings, saving_lines, store_form, suggested_bill,
+  suggestion, time_a_day,
 }
 import ./reading { read_form }
 
@@ -38,6 +38,29 @@ test "the equipment that's named is the hungriest, wherever it's listed" {
   }
 
   expect checks(tab)[1] == "The flow is at least 13.8 m³/h, and “Heater” needs 8.0 m³/h."
+}
+
+test "a piece of equipment with no name is called by its row, counting any blank ones" {
+  tab = open_at("Pool")
+  for box in ["name", "minimum flow", "head loss"] { tab.type("Equipment 1 {box}", "") }
+  tab.click("Add equipment")
+  tab.type("Equipment 2 minimum flow", "6")
+  expect suggestion(tab) == ["1,500 rpm", "07:00–10:15", "14:00–18:00"]
+  expect bills(tab)[1..] == ["€35.40", "€4.91"]
+  expect checks(tab)[1] == "The flow is at least 6.6 m³/h, and “Equipment 2” needs 6.0 m³/h."
+}
+
+test "with no equipment, neither the checks nor the chart has a minimum flow" {
+  tab = open_at("Pool")
+  expect tab.count(css("rect.starved")) == 1 and tab.is_visible("Below minimum flow")
+  tab.click("Remove equipment 1")
+  expect suggestion(tab) == ["1,350 rpm", "07:00–11:15", "14:00–18:00"]
+  expect bills(tab)[1..] == ["€35.40", "€4.80"]
+  expect tab.texts(css(".checks li")) == [
+    "Even with a dirty filter it moves 48.1 m³ a day, and the pool needs 48.0 m³.",
+    "It's off in all of your quiet hours.",
+  ]
+  expect tab.count(css("rect.starved")) == 0 and not tab.is_visible("Below minimum flow")
 }
 
 test "with no quiet hours the pump may run all day, until the last hour is made quiet" {
@@ -278,6 +301,15 @@ test "a speed today that's too slow for the heat pump gives it no hours" {
     == ["Today's setting gives “Heat pump” its flow for 0 h a day, and it needs 3 h."]
 }
 
+test "if today's setting is the suggested one, she saves nothing, and isn't faulted" {
+  tab = open_tab("/")
+  tab.type("Speed today", "1250")
+  give_chlorinator(tab, "15")
+  for hour in [7, 8, 9, 18, 19, 20, 21] { tab.click("Runs today, {hour.zero_pad(2)}:00") }
+  expect suggestion(tab) == ["1,250 rpm", "07:00–22:00"] and bills(tab)[1..] == ["€8.93", "€8.93"]
+  expect saving_lines(tab) == ["You save each month", "€0.00"] and cautions(tab) == []
+}
+
 test "a timer that can change speed saves a little in the cheap hour, and nothing at one price" {
   tab = open_tab("/")
   expect not tab.is_checked("My timer can change speed") and one_speed_note(tab) == []
@@ -296,6 +328,20 @@ test "a timer that can change speed saves a little in the cheap hour, and nothin
   choose_tariff(tab, "One price")
   expect suggestion(tab) == ["1,250 rpm", "07:00–16:15"]
   expect suggested_bill(tab) == "€5.37" and one_speed_note(tab) == []
+}
+
+test "at one price, two speeds may still pay if they just fill the open hours" {
+  tab = open_at("Pool")
+  tab.type("Volume", "80")
+  flip_timer_box(tab)
+  choose_tariff(tab, "One price")
+  expect suggestion(tab)[1..] == ["07:00–14:45 at 1,300 rpm", "14:45–22:00 at 1,250 rpm"]
+  expect suggested_bill(tab) == "€9.02"
+  expect one_speed_note(tab) == ["The best single speed, 1,300 rpm, would cost €0.14 a month more."]
+  expect tab.has_text(
+    css("#speeds header"),
+    "Each is priced alone. The two that are suggested together are marked.",
+  )
 }
 
 test "the heat pump has the fast speed for its hours, and the slow one moves the rest" {

@@ -1,5 +1,5 @@
 import test_tabs { BrowserTab, css, open_tab }
-import ./helpers { open_at, readings, suggestion }
+import ./helpers { bills, open_at, readings, suggestion }
 
 with test_tabs
 
@@ -60,6 +60,16 @@ test "a pump that moves nothing has no crossing" {
   tab.type("Outlet height", "30")
   expect readings(tab) == ["2,850 rpm", "0.0 m³/h", "0.0 m³/h", "682 W", "No flow"]
   expect tab.count(css(".crossing")) == 0
+}
+
+test "an outlet above the pool takes its share of the pressure" {
+  tab = open_at("Plumbing")
+  tab.type("Outlet height", "2")
+  expect suggestion(tab) == ["1,800 rpm", "07:00–10:15", "14:00–18:00"]
+  expect bills(tab)[1..] == ["€34.55", "€7.13"]
+  expect tab.texts(css("#losses li"))
+    == ["Filter 2.4 m", "Pipes 0.8 m", "Fittings 0.8 m", "Equipment 0.2 m", "Height 2.0 m"]
+  expect tab.has_text(css("#speeds header"), "Each is given its own cheapest hours.")
 }
 
 test "her own points are marked, and the bar of losses is to scale" {

@@ -105,6 +105,13 @@ test "a paste with a line that can't be right names that line, and changes nothi
   expect tab.value("Price at 00:00") == "0.128"
 }
 
+test "a refusal goes as soon as the text is changed" {
+  tab = open_hourly()
+  expect refusal_of(tab, ["0,128"]) == ["That has 1 price, and a day needs 24. {way_out}"]
+  type_in_dialog(tab, ["0,128", "0"])
+  expect tab.count(css("dialog")) == 1 and tab.count(css("dialog .alert")) == 0
+}
+
 test "the dialog gives the two layouts, and a refusal says what's wrong with its line" {
   tab = open_hourly()
   var lines = hour_lines(hour => "{clock(hour)} {spanish(hour)}")
@@ -261,6 +268,16 @@ test "a free hour in CSV is free, and an average after it is refused" {
   expect quoted_from(tab, lines + ["Average,0.140"]) == "Average,0.140"
   expect answer_to(tab, lines) == own_runs + ["€21.52", "€3.57"]
   expect tab.value("Price at 15:00") == "0"
+}
+
+test "a price may be 5, and no more" {
+  tab = open_hourly()
+  var prices = hour_lines(english)
+  prices[23] = "5.001"
+  expect quoted_from(tab, prices) == "5.001"
+  prices[23] = "5"
+  paste(tab, prices)
+  expect tab.count(css("dialog")) == 0 and tab.value("Price at 23:00") == "5"
 }
 
 test "a negative price is refused, however it's written" {

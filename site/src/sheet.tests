@@ -151,6 +151,20 @@ test "equipment that's removed by a double click can be put back" {
     and tab.is_visible("“Heat pump” was removed.")
 }
 
+test "a row that's removed while it's blank is called by its kind, and has its Undo" {
+  tab = open_tab("/")
+  for at, (section, add, remove, notice) in [
+    ("Pump", "Add a point", "Remove point 6", "A point was removed."),
+    ("Plumbing", "Add a pipe", "Remove pipe 3", "A pipe was removed."),
+    ("Pool", "Add equipment", "Remove equipment 2", "A piece of equipment was removed."),
+  ] {
+    open_section(tab, section)
+    tab.click(add)
+    tab.click(remove)
+    expect tab.is_visible(notice) and tab.count("Undo") == at + 1
+  }
+}
+
 table Removable | section: Str {
   point         | "Pump"
   pipe          | "Plumbing"

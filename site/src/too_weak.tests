@@ -88,6 +88,16 @@ test "a day that's all quiet says how many hours to free, and doesn't blame the 
   expect report(tab) == [] and suggestion(tab).size == 2
 }
 
+test "a day that's all quiet gives both the water's time and the equipment's" {
+  tab = open_tab("/")
+  give_chlorinator(tab, "6")
+  for hour in 7..22 { tab.click("Quiet, {hour.zero_pad(2)}:00") }
+  expect report(tab) == [
+    "Every hour is a quiet hour",
+    "Even at full speed, it takes 3 h 30 min to move 48.0 m³ through a dirty filter. “Salt chlorinator” needs its flow for 6 h a day. Your quiet hours leave 0 h, so give up at least 6 of them.",
+  ]
+}
+
 // Many makers print only the middle of the curve. This chart begins at 18 m³/h and 10.5 m.
 test "a pump isn't blamed for a chart that starts late" {
   add_a_point = "The flow is below the first point of your chart, so only that point's pressure is counted. Add a point with less flow."
