@@ -1,15 +1,17 @@
 // Reads a pasted line that has any date, then an hour or a span, then one price.
 import ./day { hours_a_day }
-import ./price_words { are_digits, has_digit, price_at }
+import ./pasted_date { cut_date, marks_in }
+import ./price_words { are_digits, digits, has_digit, price_at }
 
-// Lines that are written alike have the same `pattern`. A span's `hour` is the one that it starts
-// at.
-pub data HourLine { hour: Int, is_span: Bool, price: Text, pattern: Text }
+// A span's `hour` is the one that it starts at.
+pub data HourLine { hour: Int, is_span: Bool, price: Text, style: Style }
+
+// Lines are written alike if they have the same style. For "08/01/2027 7h-8h", `date_marks` has
+// "//", and `time_patterns` has "#h" for each end of the span.
+pub data Style { date_marks: List<Text>, time_patterns: List<Text> }
 
 // `pattern` is the word with # for the hour's digits.
 data Time { hour: Int, pattern: Text }
-
-const digits = ascii_set("0123456789")
 
 // Returns none if anything is missing, or if the line has any other figure.
 pub fn read_hour_line(words: [Text]) -> HourLine? {
@@ -26,8 +28,8 @@ pub fn read_hour_line(words: [Text]) -> HourLine? {
     else => return none
   }
 
-  pattern = (date.map(without_digits) + times.map(time => time.pattern)).join(" ")
-  HourLine { hour: times[0].hour, is_span, price, pattern }
+  style = Style { date_marks: date.map(marks_in), time_patterns: times.map(time => time.pattern) }
+  HourLine { hour: times[0].hour, is_span, price, style }
 }
 
 // The dash in a time's zone doesn't make it a span.
@@ -64,60 +66,3 @@ fn is_clock_time(pattern: Str) -> Bool {
     and offset.size is 2 | 4
     and are_digits(offset)
 }
-
-// Returns the figures of any date that comes first, and the figures after it.
-fn cut_date(words: [Text]) -> (List<Text>, List<Text>) {
-  figures = words.filter(has_digit)
-  first = figures.first() else return ([], [])
-  if not is_date(first) and first.cut('t') is (date, some(time)) and is_date(date) {
-    return ([date], [Text(time)] + figures[1..])
-  }
-
-  // A month's name makes a date of the figures around it, so "3 Jan" is never the hour 3.
-  parts = words.filter(word => has_digit(word) or has_month(word))
-  is_named = parts[..min(2, parts.size)].any(has_month)
-  size = match figures {
-    [date, ..] if is_date(date) => 1
-    [day, year, ..] if is_named and is_day(day) and is_year(year) => 2
-    [year, day, ..] if is_named and year.size == 4 and is_year(year) and is_day(day) => 2
-    [part, ..] if is_named and (is_day(part) or is_year(part)) => 1
-    else => 0
-  }
-
-  (figures[..size], figures[size..])
-}
-
-// It's a date in one word, such as 08/01/2027, 08/01, 2027-01-08, 20270108 or 8-Jan-27.
-fn is_date(word: Str) -> Bool {
-  date = word.trim_suffix(":")
-  match without_digits(date) {
-    "" => date.size == 8
-    "/" | "//" | "--" | ".." => true
-    else => has_month(date)
-  }
-}
-
-fn is_day(word: Str) -> Bool {
-  ending = word.trim_start_chars(digits)
-  word.size - ending.size is 1 | 2
-    and ending.trim_suffix(":") is "" | "." | "º" | "st" | "nd" | "rd" | "th"
-}
-
-// A year in two digits is told from an hour by being too large for one.
-fn is_year(word: Str) -> Bool {
-  year = word.trim_end_chars(ascii_set(":."))
-  year.size is 2 | 4 and year.parse_digits(10) is some(number) and number > hours_a_day
-}
-
-const months = """
-  enero febrero marzo abril mayo junio julio agosto septiembre octubre noviembre diciembre
-  january february march april may june july august september october november december
-  """
-
-// The name may be cut short, to three letters or more.
-fn has_month(word: Str) -> Bool {
-  name = word.trim_chars(ascii_set("0123456789/-.:"))
-  name.size >= 3 and months.words().list().any(month => month.starts_with(name))
-}
-
-fn without_digits(word: Str) -> Text { word.split_in(digits).list().join("") }

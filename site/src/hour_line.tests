@@ -57,8 +57,8 @@ test "a time that isn't a whole hour isn't read, and nor is a longer span" {
 }
 
 test "lines are alike unless their dates or their hours take different forms" {
-  expect read("9/1/27 9:00 Valle €0")?.pattern == read("10/01/2027;10:00;0,1")?.pattern
+  expect read("9/1/27 9:00 Valle €0")?.style == read("10/01/2027;10:00;0,1")?.style
 
   heads = ["7", "7h", "07:00", "7;8", "07:00-08:00", "8/1 07:00", "8-1-27 07:00", "Jan 8 07:00"]
-  expect Set.of(heads.filter_map(head => read("{head} 0,1")?.pattern)).size == heads.size
+  expect Set.of(heads.filter_map(head => read("{head} 0,1")?.style)).size == heads.size
 }

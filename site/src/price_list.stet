@@ -2,7 +2,7 @@
 import ./day { hours_a_day }
 import ./field { Field, read_number }
 import ./form { HourlyEntries }
-import ./hour_line { HourLine, read_hour_line }
+import ./hour_line { HourLine, Style, read_hour_line }
 import ./price_words { has_digit, price_at, words_in }
 
 // All but a wrong count have the first line that doesn't fit.
@@ -65,7 +65,7 @@ fn prices_alone(lines: [Line]) -> List<Text> {
 }
 
 fn prices_by_hour(lines: [Line]) -> List<Text> {
-  usual = usual_pattern(lines)
+  usual = usual_style(lines)
   first_hour = if lines[0].with_hour is some(HourLine { hour: 1, is_span: false, .. }) {
     1
   } else {
@@ -75,7 +75,7 @@ fn prices_by_hour(lines: [Line]) -> List<Text> {
   var prices = List<Text>()
   for at, line in lines {
     found = line.with_hour else fail Refusal.unreadable(line.text)
-    if found.pattern != usual { fail Refusal.unlike_the_rest(line.text) }
+    if found.style != usual { fail Refusal.unlike_the_rest(line.text) }
     if found.hour != first_hour + at { fail Refusal.out_of_order(line.text) }
     prices.push(checked(found.price, line))
   }
@@ -83,12 +83,12 @@ fn prices_by_hour(lines: [Line]) -> List<Text> {
   prices
 }
 
-// The first line can't set the pattern, since it may be the odd one.
-fn usual_pattern(lines: [Line]) -> Text? {
-  patterns = lines.filter_map(line => line.with_hour?.pattern)
-  var counts = Map<Text, Int>()
-  for pattern in patterns { counts.get_or_insert(pattern, 0) += 1 }
-  patterns.max_by(pattern => counts[pattern])
+// The first line can't set the style, since it may be the odd one.
+fn usual_style(lines: [Line]) -> Style? {
+  styles = lines.filter_map(line => line.with_hour?.style)
+  var counts = Map<Style, Int>()
+  for style in styles { counts.get_or_insert(style, 0) += 1 }
+  styles.max_by(style => counts[style])
 }
 
 fn checked(price: Str, line: Line) -> Text {

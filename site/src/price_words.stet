@@ -2,6 +2,8 @@
 import unicode
 import ./field { read_number }
 
+pub const digits = ascii_set("0123456789")
+
 // The words are in lower case, with "-" for every dash, and without a price's units.
 pub fn words_in(line: Str) -> List<Text> {
   var text = ""
