@@ -6,19 +6,24 @@ pub const digits = ascii_set("0123456789")
 
 // The words are in lower case, with "-" for every dash, and without a price's units.
 pub fn words_in(line: Str) -> List<Text> {
+  // Every unit becomes a € at the start of a word, where `split_word` drops it.
+  text = plainly_spelled(line).replace("/ kwh", " €").replace("/kwh", " €")
+  text.words().list().flat_map(split_word).filter(word => not word.is_empty())
+}
+
+fn plainly_spelled(line: Str) -> Text {
   var text = ""
   for letter in without_quotes(line).lower_ascii().chars {
     match letter {
       '‐'..='―' | '−' | '﹘' | '﹣' | '－' => text.push('-')
       ';' => text.push(' ')
+      '€' => text.add(" €")
       _ if letter.is_space() or unicode.is_default_ignorable(letter) => text.push(' ')
       else => text.push_char(letter)
     }
   }
 
-  // "€,5" may be 0,5 or a separator and a 5. With its comma doubled, it's read as neither.
-  bare = text.replace("/ kwh", "€").replace("/kwh", "€").replace("€,", " ,,").replace("€", " ")
-  bare.words().list().flat_map(split_at_commas).filter(word => not word.is_empty())
+  text
 }
 
 // A comma that follows a closing quote is a separator, so it goes too.
@@ -32,17 +37,27 @@ fn without_quotes(line: Str) -> Text {
   text
 }
 
-// A comma is a decimal mark in 0,128 and in 3,0, but a separator in 7,0.128 and in 15:00,0. So is
-// one that ends a word.
-fn split_at_commas(word: Str) -> List<Text> {
-  parts = word.split(',').list()
-  for at in 1..parts.size {
-    is_in_number = are_digits(parts[at - 1].trim_start_chars(ascii_set("+-(")))
-      and parts[at].get(0) is some('0'..='9')
-    if is_in_number and not word.has('.') { return [word.trim_end_chars(ascii_set(","))] }
-  }
+// Drops any unit from a word, and splits it at the commas that are separators.
+fn split_word(word: Str) -> List<Text> {
+  bare = word.trim_prefix("€")
+  if not has_decimal_comma(bare) { return bare.split(',').list().map(part => Text(part)) }
 
-  parts.map(part => Text(part))
+  // "€,5" may be 0,5 or a separator and a 5. So it keeps its €, and isn't read as a number.
+  if word.starts_with("€,") { return [word] }
+
+  // A comma that ends a word is always a separator.
+  [bare.trim_end_chars(ascii_set(","))]
+}
+
+// A comma is a decimal mark in 0,128 and in 3,0, but a separator in 7,0.128 and in 15:00,0.
+fn has_decimal_comma(word: Str) -> Bool {
+  if word.has('.') or not word.has(',') { return false }
+
+  parts = word.split(',').list()
+  any at in 1..parts.size {
+    are_digits(parts[at - 1].trim_start_chars(ascii_set("+-(")))
+      and parts[at].get(0) is some('0'..='9')
+  }
 }
 
 pub fn has_digit(text: Str) -> Bool { text.bytes.any(byte => byte.is_digit()) }

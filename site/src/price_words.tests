@@ -10,6 +10,7 @@ test words_in {
   `"15:00",1`                => ["15:00", "1"]
   `15:00,",5"`               => ["15:00", ",5"]
   "0.1€,0.2€"                => ["0.1", "0.2"]
+  "7 €,5"                    => ["7", "€,5"]
   "7–8 −€0.1"                => ["7-8", "-", "0.1"]
 }
 
