@@ -16,12 +16,15 @@ pub type Refusal =
 // A line is read in both layouts, since "0 0,128" fits either.
 data Line { text: Text, alone: List<Text>?, with_hour: HourLine? }
 
-// Accepts 24 prices alone, or 24 lines that each have their hour and then one price.
+// Accepts 24 prices alone, or 24 lines that each have their hour and then one price. No paste is
+// sound in both layouts, since a day's later hours are too large to be prices.
 pub fn read_prices(text: Str) -> HourlyEntries {
   lines = text.lines().filter(has_digit).map(read_line)
-  prices = if has_hours(lines) { prices_by_hour(lines) } else { prices_alone(lines) }
-  if prices.size != hours_a_day { fail Refusal.wrong_count(prices.size) }
-  prices
+  prices_alone(lines) catch refusal_alone {
+    prices_by_hour(lines) catch refusal_by_hour {
+      fail if seems_to_have_hours(lines) { refusal_by_hour } else { refusal_alone }
+    }
+  }
 }
 
 fn read_line(text: Str) -> Line {
@@ -39,38 +42,20 @@ fn read_alone(words: [Text]) -> List<Text>? {
   prices
 }
 
-// No paste is sound in both layouts. One that's sound in neither is judged by the layout that it's
-// nearer to, so that the refusal quotes the line that's at fault.
-fn has_hours(lines: [Line]) -> Bool {
-  Set.of(lines.filter_map(likely_hour)).size
-    > lines.count(line => line.alone is some(prices) and prices.all(is_in_range))
-}
-
-// A whole number before others is likelier to be an hour than a price.
-fn likely_hour(line: Line) -> Int? {
-  if line.with_hour is some(found) { return found.hour }
-  [first, _, ..] = (try line.alone) else return none
-  number = try read_number(first)
-  if number == number.round() { number.to_int() } else { none }
-}
-
-fn prices_alone(lines: [Line]) -> List<Text> {
+fn prices_alone(lines: [Line]) -> HourlyEntries {
   var prices = List<Text>()
   for line in lines {
     row = line.alone else fail Refusal.unreadable(line.text)
     for price in row { prices.push(checked(price, line)) }
   }
 
-  prices
+  whole_day(prices)
 }
 
-fn prices_by_hour(lines: [Line]) -> List<Text> {
+fn prices_by_hour(lines: [Line]) -> HourlyEntries {
   usual = usual_style(lines)
-  first_hour = if lines[0].with_hour is some(HourLine { hour: 1, is_span: false, .. }) {
-    1
-  } else {
-    0
-  }
+  counts_from_one = lines.first()?.with_hour is some(HourLine { hour: 1, is_span: false, .. })
+  first_hour = if counts_from_one { 1 } else { 0 }
 
   var prices = List<Text>()
   for at, line in lines {
@@ -80,7 +65,7 @@ fn prices_by_hour(lines: [Line]) -> List<Text> {
     prices.push(checked(found.price, line))
   }
 
-  prices
+  whole_day(prices)
 }
 
 // The first line can't set the style, since it may be the odd one.
@@ -91,6 +76,11 @@ fn usual_style(lines: [Line]) -> Style? {
   styles.max_by(style => counts[style])
 }
 
+fn whole_day(take prices: List<Text>) -> HourlyEntries {
+  if prices.size != hours_a_day { fail Refusal.wrong_count(prices.size) }
+  prices
+}
+
 fn checked(price: Str, line: Line) -> Text {
   if not is_in_range(price) { fail Refusal.out_of_range(line.text, price) }
   price
@@ -99,4 +89,21 @@ fn checked(price: Str, line: Line) -> Text {
 fn is_in_range(price: Str) -> Bool {
   field = Field.hour_price(0)
   read_number(price) is some(number) and field.low <= number <= field.high
+}
+
+// This only chooses between the two refusals of a paste that's sound in neither layout, so that the
+// line that's quoted is the one at fault. It takes the layout that more of the lines speak for. An
+// hour counts once, since rows of prices may all begin with the same whole number.
+fn seems_to_have_hours(lines: [Line]) -> Bool {
+  for_hours = Set.of(lines.filter_map(seeming_hour)).size
+  for_prices_alone = lines.count(line => line.alone is some(prices) and prices.all(is_in_range))
+  for_hours > for_prices_alone
+}
+
+// A whole number before others looks like an hour, even if the rest of its line doesn't fit.
+fn seeming_hour(line: Line) -> Int? {
+  if line.with_hour is some(found) { return found.hour }
+  [first, _, ..] = (try line.alone) else return none
+  number = try read_number(first)
+  if number == number.round() { number.to_int() } else { none }
 }
