@@ -14,9 +14,13 @@ pub type Hour = Int where 0 <= it < hours_a_day
 pub type Quarter = Int where 0 <= it < quarters_a_day
 pub type DailyQuarters = Int where 1 <= it <= quarters_a_day
 
+// No price for a kWh is above this many euros, whether it's typed or pasted.
+pub const price_limit_in_euros = 5
+
 // A price is in millionths of a euro for each kWh, since Spanish bills give six decimal places.
 pub const price_units_a_euro = 1_000_000
-pub type Price = Int where 0 <= it <= 5 * price_units_a_euro
+pub const max_price = price_limit_in_euros * price_units_a_euro
+pub type Price = Int where 0 <= it <= max_price
 
 // `prices` are a weekday's. If there's a `weekend_price`, it takes their place for all of Saturday
 // and Sunday. The quiet hours are the same all week.

@@ -1,5 +1,5 @@
 // The form's number fields: where each one is, what it's called and what it accepts.
-import ./day { Hour }
+import ./day { Hour, price_limit_in_euros }
 import ./form { Form }
 import ./plumbing { Fitting }
 import ./tariff { Period }
@@ -10,6 +10,8 @@ pub table Section | label: Str {
   pool            | "Pool"
   prices          | "Prices"
 }
+
+const dearest = F64(price_limit_in_euros)
 
 // A field accepts numbers from `low` to `high`, and a blank too if it is optional.
 pub table Field | section: Section | unit: Str | low: F64 | high: F64 | is_whole: Bool
@@ -33,9 +35,9 @@ pub table Field | section: Section | unit: Str | low: F64 | high: F64 | is_whole
   filter_flow                           | :plumbing | "m³/h"  | 1.0   | 200.0    | false | false
   clean_loss                            | :plumbing | "bar"   | 0.0   | 3.0      | false | false
   dirty_loss                            | :plumbing | "bar"   | 0.0   | 3.0      | false | false
-  flat_price                            | :prices   | "€/kWh" | 0.0   | 5.0      | false | false
-  period_price(period: Period)          | :prices   | "€/kWh" | 0.0   | 5.0      | false | false
-  hour_price(hour: Hour)                | :prices   | "€/kWh" | 0.0   | 5.0      | false | false
+  flat_price                            | :prices   | "€/kWh" | 0.0   | dearest  | false | false
+  period_price(period: Period)          | :prices   | "€/kWh" | 0.0   | dearest  | false | false
+  hour_price(hour: Hour)                | :prices   | "€/kWh" | 0.0   | dearest  | false | false
 }
 
 pub fn Field.label(self) -> Text {

@@ -1,5 +1,6 @@
 // The dialog that takes a day's prices all at once, and says why if it refuses them.
 import widgets/dialog
+import ./day { price_limit_in_euros }
 import ./pool
 import ./price_list { Refusal, read_prices }
 
@@ -45,6 +46,6 @@ fn reason_for(refusal: Refusal) -> Text {
     :unlike_the_rest(line) => "“{line}” isn't written like the other lines."
     :out_of_order(line) => "“{line}” is out of order. Give each hour in turn, from midnight on."
     :out_of_range(line, price) =>
-      "“{line}” has {price}, and a price is from 0 to 5 euros for a kWh."
+      "“{line}” has {price}, and a price is from 0 to {price_limit_in_euros} euros for a kWh."
   }
 }

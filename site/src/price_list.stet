@@ -1,6 +1,6 @@
 // Reads a day's prices from text that was pasted from a supplier's page or a spreadsheet.
-import ./day { hours_a_day }
-import ./field { Field, read_number }
+import ./day { hours_a_day, price_limit_in_euros }
+import ./field { read_number }
 import ./form { HourlyEntries }
 import ./hour_line { HourLine, Style, read_hour_line }
 import ./price_words { has_digit, price_at, words_in }
@@ -87,8 +87,7 @@ fn checked(price: Str, line: Line) -> Text {
 }
 
 fn is_in_range(price: Str) -> Bool {
-  field = Field.hour_price(0)
-  read_number(price) is some(number) and field.low <= number <= field.high
+  read_number(price) is some(number) and 0.0 <= number <= F64(price_limit_in_euros)
 }
 
 // This only chooses between the two refusals of a paste that's sound in neither layout, so that the
