@@ -16,6 +16,7 @@ import ./schedule
 import ./setting { Setting }
 import ./stops { run_through }
 import ./timer { Pins }
+import ./water { Flow }
 
 // Of a setting, these read only the speed and the pins. Its flows and its power are worked out
 // anew.
@@ -344,17 +345,22 @@ pub proof fn the_reason_is_true(survey: Survey) {
         and any device in survey.plumbing.devices { device.least_flow == needed }
         and every device in survey.plumbing.devices { device.least_flow <= needed }
       :too_little_water(liters) => liters == 24 * flow and liters < survey.liters
-      :too_few_hours(needed, open, hours) => open
+      :too_many_quiet_hours(time) => time.open
           == 4 * survey.day.quiet.count(is_quiet => not is_quiet)
-        and open < needed <= 96
-        and is_long_enough(survey, flow, needed)
-        and not is_long_enough(survey, flow, needed - 1)
-        and open + 4 * (hours - 1) < needed <= open + 4 * hours
+        and flow * (time.for_water - 1) < 4 * survey.liters <= flow * time.for_water
+        and time.open < time.open + 4 * time.hours_to_give_up <= 96
+        and is_long_enough(survey, flow, time.open + 4 * time.hours_to_give_up)
+        and not is_long_enough(survey, flow, time.open + 4 * (time.hours_to_give_up - 1))
         and every device in survey.plumbing.devices { device.least_flow <= flow }
     }
   }
 
   four_pins_an_hour(survey, 24)
+  if advise(survey).verdict is :too_weak(:too_many_quiet_hours(time)) {
+    flow = sure_flow(survey, survey.pump.top_speed)
+    enough_time_agrees(survey, flow, time.open + 4 * time.hours_to_give_up)
+    enough_time_agrees(survey, flow, time.open + 4 * (time.hours_to_give_up - 1))
+  }
 }
 
 // A bill is 30/7 of a week's cost, to the nearest cent. A cost counts watts, millionths of a euro
@@ -474,6 +480,13 @@ proof fn prices_agree(survey: Survey, pins: Pins, end: Int) {
   claim schedule.price_until(survey.day, pins, end) == prices_paid(survey, pins, end)
 
   if end > 0 { prices_agree(survey, pins, end - 1) }
+}
+
+proof fn enough_time_agrees(survey: Survey, flow: Flow, quarters: Int) {
+  require flow > 0
+  claim is_long_enough(survey, flow, quarters)
+    == (quarters >= survey.job().quarters_to_move(flow)
+      and quarters >= plumbing.least_quarters_for(survey.plumbing.devices))
 }
 
 proof fn four_pins_an_hour(survey: Survey, end: Int) {

@@ -12,34 +12,24 @@ fn shortfall_with(dirty_flow: Flow) -> Shortfall? {
   shortfall_of(job, Duty { speed: 3000, clean_flow: 9000, dirty_flow, watts: 900 })
 }
 
+fn short_of_time(for_water: Int, hours_to_give_up: Int) -> Shortfall {
+  :too_many_quiet_hours(OpenTime { open: 64, for_water, hours_to_give_up })
+}
+
 test "each reason gives way to the next, as the flow grows by a liter" {
   expect shortfall_with(0) == :no_flow
   expect shortfall_with(1) == :too_little_flow(1, 2000)
   expect shortfall_with(1999) == :too_little_flow(1999, 2000)
   expect shortfall_with(2000) == :too_little_water(48_000)
   expect shortfall_with(2499) == :too_little_water(59_976)
-  expect shortfall_with(2500) == :too_few_hours(96, 64, 8)
-  expect shortfall_with(3749) == :too_few_hours(65, 64, 1)
+  expect shortfall_with(2500) == short_of_time(96, 8)
+  expect shortfall_with(3749) == short_of_time(65, 1)
   expect shortfall_with(3750) is none
 }
 
 test "the quiet hours to give up are enough for both the water and the equipment" {
   flat_out = Duty { speed: 3000, clean_flow: 9000, dirty_flow: 3000, watts: 900 }
-  (quarters, expected) = each(
-    (65, Shortfall.too_few_hours(80, 64, 4)),
-    (81, :too_few_hours(81, 64, 5)),
-    (96, :too_few_hours(96, 64, 8)),
-  )
+  (quarters, hours) = each((65, 4), (80, 4), (81, 5), (96, 8))
   expect shortfall_of(Job { ..job, devices: [needing(2000, quarters: quarters)] }, flat_out)
-    == expected
-}
-
-test "a piece is crowded out only if it needs more time than is open" {
-  devices = [
-    needing(1, quarters: 96),
-    needing(2),
-    needing(3, quarters: 64),
-    needing(4, quarters: 65),
-  ]
-  expect crowded_out(Job { ..job, devices }) == [devices[0], devices[3]]
+    == short_of_time(80, hours)
 }
