@@ -69,9 +69,8 @@ fn describe(fault: Fault, today: Setting, job: Job) -> Text {
     :too_little_water =>
       "Today's setting moves only {words.volume(today.daily_liters())} a day with a dirty filter."
     :too_little_flow => "Today's setting gives your equipment only {words.flow(today.duty.sure_flow())} with a dirty filter."
-    :too_few_hours(at) => {
+    :too_few_hours(at, needed) => {
       device = job.devices[at]
-      needed = device.quarters else panic("only equipment with hours can get too few")
       "Today's setting gives “{device.name}” its flow for {words.duration(today.quarters_feeding(device))} a day, and it needs {words.duration(needed)}."
     }
     :breaks_quiet => "Today's setting runs in your quiet hours."

@@ -1,5 +1,5 @@
 // What a setting comes to over a month, and what's saved by changing to another.
-import ./day { Day, days_a_week, quarters_an_hour }
+import ./day { DailyQuarters, Day, days_a_week, quarters_an_hour }
 import ./plan { Plan }
 import ./schedule
 import ./setting { Job, Setting, cost_units_a_euro, does_job }
@@ -27,8 +27,13 @@ pub fn monthly_saving(before: Plan, after: Plan, day: Day) -> Int {
   monthly_cents(before, day) - monthly_cents(after, day)
 }
 
-// `too_little_flow` is for equipment that has no hours. `too_few_hours` has a device's position.
-pub type Fault = too_little_water | too_little_flow | too_few_hours(at: Size) | breaks_quiet
+// `too_little_flow` is for equipment that has no hours. `too_few_hours` has a device's position,
+// and the quarters of an hour that it needs.
+pub type Fault =
+  | too_little_water
+  | too_little_flow
+  | too_few_hours(at: Size, needed: DailyQuarters)
+  | breaks_quiet
 
 // Returns the rules that the owner's own setting breaks, which may be why it costs less than ours.
 pub fn faults(setting: Setting, job: Job) -> List<Fault> {
@@ -37,10 +42,12 @@ pub fn faults(setting: Setting, job: Job) -> List<Fault> {
   claim result.has(:too_little_flow)
     == any device in job.devices { device.quarters is none and flow < device.least_flow }
   claim every at: Size {
-    result.has(:too_few_hours(at))
-      == (at < job.devices.size
-        and job.devices[at].quarters is some(needed)
-        and (flow < job.devices[at].least_flow or quarters_on(setting.pins) < needed))
+    every needed: DailyQuarters {
+      result.has(:too_few_hours(at, needed))
+        == (at < job.devices.size
+          and job.devices[at].quarters == needed
+          and (flow < job.devices[at].least_flow or quarters_on(setting.pins) < needed))
+    }
   }
 
   claim result.has(:too_little_water) == (flow * quarters_on(setting.pins) < 4 * job.liters)
@@ -60,8 +67,8 @@ pub fn faults(setting: Setting, job: Job) -> List<Fault> {
           setting.quarters_feeding(other) >= (other.quarters else 0)
         })
 
-    if setting.quarters_feeding(device) < (device.quarters else 0) {
-      found.push(:too_few_hours(at))
+    if device.quarters is some(needed) and setting.quarters_feeding(device) < needed {
+      found.push(:too_few_hours(at, needed))
     }
   }
 

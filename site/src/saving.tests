@@ -40,7 +40,7 @@ test "each rule that a setting breaks is found" {
 test "a piece with hours gets too few if the time or the flow falls short" {
   devices = [needing(7000, quarters: 8), needing(7000, quarters: 9), needing(7001, quarters: 1)]
   expect faults(between(3, 5, watts: 500), Job { liters: 14_000, devices, day: two_prices })
-    == [:too_few_hours(1), :too_few_hours(2)]
+    == [:too_few_hours(1, 9), :too_few_hours(2, 1)]
 }
 
 test "a bill and its kWh count both speeds, and are rounded once" {
