@@ -52,15 +52,20 @@ pub fn Survey.duty_at(self, speed: Rpm) -> Duty { duty_at(@pump, @plumbing, spee
 
 pub spec fn Survey.duties(self) -> [Duty] { @speeds.map(speed => @duty_at(speed)) }
 
-// The plan has the flows and the power of speeds that she can set, and does the job with them.
+// It has the flows and the power of a speed that she can set.
+spec fn is_tried(survey: Survey, duty: Duty) -> Bool {
+  survey.speeds.has(duty.speed) and duty == survey.duty_at(duty.speed)
+}
+
+// The plan does the job with speeds that were tried.
 pub spec fn is_found_for(survey: Survey, plan: Plan) -> Bool {
-  every setting in plan.settings() {
-    survey.speeds.has(setting.duty.speed) and setting.duty == survey.duty_at(setting.duty.speed)
-  }
-    and if plan.slow is none {
-      does_job(survey.job(), plan.fast.duty, plan.fast.pins)
+  is_tried(survey, plan.fast.duty)
+    and if plan.slow is some(slow) {
+      is_tried(survey, slow.duty)
+        and survey.can_change_speed
+        and pairing.pair_does_job(survey.job(), survey.duties(), plan)
     } else {
-      survey.can_change_speed and pairing.pair_does_job(survey.job(), survey.duties(), plan)
+      does_job(survey.job(), plan.fast.duty, plan.fast.pins)
     }
 }
 

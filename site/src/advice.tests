@@ -46,9 +46,7 @@ test "a pump that's too weak gets no suggestion" {
   expect best_speed(survey_for(50_000, 10_000, least_flow: 9007)) is none
 }
 
-fn best_speeds(survey: Survey) -> List<Rpm>? {
-  advise(survey).best()?.settings().map(setting => setting.duty.speed)
-}
+fn best_speeds(survey: Survey) -> List<Rpm>? { advise(survey).best()?.speeds() }
 
 test "a second speed is used only if the timer can change speed" {
   survey = survey_for(100_000, 10_000)

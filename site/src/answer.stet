@@ -5,7 +5,6 @@ import ./dial { Dial }
 import ./plan { Plan }
 import ./saving { days_a_month, monthly_cents, monthly_saving, monthly_watt_hours }
 import ./setting { Setting }
-import ./timer
 import ./words
 
 pub view Suggestion(
@@ -65,7 +64,7 @@ view Orders(best: Plan) {
 view Stint(setting: Setting) {
   <span class="stint">
     "{words.rpm(setting.duty.speed)} "
-    <small>"for {words.duration(timer.quarters_on(setting.pins))}"</small>
+    <small>"for {words.duration(setting.running_time())}"</small>
   </span>
 }
 
@@ -175,7 +174,7 @@ view OneSpeed(survey: Survey, best: Plan, alone: Setting) {
 
 view Upgrade(survey: Survey, best: Plan, better: Plan) {
   further = monthly_saving(best, better, survey.day)
-  speeds = better.settings().map(setting => words.rpm(setting.duty.speed)).join(" and ")
+  speeds = better.speeds().map(speed => words.rpm(speed)).join(" and ")
 
   if further > 0 {
     <li class="tip">

@@ -66,8 +66,7 @@ pub view DayCard() {
 
 fn describe(fault: Fault, today: Setting, job: Job) -> Text {
   match fault {
-    :too_little_water =>
-      "Today's setting moves only {words.volume(today.daily_liters())} a day with a dirty filter."
+    :too_little_water => "Today's setting moves only {words.volume(Plan(today).daily_liters())} a day with a dirty filter."
     :too_little_flow => "Today's setting gives your equipment only {words.flow(today.duty.sure_flow())} with a dirty filter."
     :too_few_hours(at, needed) => {
       device = job.devices[at]

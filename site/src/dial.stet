@@ -1,14 +1,13 @@
 // The timer, drawn as the dial of a mechanical one. Midnight is at the top.
 import ./day { Day, quarters_a_day }
 import ./plan { Plan }
-import ./timer
 import ./words
 
 const degrees_a_quarter = 360.0 / F64(quarters_a_day)
 const label_radius = 66.0
 
 pub view Dial(plan: Plan, prices: Day) {
-  time = words.duration(plan.settings().sum(setting => timer.quarters_on(setting.pins)))
+  time = words.duration(plan.running_time())
 
   <svg
     class="dial"

@@ -6,7 +6,6 @@ import ./plan { Plan }
 import ./pool { Report }
 import ./pump { Rpm }
 import ./saving
-import ./timer
 import ./words
 
 // While this is none, or isn't one of the motor's speeds, the chart follows the suggestion.
@@ -70,7 +69,7 @@ view Readings(survey: Survey, trial: Trial) {
     <div><dt>"Power"</dt><dd>"{trial.duty.watts.with_commas()} W"</dd></div>
     <div>
       if trial.outcome is :works(setting) {
-        <dt>"At {words.duration(timer.quarters_on(setting.pins))} a day"</dt>
+        <dt>"At {words.duration(setting.running_time())} a day"</dt>
         <dd>"{words.euros(saving.monthly_cents(Plan(setting), survey.day))} a month"</dd>
       } else {
         <dt>"Ruled out"</dt>

@@ -1,5 +1,4 @@
 import ./builders { needing }
-import ./timer { quarters_on }
 
 fn giving(speed: Int, flow: Int, watts: Int) -> Duty {
   Duty { speed, clean_flow: flow * 2, dirty_flow: flow, watts }
@@ -116,8 +115,8 @@ test "the pair is the first of the cheapest, out of every way to spend three ope
       best.weekly_cost(job.day),
       Int(best.fast.duty.speed),
       Int(slow.duty.speed),
-      quarters_on(best.fast.pins),
-      quarters_on(slow.pins),
+      best.fast.running_time(),
+      slow.running_time(),
     )
   })
 

@@ -1,18 +1,19 @@
-// A whole day's timer, at one speed or at two.
+// A whole day's timer, at one speed or at two. Each method takes `fast`, and then `slow` if there
+// is one.
 import ./day { Day, Quarter, quarters_an_hour }
 import ./duty { ChartGap }
 import ./plumbing { Device }
 import ./pump { Pump, Rpm }
 import ./setting { Setting }
-import ./timer { Run, quarters_on }
+import ./timer { Run }
 
 // If there's no `slow`, then `fast` is the only speed.
 pub data Plan { fast: Setting, slow: Setting? = none }
 
 pub fn Plan.new(only: Setting) -> Plan { Plan { fast: only } }
 
-pub fn Plan.settings(self) -> List<Setting> {
-  if @slow is some(slow) { [@fast, slow] } else { [@fast] }
+pub fn Plan.speeds(self) -> List<Rpm> {
+  if @slow is some(slow) { [@fast.duty.speed, slow.duty.speed] } else { [@fast.duty.speed] }
 }
 
 pub fn Plan.uses(self, speed: Rpm) -> Bool {
@@ -30,14 +31,17 @@ pub fn Plan.speed_at(self, quarter: Quarter) -> Rpm? {
   if @is_slow_at(quarter) { @slow?.duty.speed } else { none }
 }
 
+pub fn Plan.running_time(self) -> Int { @fast.running_time() + (@slow?.running_time() else 0) }
+
+pub fn Plan.watt_quarters(self) -> Int { @fast.watt_quarters() + (@slow?.watt_quarters() else 0) }
+
 pub fn Plan.weekly_cost(self, day: Day) -> Int {
   @fast.weekly_cost(day) + (@slow?.weekly_cost(day) else 0)
 }
 
 // Returns the least that it moves in a day. The speeds are added up before that's rounded down.
 pub fn Plan.daily_liters(self) -> Int {
-  @settings().sum(setting => setting.duty.sure_flow() * quarters_on(setting.pins))
-    / quarters_an_hour
+  (@fast.flow_quarters() + (@slow?.flow_quarters() else 0)) / quarters_an_hour
 }
 
 pub fn Plan.quarters_feeding(self, device: Device) -> Int {
@@ -58,7 +62,8 @@ pub fn Plan.peak_flow(self) -> Int { max(@fast.duty.clean_flow, @slow?.duty.clea
 
 // An end of the chart that's too short for both speeds is listed once.
 pub fn Plan.chart_gaps(self, pump: Pump) -> List<ChartGap> {
-  ChartGap.all.filter(gap => @settings().any(setting => setting.duty.chart_gaps(pump).has(gap)))
+  gaps = @fast.duty.chart_gaps(pump) + (@slow?.duty.chart_gaps(pump) else [])
+  ChartGap.all.filter(gap => gaps.has(gap))
 }
 
 pub data Program { run: Run, speed: Rpm }

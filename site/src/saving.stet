@@ -16,8 +16,7 @@ pub fn monthly_cents(plan: Plan, day: Day) -> Int {
 }
 
 pub fn monthly_watt_hours(plan: Plan) -> Int {
-  plan.settings().sum(setting => setting.duty.watts * quarters_on(setting.pins)) * days_a_month
-    / quarters_an_hour
+  plan.watt_quarters() * days_a_month / quarters_an_hour
 }
 
 // Each bill is rounded first, so that the three figures on the page add up.
@@ -53,15 +52,16 @@ pub fn faults(setting: Setting, job: Job) -> List<Fault> {
   claim result.has(:too_little_water) == (flow * quarters_on(setting.pins) < 4 * job.liters)
   claim result.has(:breaks_quiet) == not schedule.keeps_quiet(job.day, setting.pins)
 
+  liters = Plan(setting).daily_liters()
   var found = List<Fault>()
-  if setting.daily_liters() < job.liters { found.push(:too_little_water) }
+  if liters < job.liters { found.push(:too_little_water) }
   if job.devices.any(device => device.quarters is none and not setting.duty.feeds(device)) {
     found.push(:too_little_flow)
   }
 
   for at, device in job.devices {
     invariant found.is_empty()
-      == (setting.daily_liters() >= job.liters
+      == (liters >= job.liters
         and every other in job.devices { other.quarters is not none or flow >= other.least_flow }
         and every other in job.devices[..at] {
           setting.quarters_feeding(other) >= (other.quarters else 0)

@@ -28,15 +28,18 @@ pub const cost_units_a_euro = day.price_units_a_euro * 1000 * quarters_an_hour
 
 pub fn Setting.weekly_cost(self, day: Day) -> Int { @duty.watts * schedule.price_total(day, @pins) }
 
-// Returns the least that it moves in a day.
-pub fn Setting.daily_liters(self) -> Int {
-  @duty.sure_flow() * quarters_on(@pins) / quarters_an_hour
-}
+// Returns the quarters of an hour that it runs for each day.
+pub fn Setting.running_time(self) -> Int { quarters_on(@pins) }
+
+// These are a day's water and energy, for a Plan to add up before anything is rounded.
+pub fn Setting.flow_quarters(self) -> Int { @duty.sure_flow() * @running_time() }
+
+pub fn Setting.watt_quarters(self) -> Int { @duty.watts * @running_time() }
 
 // Returns the quarters of an hour in which the device has its flow, whatever state the filter is
 // in.
 pub fn Setting.quarters_feeding(self, device: Device) -> Int {
-  if @duty.feeds(device) { quarters_on(@pins) } else { 0 }
+  if @duty.feeds(device) { @running_time() } else { 0 }
 }
 
 // These are the rules that a suggestion has to keep, with a clean filter and with a dirty one.

@@ -1,4 +1,5 @@
 import ./builders { needing }
+import ./plan { Plan }
 
 // The morning costs 0.10 €, the afternoon 0.30 €, and the four hours before midnight are quiet.
 const job = Job {
@@ -16,7 +17,7 @@ fn giving(dirty_flow: Flow) -> Duty {
 
 fn quarters_for(job_to_do: Job, flow: Flow) -> Int? {
   :works(found) = try_duty(job_to_do, giving(flow)) else return none
-  quarters_on(found.pins)
+  found.running_time()
 }
 
 test "the time is rounded up to a quarter of an hour, by the dirty filter's flow" {
@@ -35,7 +36,7 @@ test "a week's cost is the power times each hour's price" {
   // It takes 15 hours at 0.2 kW, of which 12 cost 0.10 € and 3 cost 0.30 €.
   :works(found) = try_duty(job, giving(4000)) else panic("it should work")
   expect found.weekly_cost(job.day) == 7 * cost_units_a_euro * 42 / 100
-  expect found.daily_liters() == 60_000
+  expect Plan(found).daily_liters() == 60_000
 }
 
 test "it runs for the water or for the longest of the equipment's hours, whichever is longer" {

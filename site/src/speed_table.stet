@@ -8,7 +8,6 @@ import ./pool { Report }
 import ./pump { Rpm }
 import ./saving
 import ./setting { Setting }
-import ./timer
 import ./words
 
 pub data SpeedRow {
@@ -30,7 +29,7 @@ fn row_for(trial: Trial, report: Report) -> SpeedRow {
     clean: trial.duty.clean_flow,
     dirty: trial.duty.dirty_flow,
     watts: trial.duty.watts,
-    quarters: setting.map(found => timer.quarters_on(found.pins)),
+    quarters: setting.map(found => found.running_time()),
     cents: setting.map(found => saving.monthly_cents(Plan(found), report.survey.day)),
     objection: words.objection(trial.outcome),
   }
