@@ -3,32 +3,31 @@ import icons { Icon }
 import ./advice { Survey }
 import ./dial { Dial }
 import ./plan { Plan }
+import ./pool { Report }
 import ./saving { days_a_month, monthly_cents, monthly_saving, monthly_watt_hours }
 import ./setting { Setting }
 import ./words
 
-pub view Suggestion(
-  survey: Survey,
-  best: Plan,
-  best_alone: Setting?,
-  extra_cents: Int?,
-  habit: Setting?,
-  if_variable: Plan?,
-) {
+// `best` is the plan in the report's verdict.
+pub view Suggestion(report: Report, best: Plan) {
+  survey = report.survey
+
   <section class="answer" aria-label="Suggested setting">
     <div class="water">
       <Orders best={best}/>
       <div class="timer"><Dial plan={best} prices={survey.day}/></div>
     </div>
-    <Bills survey={survey} best={best} habit={habit}/>
+    <Bills survey={survey} best={best} habit={report.habit}/>
     <ul class="checks">
       <Checks survey={survey} best={best}/>
-      <MissingPoints survey={survey} best={best} habit={habit}/>
-      if extra_cents is some(extra) { <ExtraCost cents={extra}/> }
-      if best.slow is not none and best_alone is some(alone) {
+      <MissingPoints survey={survey} best={best} habit={report.habit}/>
+      if report.advice.extra_cents is some(extra) { <ExtraCost cents={extra}/> }
+      if best.slow is not none and report.advice.best_alone is some(alone) {
         <OneSpeed survey={survey} best={best} alone={alone}/>
       }
-      if if_variable is some(better) { <Upgrade survey={survey} best={best} better={better}/> }
+      if report.if_variable is some(better) {
+        <Upgrade survey={survey} best={best} better={better}/>
+      }
     </ul>
   </section>
 }

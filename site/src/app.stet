@@ -63,14 +63,7 @@ view Masthead() {
 view Verdict() {
   if pool.report is some(report) {
     match report.advice.verdict {
-      :suggest(best) => <Suggestion
-        survey={report.survey}
-        best={best}
-        best_alone={report.advice.best_alone}
-        extra_cents={report.advice.extra_cents}
-        habit={report.habit}
-        if_variable={report.if_variable}
-      />
+      :suggest(best) => <Suggestion report={report} best={best}/>
       :too_weak(shortfall) => <TooWeak survey={report.survey} shortfall={shortfall}/>
     }
   } else {
