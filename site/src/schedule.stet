@@ -1,5 +1,6 @@
 // Chooses the cheapest quarters of an hour to run in, outside the quiet hours.
 import ./day { Day, Quarter, quarters_a_day }
+import ./ties
 import ./timer { Pins, are_apart, joined, no_pins, quarters_on }
 
 // Returns the most that the pump may run.
@@ -45,7 +46,7 @@ pub fn cheapest_beside(day: Day, taken: Pins, wanted: Size) -> Pins? {
       and takes_cheapest_first(day, joined(taken, pins))
   }
 
-  starts = List.filled_by(quarters_a_day, quarter => start_appeal(day, taken, wanted, quarter))
+  starts = ties.starts_for(day, taken, wanted)
   var pins: Pins = no_pins(), used: Pins = taken
   for done in 0..wanted {
     invariant every quarter in 0..quarters_a_day {
@@ -57,7 +58,7 @@ pub fn cheapest_beside(day: Day, taken: Pins, wanted: Size) -> Pins? {
 
     proof room_is_left(day, used)
 
-    chosen = try next_quarter(day, used, pins, starts)
+    chosen = ties.settle(day, used, pins, starts, try cheapest_spare(day, used))
     pins[chosen] = true
     used[chosen] = true
   }
@@ -82,10 +83,9 @@ pub fn lowest_totals(day: Day) -> List<PriceTotal> {
   claim never panics
   claim terminates
 
-  // It makes no difference to a total which of two equal prices is taken.
-  starts = [0; quarters_a_day]
+  // It makes no difference to a total which of two equal prices is taken, so ties aren't settled.
   var totals: List<PriceTotal> = [0], used: Pins = no_pins()
-  while next_quarter(day, used, used, starts) is some(chosen) {
+  while cheapest_spare(day, used) is some(chosen) {
     invariant totals.size == quarters_on(used) + 1
     invariant every count, total in totals { total == lowest_total(day, count) }
     decreases quarters_a_day - quarters_on(used)
@@ -98,8 +98,8 @@ pub fn lowest_totals(day: Day) -> List<PriceTotal> {
   totals
 }
 
-// Returns the cheapest quarter that's not yet used, and of those the one that suits `pins` best.
-fn next_quarter(day: Day, used: Pins, pins: Pins, starts: [Int]) -> Quarter? {
+// Returns the earliest of the cheapest quarters that aren't used or quiet.
+pub fn cheapest_spare(day: Day, used: Pins) -> Quarter? {
   claim if result is some(chosen) { not used[chosen] and not day.is_quiet_at(chosen) }
   claim every other in 0..quarters_a_day {
     used[other]
@@ -110,61 +110,11 @@ fn next_quarter(day: Day, used: Pins, pins: Pins, starts: [Int]) -> Quarter? {
   var best: Quarter? = none
   for quarter in 0..quarters_a_day {
     if used[quarter] or day.is_quiet_at(quarter) { continue }
-    if best is some(rival) {
-      if day.week_price(quarter) > day.week_price(rival) { continue }
-      is_tie = day.week_price(quarter) == day.week_price(rival)
-      if is_tie and appeal(pins, starts, quarter) <= appeal(pins, starts, rival) { continue }
-    }
-
+    if best is some(rival) and day.week_price(rival) <= day.week_price(quarter) { continue }
     best = quarter
   }
 
   best
-}
-
-// A timer has only a few programs, so it's best to lengthen a run that's already at this speed.
-fn appeal(pins: Pins, starts: [Int], quarter: Quarter) -> Int {
-  if pins[moved(quarter, -1)] or pins[moved(quarter, 1)] {
-    quarters_a_day + 2
-  } else {
-    starts[quarter]
-  }
-}
-
-// Failing that, a new run should go against one of the other speed's if all of it fits there, so
-// that the pump needn't stop between them. Or else it should start where it has most room to grow.
-fn start_appeal(day: Day, taken: Pins, wanted: Size, quarter: Quarter) -> Int {
-  (before, after) = (moved(quarter, -1), moved(quarter, 1))
-  if (taken[before] and room_from(day, taken, quarter, 1) >= wanted)
-      or (taken[after] and room_from(day, taken, quarter, -1) >= wanted) {
-    return quarters_a_day + 1
-  }
-
-  // The quarter before may have more room, and then there's no need to measure this one's.
-  if is_room(day, taken, before, quarter) { 0 } else { room_from(day, taken, quarter, 1) }
-}
-
-type Direction = Int where -1 <= it <= 1
-
-// Counts the quarters from `start` that are free and have its price.
-fn room_from(day: Day, taken: Pins, start: Quarter, direction: Direction) -> Int {
-  var quarter = start
-  for length in 0..quarters_a_day {
-    if not is_room(day, taken, quarter, start) { return length }
-    quarter = moved(quarter, direction)
-  }
-
-  quarters_a_day
-}
-
-fn is_room(day: Day, taken: Pins, quarter: Quarter, like: Quarter) -> Bool {
-  not taken[quarter]
-    and not day.is_quiet_at(quarter)
-    and day.week_price(quarter) == day.week_price(like)
-}
-
-fn moved(quarter: Quarter, direction: Direction) -> Quarter {
-  (quarter + quarters_a_day + direction) % quarters_a_day
 }
 
 // Adds up the price of each quarter that the pump runs in, over a week.
