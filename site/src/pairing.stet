@@ -7,7 +7,9 @@ import ./day { DailyQuarters, Day, quarters_a_day, quarters_an_hour }
 import ./duty { Duty }
 import ./plan { Plan }
 import ./plumbing { Device }
-import ./schedule { PriceTotal, are_lowest_totals, keeps_quiet, lowest_total, price_total }
+import ./price_totals { PriceTotal, are_lowest_totals, lowest_total, lowest_totals, price_total }
+import ./schedule { keeps_quiet }
+import ./schedule_proofs
 import ./setting { Job, Setting }
 import ./timer { Pins, are_apart, joined, quarters_on }
 
@@ -62,7 +64,7 @@ pub fn cheapest_pair(job: Job, duties: [Duty]) -> Plan? {
   claim never panics
   claim terminates
 
-  totals = schedule.lowest_totals(job.day)
+  totals = lowest_totals(job.day)
   best = try best_split(job, totals, duties)
   best.place(job.day)
 }
@@ -199,7 +201,7 @@ fn Split.place(self, day: Day) -> Plan {
   claim result.slow is some(slow)
     and split_of(result.fast, slow) == self
     and share_fairly(day, result.fast.pins, slow.pins)
-  claim result.weekly_cost(day) == @cost(schedule.lowest_totals(day))
+  claim result.weekly_cost(day) == @cost(lowest_totals(day))
   claim never panics
 
   if @fast_goes_first() {
@@ -223,8 +225,8 @@ fn share_day(day: Day, first_time: Size, second_time: Size) -> (Pins, Pins) {
   first = schedule.cheapest_pins(day, first_time) else never
   second = schedule.cheapest_beside(day, first, second_time) else never
   proof timer.counts_add(first, second, quarters_a_day)
-  proof schedule.prices_add(day, first, second, quarters_a_day)
-  proof schedule.total_is_lowest(day, joined(first, second))
+  proof schedule_proofs.prices_add(day, first, second, quarters_a_day)
+  proof schedule_proofs.total_is_lowest(day, joined(first, second))
   (first, second)
 }
 
@@ -235,7 +237,7 @@ pub proof fn no_pair_is_cheaper(job: Job, duties: [Duty], other: Plan) {
     and ours.weekly_cost(job.day) <= other.weekly_cost(job.day)
 
   if other.slow is some(slow) {
-    totals = schedule.lowest_totals(job.day)
+    totals = lowest_totals(job.day)
     theirs = split_of(other.fast, slow)
     if least_times(job.devices, theirs.fast, theirs.slow) is some(least) {
       shortest = shortest_split(job, least, theirs.fast, theirs.slow, theirs.fast_time)
@@ -263,8 +265,12 @@ proof fn no_timer_undercuts(
   claim split.fits(totals) and split.cost(totals) <= fast.weekly_cost(day) + slow.weekly_cost(day)
 
   timer.counts_add(fast.pins, slow.pins, quarters_a_day)
-  schedule.prices_add(day, fast.pins, slow.pins, quarters_a_day)
-  schedule.no_total_is_lower(day, split.fast_time, fast.pins)
-  schedule.no_total_is_lower(day, split.slow_time, slow.pins)
-  schedule.no_total_is_lower(day, split.fast_time + split.slow_time, joined(fast.pins, slow.pins))
+  schedule_proofs.prices_add(day, fast.pins, slow.pins, quarters_a_day)
+  schedule_proofs.no_total_is_lower(day, split.fast_time, fast.pins)
+  schedule_proofs.no_total_is_lower(day, split.slow_time, slow.pins)
+  schedule_proofs.no_total_is_lower(
+    day,
+    split.fast_time + split.slow_time,
+    joined(fast.pins, slow.pins),
+  )
 }

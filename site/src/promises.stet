@@ -9,6 +9,7 @@ import ./form { Form }
 import ./pairing
 import ./plan { Plan }
 import ./plumbing { Device, FilterState }
+import ./price_totals
 import ./pump { Rpm }
 import ./reading { read_form }
 import ./saving
@@ -477,7 +478,7 @@ proof fn costs_agree(survey: Survey, plan: Plan) {
 
 proof fn prices_agree(survey: Survey, pins: Pins, end: Int) {
   require 0 <= end <= 96
-  claim schedule.price_until(survey.day, pins, end) == prices_paid(survey, pins, end)
+  claim price_totals.price_until(survey.day, pins, end) == prices_paid(survey, pins, end)
 
   if end > 0 { prices_agree(survey, pins, end - 1) }
 }

@@ -1,3 +1,4 @@
+import ./price_totals { lowest_totals, price_total }
 import ./timer { Run, runs }
 
 fn day_with(prices: [Int], quiet: [Int]) -> Day {

@@ -2,7 +2,9 @@
 import ./day { Day, quarters_an_hour }
 import ./duty { Duty }
 import ./plumbing { Device, least_flow_for, least_quarters_for }
+import ./price_totals { price_total }
 import ./schedule
+import ./schedule_proofs
 import ./timer { Pins, quarters_on }
 import ./water { Flow }
 
@@ -26,7 +28,7 @@ pub type Outcome = works(Setting) | no_flow | too_little_flow | too_long(quarter
 // A cost is watts times price for each quarter of an hour, which keeps it a whole number.
 pub const cost_units_a_euro = day.price_units_a_euro * 1000 * quarters_an_hour
 
-pub fn Setting.weekly_cost(self, day: Day) -> Int { @duty.watts * schedule.price_total(day, @pins) }
+pub fn Setting.weekly_cost(self, day: Day) -> Int { @duty.watts * price_total(day, @pins) }
 
 // Returns the quarters of an hour that it runs for each day.
 pub fn Setting.running_time(self) -> Int { quarters_on(@pins) }
@@ -71,8 +73,10 @@ pub fn try_duty(job: Job, duty: Duty) -> Outcome {
 pub proof fn no_timer_is_cheaper(job: Job, duty: Duty, other: Pins) {
   require does_job(job, duty, other)
   claim try_duty(job, duty) is :works(ours)
-    and ours.weekly_cost(job.day) <= duty.watts * schedule.price_total(job.day, other)
+    and ours.weekly_cost(job.day) <= duty.watts * price_total(job.day, other)
 
   timer.fewer_pins(other, schedule.open_pins(job.day))
-  if try_duty(job, duty) is :works(ours) { schedule.nothing_is_cheaper(job.day, ours.pins, other) }
+  if try_duty(job, duty) is :works(ours) {
+    schedule_proofs.nothing_is_cheaper(job.day, ours.pins, other)
+  }
 }
