@@ -2,9 +2,9 @@
 import ./day { hours_a_day }
 import ./field { Field }
 import ./form { Form }
-import ./meaning { offers_full_and_todays_speed, todays_speed }
+import ./form_parts { chart_rows, habit_speed, point_flow, price_field }
+import ./meaning { offers_full_and_todays_speed }
 import ./plumbing { Fitting }
-import ./tariff
 
 pub data Problem { field: Field, message: Text }
 
@@ -44,23 +44,6 @@ fn fields_in_use(form: Form) -> List<Field> {
   fields
 }
 
-pub fn chart_rows(form: Form) -> List<Size> {
-  var rows = List<Size>()
-  for row, point in form.points {
-    if not point.is_blank() { rows.push(row) }
-  }
-
-  rows
-}
-
-pub fn price_field(form: Form, hour: day.Hour) -> Field {
-  match form.tariff {
-    :flat => :flat_price
-    :periods => :period_price(tariff.period_at(hour))
-    :hourly => :hour_price(hour)
-  }
-}
-
 fn entry_problem(form: Form, field: Field) -> Problem? {
   if field.number_in(form) is not none { return none }
   if field.is_optional and field.text_in(form).is_blank() { return none }
@@ -68,11 +51,6 @@ fn entry_problem(form: Form, field: Field) -> Problem? {
   kind = if field.is_whole { "a whole number" } else { "a number" }
   (low, high) = (field.low.without_exponent(), field.high_in(form).without_exponent())
   Problem { field, message: "{field.label()} needs {kind} from {low} to {high}." }
-}
-
-// Returns the flow of one of the chart's points, in whole liters an hour.
-pub fn point_flow(form: Form, row: Size) -> Int {
-  (Field.point_flow(row).checked_in(form) * form.flow_unit.liters_an_hour).round().to_int_clamped()
 }
 
 fn chart_problems(form: Form) -> List<Problem> {
@@ -103,14 +81,6 @@ fn pair_problem(form: Form, left: Size, right: Size) -> Problem? {
   }
 
   none
-}
-
-// A blank means that she runs it at full speed.
-pub fn habit_speed(form: Form) -> Int {
-  claim todays_speed(form) == result
-
-  is_flat_out = form.motor is :single or form.habit_speed.is_blank()
-  if is_flat_out { Field.top_speed.whole_in(form) } else { Field.habit_speed.whole_in(form) }
 }
 
 fn speed_problem(form: Form) -> Problem? {

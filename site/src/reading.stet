@@ -3,12 +3,13 @@ import ./advice { Survey }
 import ./day { Day, Price, hours_a_day, quarters_an_hour }
 import ./field { Field }
 import ./form { Form }
+import ./form_parts { chart_rows, habit_speed, point_flow, price_field }
 import ./meaning {
   are_her_speeds, is_her_day, is_her_device, is_her_equipment, is_her_habit, is_her_timer,
   is_her_water, motor_offers, todays_speed, typed_whole,
 }
 import ./plumbing { Device, Filter, Fitting, Pipe, Plumbing }
-import ./problems { Problem, chart_rows, habit_speed, point_flow, price_field, problems_in }
+import ./problems { Problem, problems_in }
 import ./pump { Point, Pump, Rpm }
 import ./setting { Setting }
 import ./timer
