@@ -94,7 +94,7 @@ pub fn advise(survey: Survey) -> Advice {
   // Both of the plans that may be suggested still do the job once they're longer.
   proof if found.verdict is :suggest(best) { longer_plan_is_found(survey, best) }
   proof if found.best_alone is some(alone) { longer_plan_is_found(survey, Plan(alone)) }
-  if survey.runs_through_stops { without_short_stops(found, survey.day) } else { found }
+  if survey.runs_through_stops { run_advice_through_stops(found, survey.day) } else { found }
 }
 
 pub fn cheapest_advice(survey: Survey) -> Advice {
@@ -126,8 +126,9 @@ pub fn cheapest_advice(survey: Survey) -> Advice {
   Advice { trials, best_alone, verdict: :too_weak(shortfall) }
 }
 
-// Two speeds may no longer beat one, once both have been run through their stops.
-fn without_short_stops(found: Advice, day: Day) -> Advice {
+// This is what ticking "Run through short stops" does. Two speeds may no longer beat one, once both
+// have been run through their stops.
+fn run_advice_through_stops(found: Advice, day: Day) -> Advice {
   :suggest(before) = found.verdict else return found
   best_alone = found.best_alone.map(alone => run_through(Plan(alone), day).fast)
   best = cheaper_of(best_alone, run_through(before, day), day) else never

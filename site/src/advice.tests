@@ -109,8 +109,10 @@ test "one speed is suggested if it costs no more than two, once both are run thr
 
   best_alone = running(drawing(watts), [(0, 1), (2, 3)])
   found = Advice { trials: [], best_alone, verdict: :suggest(pair) }
-  treated =
-    without_short_stops(found, Day { prices: List.filled(24, 1), quiet: List.filled(24, false) })
+  treated = run_advice_through_stops(found, Day {
+    prices: List.filled(24, 1),
+    quiet: List.filled(24, false),
+  })
 
   expect treated.best_alone == running(drawing(watts), [(0, 3)])
   expect times(treated)

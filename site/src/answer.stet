@@ -15,7 +15,7 @@ pub view Suggestion(report: Report, best: Plan) {
   <section class="answer" aria-label="Suggested setting">
     <div class="water">
       <Orders best={best}/>
-      <div class="timer"><Dial plan={best} prices={survey.day}/></div>
+      <div class="timer"><Dial plan={best} day={survey.day}/></div>
     </div>
     <Bills survey={survey} best={best} habit={report.habit}/>
     <ul class="checks">

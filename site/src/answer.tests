@@ -405,7 +405,7 @@ test "a speed that's too slow for the chlorinator is used only if it has hours, 
     and suggested_bill(tab) == "€13.30"
 }
 
-test "the tip follows the box, which is hidden and counts as off with one speed" {
+test "the tip follows the timer box, which is hidden and counts as off with one speed" {
   tab = open_tab("/")
   tab.click("Two or three")
   flip_timer_box(tab)

@@ -32,7 +32,7 @@ pub view DayCard() {
             "Saturday and Sunday are Valle all day, and make up two sevenths of a month's 30 days."
           }
         </p>
-        <PriceBars prices={report.survey.day} plan={report.advice.best()}/>
+        <PriceBars day={report.survey.day} plan={report.advice.best()}/>
       </div>
     }
     <h3>
@@ -76,12 +76,12 @@ fn describe(fault: Fault, today: Setting, job: Job) -> Text {
   }
 }
 
-view PriceBars(prices: Day, plan: read Plan?) {
-  dearest = max(prices.prices.max() else 0, 1)
+view PriceBars(day: Day, plan: read Plan?) {
+  dearest = max(day.prices.max() else 0, 1)
 
   <div class="bars" role="img" aria-label="The price of each hour, with the suggested hours lit up">
-    for hour, price in prices.prices key hour {
-      <div class="slot" class.quiet={prices.quiet[hour]} data-hour={hour}>
+    for hour, price in day.prices key hour {
+      <div class="slot" class.quiet={day.quiet[hour]} data-hour={hour}>
         <span class="price">"{(price * 100 + price_units_a_euro / 2) / price_units_a_euro}"</span>
         <Bar hour={hour} percent={price * 100 / dearest} plan={plan}/>
       </div>

@@ -6,7 +6,7 @@ import ./words
 const degrees_a_quarter = 360.0 / F64(quarters_a_day)
 const label_radius = 66.0
 
-pub view Dial(plan: Plan, prices: Day) {
+pub view Dial(plan: Plan, day: Day) {
   time = words.duration(plan.running_time())
 
   <svg
@@ -26,7 +26,7 @@ pub view Dial(plan: Plan, prices: Day) {
         class="pin"
         class.set={is_set}
         class.slow={plan.is_slow_at(quarter)}
-        class.quiet={prices.is_quiet_at(quarter)}
+        class.quiet={day.is_quiet_at(quarter)}
         x="-2.1"
         y={if is_set { -107 } else { -94 }}
         width="4.2"

@@ -113,8 +113,8 @@ pub spec fn are_her_speeds(form: Form, survey: Survey) -> Bool {
     and every speed: Rpm { survey.speeds.has(speed) == motor_offers(form, speed) }
 }
 
-// Two speeds are allowed if she ticked the box, unless "One speed" has hidden it. Short stops are
-// run through if she ticked that box, whatever the motor.
+// Two speeds are allowed if she ticked "My timer can change speed", unless "One speed" has hidden
+// it. Short stops are run through if she ticked "Run through short stops", whatever the motor.
 pub spec fn is_her_timer(form: Form, survey: Survey) -> Bool {
   survey.can_change_speed == (form.can_change_speed and form.motor is :variable | :stepped)
     and survey.runs_through_stops == form.runs_through_stops

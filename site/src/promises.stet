@@ -184,7 +184,8 @@ pub spec fn dirt_adds_no_flow(survey: Survey, plan: Plan) -> Bool {
 }
 
 // If any speeds and timers would do the job, the pump isn't called too weak, and the suggestion
-// costs no more than they would. `the_box_runs_through_stops` says what that box then changes.
+// costs no more than they would. `the_stops_box_lengthens_the_suggestion` says what "Run through
+// short stops" then changes.
 pub proof fn nothing_beats_the_suggestion(survey: Survey, other: Plan) {
   require not survey.runs_through_stops
   require is_allowed(survey, other) and would_do(survey, other)
@@ -282,14 +283,16 @@ pub proof fn nothing_else_changes(survey: Survey, plan: Plan, quarter: Int) {
 }
 
 // This is the same survey, with "Run through short stops" off.
-spec fn box_off(survey: Survey) -> Survey { Survey { ..survey, runs_through_stops: false } }
+spec fn with_stops_box_off(survey: Survey) -> Survey {
+  Survey { ..survey, runs_through_stops: false }
+}
 
-// With the box on, the setting is chosen as with it off, and then run through its stops. So is the
-// best single speed, which takes the place of two if it then costs no more.
-pub proof fn the_box_runs_through_stops(survey: Survey) {
+// With "Run through short stops" on, the setting is chosen as with it off, and then run through its
+// stops. So is the best single speed, which takes the place of two if it then costs no more.
+pub proof fn the_stops_box_lengthens_the_suggestion(survey: Survey) {
   require survey.runs_through_stops
 
-  spec (on, off) = (advise(survey), advise(box_off(survey)))
+  spec (on, off) = (advise(survey), advise(with_stops_box_off(survey)))
   claim on.trials == off.trials
   claim if off.verdict is :suggest(before) {
     longer = run_through(before, survey.day)
@@ -307,7 +310,7 @@ pub proof fn the_box_runs_through_stops(survey: Survey) {
     on.verdict == off.verdict
   }
 
-  search_ignores_the_box(survey)
+  search_ignores_the_stops_box(survey)
   if off.verdict is :suggest(before) { costs_agree(survey, run_through(before, survey.day)) }
   if on.best_alone is some(alone) {
     found_plan_would_do(survey, Plan(alone))
@@ -315,10 +318,10 @@ pub proof fn the_box_runs_through_stops(survey: Survey) {
   }
 }
 
-// She's told of an extra cost just when the box changes the suggestion. It's the difference between
-// the two bills, and is never negative.
+// She's told of an extra cost just when the stops box changes the suggestion. It's the difference
+// between the two bills, and is never negative.
 pub proof fn the_extra_cost_is_true(survey: Survey) {
-  spec (on, off) = (advise(survey), advise(box_off(survey)))
+  spec (on, off) = (advise(survey), advise(with_stops_box_off(survey)))
   claim (on.extra_cents is none) == (on.verdict == off.verdict)
   claim if on.extra_cents is some(extra) {
     survey.runs_through_stops
@@ -417,8 +420,8 @@ spec fn worked_out(survey: Survey, plan: Plan) -> Plan {
   Plan { fast, slow: Setting { ..slow, duty: survey.duty_at(slow.duty.speed) } }
 }
 
-proof fn search_ignores_the_box(survey: Survey) {
-  claim advice.cheapest_advice(survey) == advise(box_off(survey))
+proof fn search_ignores_the_stops_box(survey: Survey) {
+  claim advice.cheapest_advice(survey) == advise(with_stops_box_off(survey))
 }
 
 proof fn found_plan_would_do(survey: Survey, plan: Plan) {

@@ -299,8 +299,8 @@ test "short stops are run through as a plain model would" (pool: PlainPool) {
   form = typed_in(pool)
   :complete(survey, habit) =
     read_form(Form { ..form, runs_through_stops: true }) else panic("the form was refused")
-  :complete(box_off, habit_off) = read_form(form) else panic("the form was refused")
-  (on, off) = (advise(survey), advise(box_off))
+  :complete(survey_off, habit_off) = read_form(form) else panic("the form was refused")
+  (on, off) = (advise(survey), advise(survey_off))
   expect on.trials == off.trials and habit == habit_off and off.extra_cents is none
   before = off.best().map(plan => listed_speeds(plan)) else {
     expect on == off

@@ -44,7 +44,8 @@ pub fn Setting.quarters_feeding(self, device: Device) -> Int {
   if @duty.feeds(device) { @running_time() } else { 0 }
 }
 
-// These are the rules that a suggestion has to keep, with a clean filter and with a dirty one.
+// These are the rules for a day at one speed, with a clean filter and with a dirty one. Those for
+// two speeds are in `pairing.pair_does_job`.
 pub spec fn does_job(job: Job, duty: Duty, pins: Pins) -> Bool {
   schedule.keeps_quiet(job.day, pins)
     and every device in job.devices {

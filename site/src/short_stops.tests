@@ -8,7 +8,7 @@ import ./helpers {
 
 with test_tabs
 
-fn with_box_ticked() -> BrowserTab {
+fn with_stops_box_ticked() -> BrowserTab {
   tab = open_tab("/")
   flip_stops_box(tab)
   tab
@@ -39,7 +39,7 @@ fn dial(tab: BrowserTab, class: Str) -> Text {
     .join("")
 }
 
-test "the box is off at first, is there for every motor, and is kept" {
+test "the stops box is off at first, is there for every motor, and is kept" {
   tab = open_tab("/")
   expect not tab.is_checked("Run through short stops")
   flip_stops_box(tab)
@@ -51,7 +51,7 @@ test "the box is off at first, is there for every motor, and is kept" {
 }
 
 test "a stop is run through once it's down to an hour" {
-  tab = with_box_ticked()
+  tab = with_stops_box_ticked()
   expect suggestion(tab) == ["1,250 rpm", "07:00–12:15", "14:00–18:00"]
     and suggested_bill(tab) == "€4.86"
   expect extra_cost(tab) == []
@@ -68,7 +68,7 @@ test "a stop is run through once it's down to an hour" {
 }
 
 test "hour by hour, three runs become one, and the table still prices the three" {
-  tab = with_box_ticked()
+  tab = with_stops_box_ticked()
   choose_tariff(tab, "Hour by hour")
   expect suggestion(tab) == ["1,250 rpm", "07:00–18:00"]
   expect bills(tab) == ["€18.29", "€23.17", "€4.88"] and costs_more(tab, "€1.09")
@@ -84,8 +84,8 @@ test "hour by hour, three runs become one, and the table still prices the three"
   expect tab.is_visible("At 9 h 15 min a day") and tab.is_visible("€3.79 a month")
 }
 
-test "the tip about a variable motor follows the box" {
-  tab = with_box_ticked()
+test "the tip about a variable motor follows the stops box" {
+  tab = with_stops_box_ticked()
   tab.click("One speed")
   choose_tariff(tab, "Hour by hour")
   expect suggestion(tab) == ["2,850 rpm", "14:00–17:30"] and suggested_bill(tab) == "€6.28"
@@ -95,7 +95,7 @@ test "the tip about a variable motor follows the box" {
 }
 
 test "a stop between two speeds gets the slower, and the single speed is treated alike" {
-  tab = with_box_ticked()
+  tab = with_stops_box_ticked()
   flip_timer_box(tab)
   add_heat_pump(tab, "3")
   give_chlorinator(tab, "10")
@@ -112,7 +112,7 @@ test "a stop between two speeds gets the slower, and the single speed is treated
 }
 
 test "a stop between two fast runs is fast, and counts for the heat pump" {
-  tab = with_box_ticked()
+  tab = with_stops_box_ticked()
   flip_timer_box(tab)
   add_heat_pump(tab, "2")
   choose_tariff(tab, "Hour by hour")
@@ -131,7 +131,7 @@ test "a stop between two fast runs is fast, and counts for the heat pump" {
 }
 
 test "one speed takes the place of two that would now cost more, in the table too" {
-  tab = with_box_ticked()
+  tab = with_stops_box_ticked()
   flip_timer_box(tab)
   choose_tariff(tab, "Hour by hour")
   open_section(tab, "Pool")
@@ -147,7 +147,7 @@ test "one speed takes the place of two that would now cost more, in the table to
 }
 
 test "a stop that ends at midnight is run through" {
-  tab = with_box_ticked()
+  tab = with_stops_box_ticked()
   clear_quiet_hours(tab)
   choose_tariff(tab, "Hour by hour")
   tab.type("Price at 23:00", "0.25")
@@ -157,7 +157,7 @@ test "a stop that ends at midnight is run through" {
 }
 
 test "a pump that would stop for one hour a day never stops" {
-  tab = with_box_ticked()
+  tab = with_stops_box_ticked()
   clear_quiet_hours(tab)
   give_chlorinator(tab, "23")
   expect suggestion(tab) == ["1,250 rpm", "All day and night"] and suggested_bill(tab) == "€12.34"
@@ -165,7 +165,7 @@ test "a pump that would stop for one hour a day never stops" {
 }
 
 test "a quiet hour stays a stop, while the other short stop goes" {
-  tab = with_box_ticked()
+  tab = with_stops_box_ticked()
   choose_tariff(tab, "Hour by hour")
   tab.click("Quiet, 15:00")
   expect suggestion(tab) == ["1,250 rpm", "07:00–15:00", "16:00–18:00"]
@@ -182,7 +182,7 @@ test "today's setting keeps its own short stop" {
 }
 
 test "if today's setting keeps every rule and costs less, it isn't said to fall short" {
-  tab = with_box_ticked()
+  tab = with_stops_box_ticked()
   tab.type("Speed today", "1250")
   choose_tariff(tab, "Hour by hour")
   for hour in ["07", "09"] { tab.click("Runs today, {hour}:00") }
