@@ -12,26 +12,23 @@ pub data Start { adjoins_other_speed: Bool, room: Int }
 pub fn starts_for(day: Day, taken: Pins, wanted: Size) -> List<Start> {
   List.filled_by(quarters_a_day, quarter => {
     (before, after) = (moved(quarter, -1), moved(quarter, 1))
-    Start {
-      adjoins_other_speed: (taken[before] and room_from(day, taken, quarter, 1) >= wanted)
-        or (taken[after] and room_from(day, taken, quarter, -1) >= wanted),
-      room: if is_room(day, taken, before, quarter) {
-        0
-      } else {
-        room_from(day, taken, quarter, 1)
-      },
-    }
+    adjoins_other_speed = (taken[before] and room_from(day, taken, quarter, 1) >= wanted)
+      or (taken[after] and room_from(day, taken, quarter, -1) >= wanted)
+    is_mid_stretch = is_spare_at(day, taken, before, day.week_price(quarter))
+    room = if is_mid_stretch { 0 } else { room_from(day, taken, quarter, 1) }
+    Start { adjoins_other_speed, room }
   })
 }
 
 // Of the spare quarters that cost the same as the `earliest` of them, this returns the best one to
 // add to `pins`. `used` has those pins, and the other speed's too.
 pub fn settle(day: Day, used: Pins, pins: Pins, starts: [Start], earliest: Quarter) -> Quarter {
-  claim result == earliest or is_room(day, used, result, earliest)
+  claim result == earliest or is_spare_at(day, used, result, day.week_price(earliest))
 
+  price = day.week_price(earliest)
   var best = earliest
   for quarter in earliest + 1..quarters_a_day {
-    if is_room(day, used, quarter, earliest) and beats(pins, starts, quarter, best) {
+    if is_spare_at(day, used, quarter, price) and beats(pins, starts, quarter, best) {
       best = quarter
     }
   }
@@ -59,19 +56,18 @@ type Direction = Int where -1 <= it <= 1
 
 // Counts the quarters from `start` that are free and have its price.
 fn room_from(day: Day, taken: Pins, start: Quarter, direction: Direction) -> Int {
+  price = day.week_price(start)
   var quarter = start
   for length in 0..quarters_a_day {
-    if not is_room(day, taken, quarter, start) { return length }
+    if not is_spare_at(day, taken, quarter, price) { return length }
     quarter = moved(quarter, direction)
   }
 
   quarters_a_day
 }
 
-fn is_room(day: Day, taken: Pins, quarter: Quarter, like: Quarter) -> Bool {
-  not taken[quarter]
-    and not day.is_quiet_at(quarter)
-    and day.week_price(quarter) == day.week_price(like)
+fn is_spare_at(day: Day, taken: Pins, quarter: Quarter, price: Int) -> Bool {
+  not taken[quarter] and not day.is_quiet_at(quarter) and day.week_price(quarter) == price
 }
 
 fn moved(quarter: Quarter, direction: Direction) -> Quarter {
