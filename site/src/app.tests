@@ -1,7 +1,8 @@
 // The figures in the page tests were worked out apart from this code, with the same formulas.
 import test_tabs { BrowserTab, css, open_blank_tab, open_tab, role }
 import ./helpers {
-  add_heat_pump, flip_timer_box, open_section, saving_lines, suggested_bill, suggestion, time_a_day,
+  add_heat_pump, bills, flip_timer_box, open_at, open_section, saving_lines, suggested_bill,
+  suggestion, time_a_day,
 }
 
 with test_tabs
@@ -22,6 +23,14 @@ test "the page opens on the farmhouse's speed, times and saving" {
     "The flow is at least 5.1 m³/h, and “Salt chlorinator” needs 5.0 m³/h.",
     "It's off in all of your quiet hours.",
   ]
+}
+
+test "a volume of 60 gives the answer that README.md shows" {
+  tab = open_at("Pool")
+  expect tab.value("Volume") == "48"
+  tab.type("Volume", "60")
+  expect suggestion(tab) == ["1,300 rpm", "07:00–18:00"]
+  expect bills(tab) == ["€28.62", "€35.14", "€6.52"]
 }
 
 test "the dial has a pin out for each quarter of an hour that the pump runs" {
