@@ -168,4 +168,11 @@ fn cheapest(trials: [Trial], day: Day) -> Setting? {
 proof fn longer_plan_is_found(survey: Survey, plan: Plan) {
   require is_found_for(survey, plan)
   claim is_found_for(survey, run_through(plan, survey.day))
+
+  longer = run_through(plan, survey.day)
+  if plan.slow is some(slow) and longer.slow is some(longer_slow) {
+    // Each speed moves at least as much as it did.
+    prove longer.fast.flow_quarters() >= plan.fast.flow_quarters()
+      and longer_slow.flow_quarters() >= slow.flow_quarters()
+  }
 }

@@ -245,6 +245,8 @@ pub proof fn no_pair_is_cheaper(job: Job, duties: [Duty], other: Plan) {
       // The search tried their time at the fast speed, with no more than they have at the slow one.
       prove shortest.slow_time <= theirs.slow_time
       no_timer_undercuts(job.day, totals, shortest, other.fast, slow)
+
+      // And what it kept for these two speeds costs no more than that split.
       prove cheapest_split(job, totals, theirs.fast, theirs.slow) is some(ours)
         and ours.cost(totals) <= shortest.cost(totals)
     }

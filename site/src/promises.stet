@@ -362,7 +362,11 @@ pub proof fn the_reason_is_true(survey: Survey) {
   four_pins_an_hour(survey, 24)
   if advise(survey).verdict is :too_weak(:too_many_quiet_hours(time)) {
     flow = sure_flow(survey, survey.pump.top_speed)
+
+    // That many hours are enough.
     enough_time_agrees(survey, flow, time.open + 4 * time.hours_to_give_up)
+
+    // One fewer isn't.
     enough_time_agrees(survey, flow, time.open + 4 * (time.hours_to_give_up - 1))
   }
 }

@@ -1,6 +1,5 @@
 // Chooses the cheapest quarters of an hour to run in, outside the quiet hours.
 import ./day { Day, Quarter, quarters_a_day }
-import ./schedule_proofs
 import ./ties
 import ./timer { Pins, are_apart, joined, no_pins, quarters_on }
 
@@ -56,8 +55,6 @@ pub fn cheapest_beside(day: Day, taken: Pins, wanted: Size) -> Pins? {
 
     invariant are_apart(taken, pins) and keeps_quiet(day, used) and takes_cheapest_first(day, used)
     invariant quarters_on(pins) == done and quarters_on(used) == quarters_on(taken) + done
-
-    proof schedule_proofs.room_is_left(day, used)
 
     chosen = ties.settle(day, used, pins, starts, try cheapest_spare(day, used))
     pins[chosen] = true

@@ -37,15 +37,6 @@ pub proof fn total_is_lowest(day: Day, pins: Pins) {
   if cheapest_pins(day, quarters_on(pins)) is some(ours) { nothing_is_cheaper(day, pins, ours) }
 }
 
-// A timer has at most the open time, and has all of it if it leaves no quarter spare.
-pub proof fn room_is_left(day: Day, used: Pins) {
-  require keeps_quiet(day, used)
-  claim quarters_on(used) <= quarters_on(open_pins(day))
-  claim if every quarter in 0..quarters_a_day { used[quarter] or day.is_quiet_at(quarter) } {
-    quarters_on(used) == quarters_on(open_pins(day))
-  }
-}
-
 spec fn dearest_until(day: Day, pins: Pins, end: Int) -> Int {
   require 0 <= end <= quarters_a_day
   claim every quarter in 0..end {
