@@ -103,9 +103,9 @@ A rule here is proved only where it's marked **Proved**.
 - The timer switches on the quarter hour, and can have any number of runs. It's the same all week, as
   are the quiet hours and today's hours. Runs that touch at one speed are listed as one, and a change
   of speed starts a new run.
-- **Proved:** Two speeds are allowed just when you tick "My timer can change speed" and
-  the motor isn't "One speed", which hides that box. Both speeds move water, and together they cost
-  less, before rounding, than the best single speed. So one speed wins a tie with two.
+- **Proved:** Two speeds are allowed just when you tick "My timer can change speed" and the motor
+  isn't "One speed". Both move water, and together they cost less, before rounding, than the best
+  single speed. So one speed wins a tie with two.
 - With two speeds, the page gives each run's speed, the time at each, and how much more the best
   single speed would cost, which may round to €0.00.
 - The cheapest month is chosen before rounding. Any other exact tie goes to the lower fast speed, then
@@ -116,15 +116,16 @@ A rule here is proved only where it's marked **Proved**.
 - The table and "Try a speed" have every speed, each priced alone with its own cheapest hours, or with
   the reason why it's ruled out.
 - If your motor isn't variable, a tip says what a variable one would save. It follows both tick boxes,
-  but a box that's hidden counts as off.
+  but "One speed" hides the timer's box, which then counts as off.
 
 ### Short stops
 
 The page pays more to have fewer runs only if you tick "Run through short stops".
 
-- **Proved:** With any motor, the setting is chosen as with that box off. Then every stop of an hour
-  or less is filled, across midnight too, at the slower of the speeds on either side. A quiet hour
-  stays a stop, even if it's the only hour between two runs. No other time is added, moved or taken away.
+- **Proved:** With that box ticked, whatever the motor, the setting is chosen as with it off. Then
+  every stop of an hour or less is filled, across midnight too, at the slower of the speeds on either
+  side. A quiet hour stays a stop, even if it's the only hour between two runs. No other time is
+  added, moved or taken away.
 - **Proved:** If the setting has two speeds, the best single speed has its stops filled too, and is
   suggested instead just when it then costs no more.
 - **Proved:** There's an extra cost just when the box changes the suggestion. It's the difference from
